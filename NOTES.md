@@ -1,0 +1,27 @@
+# Notes
+
+## Open questions
+SPEC.md is a short brief. These are the choices that its owner is likeliest to want another way.
+
+- **May a tap draw on a reserve's savings?** Here it may not. A reserve can pass on only the power
+  that flows into it, and a rate that would break that is refused. In return, only the battery can
+  run dry under a tap, and lazy settling gives exactly what settling every millisecond would.
+- **How does unused energy drain back?** Here it expires. What arrives in one drain period goes back
+  to the battery at the end of the next. A half-life would round differently in every reserve, so
+  the battery's level couldn't be known without visiting them all.
+- **Who is served when the battery is nearly empty?** Here nobody is favored. All the taps pause
+  together in any millisecond that the battery can't feed them all.
+- **May an emergency task share a radio start with ordinary tasks?** Here it may. The ordinary tasks
+  put in all that they can spare first, and the emergency reserve pays only what's still missing.
+
+## Rules that must always hold
+1. No energy appears or vanishes. What was spent, plus what's in the battery and every reserve, is
+   exactly the starting charge.
+2. The energy for my final upload is still there when I need it. Only an emergency task can lower
+   the emergency reserve.
+3. The radio starts only when the tasks that wait for it have together covered its startup cost, and
+   nobody else is charged for that.
+4. A task runs only while its own reserve can pay, and no reserve goes below zero.
+5. A reserve that isn't used can't hoard. It holds at most what came in during this drain period and
+   the last.
+6. An idle reserve costs no work, and when or how often I look at it makes no difference.
