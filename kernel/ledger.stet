@@ -1,55 +1,84 @@
-// Keeps track of the energy that ordinary tasks may use: the battery, and the reserves that it
-// feeds.
+// Keeps track of the energy that ordinary tasks may use: the battery, and the reserves it feeds.
 //
-// All taps run and pause together, so one clock says how long they have run. Letting time pass only
-// moves that clock and the battery. A reserve's level is worked out from the clock when it's
-// needed.
-import ./units { Energy, Millis, Power }
+// Letting time pass never visits a reserve. It moves the flow clock, the battery and a few totals.
+// A reserve's own level is worked out from the clock when it's needed.
+import ./reserve { FlowClock, Reserve }
+import ./units { Energy, Millis, Period, Power }
 
-// The energy is as of when the reserve was last settled, at the flow clock's reading `mark`.
-type Reserve { rate: Power = 0, energy: Energy = 0, mark: Millis }
+// Sums over all the reserves, which are always up to date.
+type Totals { rate: Power = 0, fresh: Energy = 0, stale: Energy = 0 }
 
 pub type Ledger {
   pub readonly battery: Energy,
   pub readonly now: Millis = 0,
-  // How long the taps have run. It falls behind `now` while the battery can't feed them.
-  pub readonly flowed: Millis = 0,
-  pub readonly total_rate: Power = 0,
+  drain_period: Period,
+  pub readonly left_in_period: Period,
+  clock: FlowClock = FlowClock {},
+  totals: Totals = Totals {},
   reserves: List<Reserve> = [],
 }
 
-fn Reserve.settled(self, flowed: Millis) -> Reserve {
-  Reserve { ..self, energy: @energy + @rate * (flowed - @mark), mark: flowed }
+pub fn Ledger.new(charge: Energy, drain_period: Period) -> Ledger {
+  Ledger { battery: charge, drain_period, left_in_period: drain_period }
 }
-
-pub fn Ledger.new(charge: Energy) -> Ledger { Ledger { battery: charge } }
 
 // Adds an empty reserve. Reserves are numbered from 0, in the order that they were added.
 pub fn Ledger.add_reserve(edit self) -> Size {
-  @reserves.push(Reserve { mark: @flowed })
+  @reserves.push(Reserve.empty(@clock))
   @reserves.size - 1
 }
 
-pub fn Ledger.level(self, id: Size) -> Energy { @reserves[id].settled(@flowed).energy }
+pub fn Ledger.level(self, id: Size) -> Energy { @reserves[id].level_at(@clock) }
 
 // The power that flows into a reserve, less what flows out of it.
 pub fn Ledger.rate(self, id: Size) -> Power { @reserves[id].rate }
 
+pub fn Ledger.total_rate(self) -> Power { @totals.rate }
+
+// How long the taps have run.
+pub fn Ledger.flowed(self) -> Millis { @clock.reading }
+
 pub fn Ledger.set_rate(edit self, id: Size, rate: Power) {
-  reserve = @reserves[id].settled(@flowed)
-  @total_rate += rate - reserve.rate
-  @reserves[id] = Reserve { ..reserve, rate }
+  before = @reserves[id].settled(@clock)
+  @reserves[id] = Reserve { ..before, rate }
+  @totals.swap(before, @reserves[id])
 }
 
 pub fn Ledger.withdraw(edit self, id: Size, amount: Energy) {
-  reserve = @reserves[id].settled(@flowed)
-  @reserves[id] = Reserve { ..reserve, energy: reserve.energy - amount }
+  before = @reserves[id].settled(@clock)
+  @reserves[id] = before.less(amount)
+  @totals.swap(before, @reserves[id])
 }
 
-// Lets time pass. The taps run for as many of those milliseconds as the battery can feed them all.
+// Lets time pass, to the end of the current drain period at most. The taps run for as many of those
+// milliseconds as the battery can feed them all.
 pub fn Ledger.pass(edit self, time: Millis) {
-  running = if @total_rate == 0 { time } else { min(time, @battery / @total_rate) }
-  @battery -= @total_rate * running
-  @flowed += running
+  require time <= @left_in_period
+
+  running = if @totals.rate == 0 { time } else { min(time, @battery / @totals.rate) }
+  @battery -= @totals.rate * running
+  @totals.fresh += @totals.rate * running
+  @clock.reading += running
   @now += time
+  if time == @left_in_period { @end_period() } else { @left_in_period -= time }
+}
+
+// Drains the stale energy of every reserve back to the battery, and makes the fresh energy stale.
+fn Ledger.end_period(edit self) {
+  @battery += @totals.stale
+  @totals = Totals { ..@totals, stale: @totals.fresh, fresh: 0 }
+  @left_in_period = @drain_period
+  @clock = FlowClock {
+    reading: @clock.reading,
+    period: @clock.period + 1,
+    at_period_start: @clock.reading,
+    at_previous_start: @clock.at_period_start,
+  }
+}
+
+// Accounts for a change to one settled reserve.
+fn Totals.swap(edit self, before: Reserve, after: Reserve) {
+  @rate += after.rate - before.rate
+  @fresh += after.fresh - before.fresh
+  @stale += after.stale - before.stale
 }

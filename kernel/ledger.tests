@@ -5,7 +5,7 @@ fn Ledger.add_fed(edit self, rate: Power) -> Size {
 }
 
 test "a reserve fills at its rate, from when the rate was set" {
-  var ledger = Ledger.new(1000)
+  var ledger = Ledger.new(1000, 1000)
   ledger.pass(5)
   id = ledger.add_fed(3)
   ledger.pass(10)
@@ -16,7 +16,7 @@ test "a reserve fills at its rate, from when the rate was set" {
 }
 
 test "all taps pause together when the battery can't feed them all" {
-  var ledger = Ledger.new(25)
+  var ledger = Ledger.new(25, 1000)
   slow = ledger.add_fed(1)
   fast = ledger.add_fed(9)
   ledger.pass(50)
@@ -28,9 +28,41 @@ test "all taps pause together when the battery can't feed them all" {
 }
 
 test "passing time doesn't touch a reserve" {
-  var ledger = Ledger.new(1000)
+  var ledger = Ledger.new(1000, 1000)
   _ = ledger.add_fed(3)
   before = copy ledger.reserves
   ledger.pass(100)
   expect ledger.reserves == before
+}
+
+test "unused energy drains back at the end of the period after it arrived" {
+  var ledger = Ledger.new(1000, 10)
+  id = ledger.add_fed(2)
+  ledger.pass(10)
+  ledger.set_rate(id, 0)
+  ledger.pass(9)
+  expect ledger.level(id) == 20 and ledger.battery == 980
+  ledger.pass(1)
+  expect ledger.level(id) == 0 and ledger.battery == 1000
+}
+
+test "the oldest energy is used first" {
+  var ledger = Ledger.new(1000, 10)
+  id = ledger.add_fed(2)
+  ledger.pass(10)
+  ledger.pass(5)
+  ledger.withdraw(id, 15)
+  ledger.pass(5)
+  expect ledger.level(id) == 20 and ledger.battery == 965
+}
+
+test "a reserve that's left alone holds the same as one that's settled all the time" {
+  var ledger = Ledger.new(each(0, 7, 30, 50, 1000), 4)
+  left_alone = ledger.add_fed(3)
+  watched = ledger.add_fed(3)
+  for _ in 0..30 {
+    ledger.pass(1)
+    ledger.withdraw(watched, 0)
+    expect ledger.level(left_alone) == ledger.level(watched) and ledger.level(watched) < 2 * 4 * 3
+  }
 }

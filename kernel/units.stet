@@ -8,3 +8,5 @@ pub type Energy = Int where it >= 0
 pub type Power = Int where it >= 0
 
 pub type Millis = Int where it >= 0
+
+pub type Period = Int where it >= 1

@@ -1,0 +1,53 @@
+// One reserve's energy, and how to bring it up to date in constant time, however long it was idle.
+import ./units { Energy, Millis, Power }
+
+// Says how long the taps have run. They all run and pause together, so one clock serves every
+// reserve. It falls behind the real time while the battery can't feed them.
+pub data FlowClock {
+  reading: Millis = 0,
+  period: Int = 0,  // The number of drain periods that have ended.
+  at_period_start: Millis = 0,
+  at_previous_start: Millis = 0,
+} where at_previous_start <= at_period_start <= reading
+
+// The amounts are as of the last settling, when the flow clock showed `mark` and `period`.
+pub data Reserve {
+  rate: Power = 0,    // What flows in, less what flows out.
+  fresh: Energy = 0,  // This arrived in the current period.
+  stale: Energy = 0,  // This arrived in the period before, and expires when the current one ends.
+  mark: Millis,
+  period: Int,
+}
+
+pub fn Reserve.empty(clock: FlowClock) -> Reserve {
+  Reserve { mark: clock.reading, period: clock.period }
+}
+
+pub fn Reserve.fresh_at(self, clock: FlowClock) -> Int {
+  if @period == clock.period { return @fresh + @rate * (clock.reading - @mark) }
+  @rate * (clock.reading - clock.at_period_start)
+}
+
+pub fn Reserve.stale_at(self, clock: FlowClock) -> Int {
+  if @period == clock.period { return @stale }
+  if @period == clock.period - 1 { return @fresh + @rate * (clock.at_period_start - @mark) }
+  @rate * (clock.at_period_start - clock.at_previous_start)
+}
+
+pub fn Reserve.level_at(self, clock: FlowClock) -> Int { @fresh_at(clock) + @stale_at(clock) }
+
+pub fn Reserve.settled(self, clock: FlowClock) -> Reserve {
+  Reserve {
+    ..self,
+    fresh: @fresh_at(clock),
+    stale: @stale_at(clock),
+    mark: clock.reading,
+    period: clock.period,
+  }
+}
+
+// Takes an amount out of a settled reserve, using its oldest energy first.
+pub fn Reserve.less(self, amount: Energy) -> Reserve {
+  from_stale = min(amount, @stale)
+  Reserve { ..self, stale: @stale - from_stale, fresh: @fresh - (amount - from_stale) }
+}
