@@ -5,8 +5,13 @@
 import ./reserve { FlowClock, Reserve }
 import ./units { Energy, Millis, Period, Power }
 
-// Sums over all the reserves, which are always up to date.
-type Totals { rate: Power = 0, fresh: Energy = 0, stale: Energy = 0 }
+// Sums over the reserves, which are always up to date.
+type Totals {
+  rate: Power = 0,
+  idle_rate: Power = 0,
+  idle_fresh: Energy = 0,
+  idle_stale: Energy = 0,
+}
 
 pub type Ledger {
   pub readonly battery: Energy,
@@ -40,14 +45,35 @@ pub fn Ledger.flowed(self) -> Millis { @clock.reading }
 
 pub fn Ledger.set_rate(edit self, id: Size, rate: Power) {
   before = @reserves[id].settled(@clock)
-  @reserves[id] = Reserve { ..before, rate }
-  @totals.swap(before, @reserves[id])
+  @replace(id, before, Reserve { ..before, rate })
 }
 
+// Has a reserve keep its expired energy for a job, until the next withdrawal.
+pub fn Ledger.start_saving(edit self, id: Size) {
+  before = @reserves[id].settled(@clock)
+  @replace(id, before, Reserve { ..before, mode: :saving })
+}
+
+pub fn Ledger.stop_saving(edit self, id: Size) {
+  before = @reserves[id].settled(@clock)
+  @battery += before.expired
+  @replace(id, before, Reserve { ..before, mode: :idle, expired: 0 })
+}
+
+// Takes energy out of a reserve. Any expired energy that this doesn't use goes back to the battery,
+// or else a reserve could hoard just by staying busy.
 pub fn Ledger.withdraw(edit self, id: Size, amount: Energy) {
   before = @reserves[id].settled(@clock)
-  @reserves[id] = before.less(amount)
-  @totals.swap(before, @reserves[id])
+  after = before.less(amount)
+  @battery += after.expired
+  @replace(id, before, Reserve { ..after, expired: 0 })
+}
+
+// Both versions of the reserve have to be settled.
+fn Ledger.replace(edit self, id: Size, before: Reserve, after: Reserve) {
+  @totals.remove(before)
+  @totals.add(after)
+  @reserves[id] = after
 }
 
 // Lets time pass, to the end of the current drain period at most. The taps run for as many of those
@@ -57,16 +83,17 @@ pub fn Ledger.pass(edit self, time: Millis) {
 
   running = if @totals.rate == 0 { time } else { min(time, @battery / @totals.rate) }
   @battery -= @totals.rate * running
-  @totals.fresh += @totals.rate * running
+  @totals.idle_fresh += @totals.idle_rate * running
   @clock.reading += running
   @now += time
   if time == @left_in_period { @end_period() } else { @left_in_period -= time }
 }
 
-// Drains the stale energy of every reserve back to the battery, and makes the fresh energy stale.
+// Drains the stale energy of every idle reserve back to the battery, and makes the fresh energy
+// stale.
 fn Ledger.end_period(edit self) {
-  @battery += @totals.stale
-  @totals = Totals { ..@totals, stale: @totals.fresh, fresh: 0 }
+  @battery += @totals.idle_stale
+  @totals = Totals { ..@totals, idle_stale: @totals.idle_fresh, idle_fresh: 0 }
   @left_in_period = @drain_period
   @clock = FlowClock {
     reading: @clock.reading,
@@ -76,9 +103,15 @@ fn Ledger.end_period(edit self) {
   }
 }
 
-// Accounts for a change to one settled reserve.
-fn Totals.swap(edit self, before: Reserve, after: Reserve) {
-  @rate += after.rate - before.rate
-  @fresh += after.fresh - before.fresh
-  @stale += after.stale - before.stale
+fn Totals.add(edit self, reserve: Reserve) { @count(reserve, 1) }
+
+fn Totals.remove(edit self, reserve: Reserve) { @count(reserve, -1) }
+
+inline fn Totals.count(edit self, reserve: Reserve, sign: Int) {
+  @rate += sign * reserve.rate
+  if reserve.mode is :idle {
+    @idle_rate += sign * reserve.rate
+    @idle_fresh += sign * reserve.fresh
+    @idle_stale += sign * reserve.stale
+  }
 }

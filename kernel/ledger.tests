@@ -66,3 +66,30 @@ test "a reserve that's left alone holds the same as one that's settled all the t
     expect ledger.level(left_alone) == ledger.level(watched) and ledger.level(watched) < 2 * 4 * 3
   }
 }
+
+// Its one reserve has 60 that has expired, and 20 that's stale.
+fn ledger_with_savings() -> Ledger {
+  var ledger = Ledger.new(1000, 10)
+  ledger.start_saving(ledger.add_fed(2))
+  for _ in 0..4 { ledger.pass(10) }
+  ledger
+}
+
+test "a reserve that's saving keeps its expired energy until it stops" {
+  var ledger = ledger_with_savings()
+  expect ledger.level(0) == 80 and ledger.battery == 920
+  ledger.stop_saving(0)
+  expect ledger.level(0) == 20 and ledger.battery == 980
+
+  // What's left is as old as it was, so it expires on time.
+  ledger.set_rate(0, 0)
+  ledger.pass(10)
+  expect ledger.level(0) == 0 and ledger.battery == 1000
+}
+
+test "a withdrawal uses expired energy first, and returns what it doesn't use" {
+  (amount, level, battery) = each((1, 20, 979), (60, 20, 920), (75, 5, 920))
+  var ledger = ledger_with_savings()
+  ledger.withdraw(0, amount)
+  expect ledger.level(0) == level and ledger.battery == battery
+}

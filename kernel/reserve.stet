@@ -10,11 +10,17 @@ pub data FlowClock {
   at_previous_start: Millis = 0,
 } where at_previous_start <= at_period_start <= reading
 
+// An idle reserve's expired energy drains back. One that's saving up for a job keeps it for that
+// job.
+pub type Mode = idle | saving
+
 // The amounts are as of the last settling, when the flow clock showed `mark` and `period`.
 pub data Reserve {
-  rate: Power = 0,    // What flows in, less what flows out.
-  fresh: Energy = 0,  // This arrived in the current period.
-  stale: Energy = 0,  // This arrived in the period before, and expires when the current one ends.
+  mode: Mode = :idle,
+  rate: Power = 0,      // What flows in, less what flows out.
+  fresh: Energy = 0,    // This arrived in the current period.
+  stale: Energy = 0,    // This arrived in the period before, and expires when the current one ends.
+  expired: Energy = 0,  // This is older still, and was kept for a job.
   mark: Millis,
   period: Int,
 }
@@ -34,20 +40,22 @@ pub fn Reserve.stale_at(self, clock: FlowClock) -> Int {
   @rate * (clock.at_period_start - clock.at_previous_start)
 }
 
-pub fn Reserve.level_at(self, clock: FlowClock) -> Int { @fresh_at(clock) + @stale_at(clock) }
+pub fn Reserve.level_at(self, clock: FlowClock) -> Int {
+  if @mode is :idle { return @fresh_at(clock) + @stale_at(clock) }
+  @fresh + @stale + @expired + @rate * (clock.reading - @mark)
+}
 
 pub fn Reserve.settled(self, clock: FlowClock) -> Reserve {
-  Reserve {
-    ..self,
-    fresh: @fresh_at(clock),
-    stale: @stale_at(clock),
-    mark: clock.reading,
-    period: clock.period,
-  }
+  fresh = @fresh_at(clock)
+  stale = @stale_at(clock)
+  expired = @level_at(clock) - fresh - stale
+  Reserve { ..self, fresh, stale, expired, mark: clock.reading, period: clock.period }
 }
 
 // Takes an amount out of a settled reserve, using its oldest energy first.
 pub fn Reserve.less(self, amount: Energy) -> Reserve {
-  from_stale = min(amount, @stale)
-  Reserve { ..self, stale: @stale - from_stale, fresh: @fresh - (amount - from_stale) }
+  left = @fresh + @stale + @expired - amount
+  fresh = min(@fresh, left)
+  stale = min(@stale, left - fresh)
+  Reserve { ..self, fresh, stale, expired: left - fresh - stale }
 }
