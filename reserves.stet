@@ -1,17 +1,24 @@
 // A kernel that treats a simulated handheld's energy as a scheduled resource.
 //
-// The battery feeds reserves through taps. Energy is in nanojoules, power in microwatts and time in
-// milliseconds, so a power times a time is an energy.
+// The battery feeds reserves through taps, and a task runs only while its reserve can pay. Energy
+// is in nanojoules, power in microwatts and time in milliseconds, so a power times a time is an
+// energy.
 
 pub module
 
 import ./kernel/accounts { Accounts }
+import ./kernel/scheduler { Scheduler }
 import ./kernel/units
 
 pub type Energy = units.Energy
 pub type Power = units.Power
 pub type Millis = units.Millis
 pub type Period = units.Period
+pub type TaskId = scheduler.TaskId
+pub type Job = scheduler.Job
+pub type Compute = scheduler.Compute
+pub type Event = scheduler.Event
+pub type Busy = scheduler.Busy
 
 pub const millijoule = 1_000_000
 pub const joule = 1000 * millijoule
@@ -52,14 +59,15 @@ RateError is Shown {
 
 type Tap { from: Source, to: ReserveId, rate: Power }
 
-pub type Kernel { accounts: Accounts, taps: List<Tap> = [] }
+pub type Kernel { scheduler: Scheduler, taps: List<Tap> = [] }
 
 pub fn Kernel.new(handheld: Handheld) -> Kernel {
-  Kernel { accounts: Accounts.new(handheld.charge, handheld.emergency, handheld.drain_period) }
+  accounts = Accounts.new(handheld.charge, handheld.emergency, handheld.drain_period)
+  Kernel { scheduler: Scheduler.new(accounts) }
 }
 
 // Adds an empty reserve.
-pub fn Kernel.add_reserve(edit self) -> ReserveId { ReserveId { index: @accounts.add_reserve() } }
+pub fn Kernel.add_reserve(edit self) -> ReserveId { ReserveId { index: @scheduler.add_reserve() } }
 
 // Adds a tap, which starts to run at once. A failure changes nothing.
 pub fn Kernel.add_tap(edit self, from: Source, to: ReserveId, rate: Power) -> TapId
@@ -81,7 +89,9 @@ pub fn Kernel.set_rate(edit self, id: TapId, rate: Power) fails RateError {
 fn Kernel.move_power(edit self, from: Source, to: ReserveId, change: Int) fails RateError {
   if change < -@net_rate(to) { fail :overdrawn(to) }
   match from {
-    :battery => if change > Int.max_value() - @accounts.ledger.total_rate() { fail :too_fast }
+    :battery => if change > Int.max_value() - @scheduler.accounts.ledger.total_rate() {
+      fail :too_fast
+    }
     :reserve(source) => if change > @net_rate(source) { fail :overdrawn(source) }
   }
 
@@ -92,26 +102,50 @@ fn Kernel.move_power(edit self, from: Source, to: ReserveId, change: Int) fails 
 }
 
 fn Kernel.add_power(edit self, id: ReserveId, change: Int) {
-  @accounts.set_rate(id.index, @net_rate(id) + change)
+  @scheduler.set_rate(id.index, @net_rate(id) + change)
 }
 
-// Lets time pass until the deadline.
-pub fn Kernel.run_until(edit self, deadline: Millis) {
-  while @now() < deadline {
-    @accounts.pass(min(deadline - @now(), @accounts.ledger.left_in_period))
-  }
+// Adds a task that draws on a reserve. Tasks that share a reserve take turns, and while the one
+// whose turn it is has to wait, so do the others.
+pub fn Kernel.add_task(edit self, id: ReserveId) -> TaskId {
+  @scheduler.add_task(:reserve(id.index))
+}
+
+// Adds a task that draws on the emergency reserve. No other kind of task can.
+pub fn Kernel.add_emergency_task(edit self) -> TaskId { @scheduler.add_task(:emergency) }
+
+// Gives a task a job. It only starts once its reserve can pay, and pauses whenever it can't.
+pub fn Kernel.submit(edit self, task: TaskId, job: Job) fails Busy { @scheduler.submit(task, job) }
+
+// Lets time pass until something happens, so that the caller can react at that moment. Returns none
+// once it has reached the deadline and there's nothing more to report.
+pub fn Kernel.next_event(edit self, deadline: Millis) -> Event? { @scheduler.next_event(deadline) }
+
+// Lets time pass until the deadline, and returns all that happened.
+pub fn Kernel.run_until(edit self, deadline: Millis) -> ignorable List<Event> {
+  var events = List<Event>()
+  while @next_event(deadline) is some(event) { events.push(event) }
+  events
 }
 
 // The time since the kernel was made.
-pub fn Kernel.now(self) -> Millis { @accounts.ledger.now }
+pub fn Kernel.now(self) -> Millis { @scheduler.accounts.ledger.now }
 
 // The energy that's in no reserve yet, or has drained back.
-pub fn Kernel.battery(self) -> Energy { @accounts.ledger.battery }
+pub fn Kernel.battery(self) -> Energy { @scheduler.accounts.ledger.battery }
 
 // What's left in the emergency reserve.
-pub fn Kernel.emergency(self) -> Energy { @accounts.emergency }
+pub fn Kernel.emergency(self) -> Energy { @scheduler.accounts.emergency }
 
-pub fn Kernel.level(self, id: ReserveId) -> Energy { @accounts.ledger.level(id.index) }
+pub fn Kernel.level(self, id: ReserveId) -> Energy { @scheduler.accounts.ledger.level(id.index) }
 
 // The rates of the taps into a reserve, less the rates of those out of it.
-pub fn Kernel.net_rate(self, id: ReserveId) -> Power { @accounts.ledger.rate(id.index) }
+pub fn Kernel.net_rate(self, id: ReserveId) -> Power { @scheduler.accounts.ledger.rate(id.index) }
+
+// The energy that all the tasks have spent.
+pub fn Kernel.spent(self) -> Energy { @scheduler.accounts.spent }
+
+pub fn Kernel.spent_by(self, task: TaskId) -> Energy { @scheduler.accounts.bills[task.index].spent }
+
+// What's left of a task's job, or none if it has no job.
+pub fn Kernel.job(self, task: TaskId) -> Job? { @scheduler.job(task) }

@@ -43,6 +43,9 @@ pub fn Ledger.total_rate(self) -> Power { @totals.rate }
 // How long the taps have run.
 pub fn Ledger.flowed(self) -> Millis { @clock.reading }
 
+// Whether the battery can feed the taps for this long, if nothing drains back to it.
+pub fn Ledger.can_flow_for(self, time: Millis) -> Bool { i128(@totals.rate) * time <= @battery }
+
 pub fn Ledger.set_rate(edit self, id: Size, rate: Power) {
   before = @reserves[id].settled(@clock)
   @replace(id, before, Reserve { ..before, rate })
@@ -81,7 +84,7 @@ fn Ledger.replace(edit self, id: Size, before: Reserve, after: Reserve) {
 pub fn Ledger.pass(edit self, time: Millis) {
   require time <= @left_in_period
 
-  running = if @totals.rate == 0 { time } else { min(time, @battery / @totals.rate) }
+  running = if @can_flow_for(time) { time } else { @battery / @totals.rate }
   @battery -= @totals.rate * running
   @totals.idle_fresh += @totals.idle_rate * running
   @clock.reading += running

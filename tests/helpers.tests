@@ -1,4 +1,4 @@
-import reserves { Energy, Handheld, Kernel, Period, Power, ReserveId }
+import reserves { Compute, Energy, Handheld, Job, Kernel, Millis, Period, Power, ReserveId, TaskId }
 
 // A kernel with 500 in its emergency reserve, and the given amount in its battery.
 pub fn small_kernel(battery: Energy = 10_000, drain_period: Period = 1000) -> Kernel {
@@ -10,3 +10,12 @@ pub fn fed_reserve(edit kernel: Kernel, rate: Power) -> ReserveId {
   _ = kernel.add_tap(:battery, id, rate)
   id
 }
+
+// Adds a task with a reserve of its own, and gives it a job.
+pub fn start(edit kernel: Kernel, rate: Power, job: Job) -> TaskId {
+  task = kernel.add_task(fed_reserve(edit kernel, rate))
+  kernel.submit(task, job)
+  task
+}
+
+pub fn compute(power: Power, time: Millis) -> Job { :compute(Compute { power, time }) }

@@ -1,0 +1,72 @@
+import reserves { Busy }
+import ./helpers { compute, fed_reserve, small_kernel, start }
+
+test "a task runs no faster than its tap pays for" {
+  var kernel = small_kernel()
+  task = start(edit kernel, 2, compute(20, 5))
+  expect kernel.next_event(30) is none and kernel.job(task) == compute(20, 3)
+  expect kernel.next_event(1000) == :finished(task) and kernel.now() == 51
+  expect kernel.spent_by(task) == 100 and kernel.job(task) is none
+}
+
+test "reserves that can pay take turns, however many tasks they have" {
+  var kernel = small_kernel()
+  shared = fed_reserve(edit kernel, 5)
+  tasks = [
+    kernel.add_task(shared),
+    kernel.add_task(shared),
+    kernel.add_task(fed_reserve(edit kernel, 5)),
+  ]
+  kernel.run_until(10)
+  for task in tasks { kernel.submit(task, compute(1, 100)) }
+  kernel.run_until(50)
+  expect tasks.map(task => kernel.spent_by(task)) == [10, 10, 20]
+}
+
+test "opening a tap wakes a task that was starved" {
+  var kernel = small_kernel()
+  id = kernel.add_reserve()
+  task = kernel.add_task(id)
+  kernel.submit(task, compute(10, 1))
+  expect kernel.next_event(100) is none
+  _ = kernel.add_tap(:battery, id, 1)
+  expect kernel.next_event(1000) == :finished(task) and kernel.now() == 111
+}
+
+test "a task can save up for longer than the drain allows an idle reserve" {
+  var kernel = small_kernel(drain_period: 10)
+  task = start(edit kernel, 1, compute(500, 1))
+  expect kernel.next_event(1000) == :finished(task) and kernel.now() == 501
+}
+
+test "a greedy task can empty the battery, but not the emergency reserve" {
+  var kernel = small_kernel()
+  greedy = start(edit kernel, 100, compute(100, 1_000_000))
+  kernel.run_until(10_000)
+  expect kernel.spent_by(greedy) == 10_000 and kernel.battery() == 0 and kernel.emergency() == 500
+
+  urgent = kernel.add_emergency_task()
+  kernel.submit(urgent, compute(7, 100))
+  kernel.run_until(20_000)
+  expect kernel.job(urgent) == compute(7, 29) and kernel.emergency() == 3
+}
+
+test "what drains from an idle reserve reaches a busy one after the battery has run dry" {
+  var kernel = small_kernel(1000, 100)
+  _ = fed_reserve(edit kernel, 9)
+  task = start(edit kernel, 1, compute(1, 900))
+  expect kernel.next_event(100_000) == :finished(task)
+}
+
+test "a task has one job at a time" {
+  var kernel = small_kernel()
+  task = start(edit kernel, 1, compute(1, 5))
+  expect kernel.submit(task, compute(2, 2)) fails Busy { .. }
+  expect kernel.job(task) == compute(1, 5)
+}
+
+test "a job that takes no time is finished at once, for nothing" {
+  var kernel = small_kernel()
+  task = start(edit kernel, 0, compute(9, 0))
+  expect kernel.run_until(0) == [:finished(task)] and kernel.spent() == 0
+}
