@@ -117,6 +117,9 @@ pub fn Kernel.add_emergency_task(edit self) -> TaskId { @scheduler.add_task(:eme
 // Gives a task a job. It only starts once its reserve can pay, and pauses whenever it can't.
 pub fn Kernel.submit(edit self, task: TaskId, job: Job) fails Busy { @scheduler.submit(task, job) }
 
+// Drops what's left of a task's job, and returns whether it had one.
+pub fn Kernel.cancel(edit self, task: TaskId) -> ignorable Bool { @scheduler.cancel(task) }
+
 // Lets time pass until something happens, so that the caller can react at that moment. Returns none
 // once it has reached the deadline and there's nothing more to report.
 pub fn Kernel.next_event(edit self, deadline: Millis) -> Event? { @scheduler.next_event(deadline) }

@@ -97,6 +97,25 @@ pub fn Scheduler.submit(edit self, task: TaskId, job: Job) fails Busy {
   }
 }
 
+pub fn Scheduler.cancel(edit self, task: TaskId) -> Bool {
+  if @jobs[task.index] is none { return false }
+  account = @accounts.bills[task.index].account
+  slot = slot_of(account)
+  was_first = @tasks.first(slot) == task.index
+  @jobs[task.index] = none
+  @tasks.remove(slot, task.index)
+  if not was_first { return true }
+
+  if @line.is_queued(slot) { @line.remove(0, slot) }
+  @alarms.clear(slot)
+
+  // What was kept for this job mustn't pass to the next, or canceling would be a way to hoard.
+  @accounts.stop_saving(account)
+  if @tasks.first(slot) is not none { @accounts.start_saving(account) }
+  @review(slot)
+  true
+}
+
 pub fn Scheduler.next_event(edit self, deadline: Millis) -> Event? {
   while @events.is_empty() and @accounts.ledger.now < deadline {
     if @line.first(0) is some(slot) { @run(slot) } else { @accounts.pass(@quiet_time(deadline)) }

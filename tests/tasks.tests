@@ -70,3 +70,26 @@ test "a job that takes no time is finished at once, for nothing" {
   task = start(edit kernel, 0, compute(9, 0))
   expect kernel.run_until(0) == [:finished(task)] and kernel.spent() == 0
 }
+
+test "canceling a job lets the next one run" {
+  var kernel = small_kernel()
+  id = fed_reserve(edit kernel, 1)
+  (costly, cheap) = (kernel.add_task(id), kernel.add_task(id))
+  kernel.submit(costly, compute(9999, 1))
+  kernel.submit(cheap, compute(1, 1))
+  expect kernel.next_event(100) is none
+  expect kernel.cancel(costly) and not kernel.cancel(costly)
+  expect kernel.run_until(101) == [:finished(cheap)]
+}
+
+test "a job that's never served is no way to hoard for another" {
+  var kernel = small_kernel(drain_period: 10)
+  id = fed_reserve(edit kernel, 1)
+  (decoy, hoarder) = (kernel.add_task(id), kernel.add_task(id))
+  kernel.submit(decoy, compute(9999, 1))
+  kernel.submit(hoarder, compute(500, 1))
+  kernel.run_until(1000)
+  expect kernel.level(id) == 1000
+  kernel.cancel(decoy)
+  expect kernel.level(id) == 10 and kernel.battery() == 9990
+}
