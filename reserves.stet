@@ -122,10 +122,10 @@ pub fn Kernel.cancel(edit self, task: TaskId) -> ignorable Bool { @scheduler.can
 
 // Lets time pass until something happens, so that the caller can react at that moment. Returns none
 // once it has reached the deadline and there's nothing more to report.
-pub fn Kernel.next_event(edit self, deadline: Millis) -> Event? { @scheduler.next_event(deadline) }
+pub fn Kernel.next_event(edit self, deadline: Int) -> Event? { @scheduler.next_event(deadline) }
 
 // Lets time pass until the deadline, and returns all that happened.
-pub fn Kernel.run_until(edit self, deadline: Millis) -> ignorable List<Event> {
+pub fn Kernel.run_until(edit self, deadline: Int) -> ignorable List<Event> {
   var events = List<Event>()
   while @next_event(deadline) is some(event) { events.push(event) }
   events

@@ -116,7 +116,7 @@ pub fn Scheduler.cancel(edit self, task: TaskId) -> Bool {
   true
 }
 
-pub fn Scheduler.next_event(edit self, deadline: Millis) -> Event? {
+pub fn Scheduler.next_event(edit self, deadline: Int) -> Event? {
   while @events.is_empty() and @accounts.ledger.now < deadline {
     if @line.first(0) is some(slot) { @run(slot) } else { @accounts.pass(@quiet_time(deadline)) }
     while @alarms.take_due(@accounts.ledger.flowed()) is some(slot) { @review(slot) }

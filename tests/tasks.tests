@@ -93,3 +93,9 @@ test "a job that's never served is no way to hoard for another" {
   kernel.cancel(decoy)
   expect kernel.level(id) == 10 and kernel.battery() == 9990
 }
+
+test "a deadline in the past lets no time pass" {
+  var kernel = small_kernel()
+  kernel.run_until(5)
+  expect kernel.next_event(each(-1, 0, 4)) is none and kernel.now() == 5
+}

@@ -1,0 +1,137 @@
+// Gives the kernel and the plain model the same calls, and compares all that a caller can see.
+import random { Rng }
+import reserves { Event, Handheld, Job, Kernel, ReserveId, Source, TapId, TaskId }
+import ./helpers { compute }
+import ./model { Model }
+
+// The model numbers its reserves from 1, so `reserves[i]` is its reserve i + 1.
+type Pair {
+  kernel: Kernel,
+  model: Model,
+  handheld: Handheld,
+  reserves: List<ReserveId> = [],
+  taps: List<TapId> = [],
+  tasks: List<TaskId> = [],
+}
+
+// The numbers are small, so that batteries run dry, periods end and alarms tie all the time.
+fn random_pair(edit rng: Rng) -> Pair {
+  battery = rng.below([50, 1000, 100_000][rng.below(3)])
+  emergency = rng.below(300)
+  drain_period = 1 + rng.below([3, 40][rng.below(2)])
+  handheld = Handheld { charge: battery + emergency, emergency, drain_period }
+  Pair {
+    kernel: Kernel.new(handheld),
+    model: Model { battery, drain_period, reserves: [model.emergency_reserve(emergency)] },
+    handheld,
+  }
+}
+
+fn Pair.add_reserve(edit self) {
+  @reserves.push(@kernel.add_reserve())
+  @model.reserves.push(model.Reserve {})
+}
+
+// Reserve 0 stands for the emergency reserve.
+fn Pair.add_task(edit self, reserve: Int) {
+  @tasks.push(
+    if reserve == 0 {
+      @kernel.add_emergency_task()
+    } else {
+      @kernel.add_task(@reserves[reserve - 1])
+    }
+  )
+  @model.tasks.push(model.Task { reserve })
+}
+
+fn Pair.add_tap(edit self, tap: model.Tap) {
+  from: Source = if tap.from is some(id) { :reserve(@reserves[id - 1]) } else { :battery }
+  added = some(@kernel.add_tap(from, @reserves[tap.to - 1], tap.rate)) catch _ { none }
+  expect (added is not none) == @model.set_taps(@model.taps + [tap])
+  if added is some(id) { @taps.push(id) }
+}
+
+fn Pair.set_rate(edit self, tap: Int, rate: Int) {
+  var taps = copy @model.taps, is_set = true
+  taps[tap].rate = rate
+  @kernel.set_rate(@taps[tap], rate) catch _ { is_set = false }
+  expect is_set == @model.set_taps(taps)
+}
+
+fn Pair.submit(edit self, task: Int, job: model.Job) {
+  var is_accepted = true
+  @kernel.submit(@tasks[task], real_job(job)) catch _ { is_accepted = false }
+  expect is_accepted == @model.submit(task, job)
+}
+
+// Returns whether there was an event.
+fn Pair.next_event(edit self, deadline: Int) -> Bool {
+  expected = @model.next_event(deadline)
+  expect @kernel.next_event(deadline) == expected.map(event => @real_event(event))
+  expected is not none
+}
+
+fn Pair.real_event(self, event: model.Event) -> Event {
+  match event {
+    :finished(task) => :finished(@tasks[task])
+  }
+}
+
+fn real_job(job: model.Job) -> Job {
+  match job {
+    :compute(power, time) => compute(power, time)
+  }
+}
+
+fn Pair.expect_same(self) {
+  expect @kernel.now() == @model.now and @kernel.battery() == @model.battery
+  expect @kernel.emergency() == @model.level(0)
+  for i, id in @reserves { expect @kernel.level(id) == @model.level(i + 1) }
+  for i, task in @tasks {
+    expect @kernel.spent_by(task) == @model.tasks[i].spent
+    expect @kernel.job(task) == @model.tasks[i].job.map(job => real_job(job))
+  }
+
+  held = @kernel.battery() + @kernel.emergency() + @reserves.sum(id => @kernel.level(id))
+  expect @kernel.spent() + held == @handheld.charge
+}
+
+fn random_job(edit rng: Rng) -> model.Job {
+  :compute(rng.below([4, 60][rng.below(2)]), rng.below([4, 50][rng.below(2)]))
+}
+
+fn Pair.take_random_step(edit self, edit rng: Rng) {
+  reserve = 1 + rng.below(@reserves.size)
+  task = rng.below(@tasks.size)
+  match rng.below(20) {
+    0 => if @reserves.size < 6 { @add_reserve() }
+    1 => @add_task(rng.below(@reserves.size + 1))
+    2 => if @taps.size < 8 {
+      from = if rng.below(2) == 0 { none } else { some(1 + rng.below(@reserves.size)) }
+      @add_tap(model.Tap { from, to: reserve, rate: rng.below(5) })
+    }
+    3 | 4 => @set_rate(rng.below(@taps.size), rng.below(6))
+    5..=10 => @submit(task, random_job(edit rng))
+    11 | 12 => expect @kernel.cancel(@tasks[task]) == @model.cancel(task)
+    13..=18 => _ = @next_event(@model.now + rng.below(20) - 2)
+    else => {
+      deadline = @model.now + rng.below(200)
+      while @next_event(deadline) { @expect_same() }
+    }
+  }
+}
+
+test "the kernel does just what the plain model does" (seed: u32) {
+  var rng = random.new(seed)
+  var pair = random_pair(edit rng)
+  for reserve in 1..=1 + rng.below(4) {
+    pair.add_reserve()
+    pair.add_tap(model.Tap { from: none, to: reserve, rate: rng.below(5) })
+    pair.add_task(reserve)
+  }
+
+  for _ in 0..200 {
+    pair.take_random_step(edit rng)
+    pair.expect_same()
+  }
+}

@@ -1,0 +1,149 @@
+// A plain, slow kernel to compare the real one with. It visits every tap and reserve in every
+// millisecond, and shares no code with the real one. Reserve 0 is the emergency reserve.
+
+// Some energy, and the drain period in which it arrived.
+data Lot { period: Int, amount: Int }
+
+// The oldest lot comes first, and so does the task whose turn it is.
+pub data Reserve { lots: List<Lot> = [], queue: List<Int> = [] }
+
+// A tap that's from none is from the battery.
+pub data Tap { from: Int?, to: Int, rate: Int }
+
+pub type Job = compute(Int, Int)
+pub data Task { reserve: Int, job: Job? = none, spent: Int = 0 }
+pub type Event = finished(Int)
+
+pub data Model {
+  battery: Int,
+  drain_period: Int,
+  now: Int = 0,
+  reserves: List<Reserve>,
+  taps: List<Tap> = [],
+  tasks: List<Task> = [],
+  line: List<Int> = [],
+  events: List<Event> = [],
+}
+
+pub fn emergency_reserve(amount: Int) -> Reserve { Reserve { lots: [Lot { period: 0, amount }] } }
+
+pub fn Model.level(self, id: Int) -> Int { @reserves[id].lots.sum(lot => lot.amount) }
+
+fn net_rate(taps: [Tap], id: Int) -> Int {
+  inflow = taps.sum(tap => if tap.to == id { tap.rate } else { 0 })
+  inflow - taps.sum(tap => if tap.from == id { tap.rate } else { 0 })
+}
+
+// Replaces all the taps, and returns true, if the new ones are allowed.
+pub fn Model.set_taps(edit self, taps: [Tap]) -> Bool {
+  if taps.any(tap => tap.from == tap.to) { return false }
+  for id in 0..@reserves.size {
+    if net_rate(taps, id) < 0 { return false }
+  }
+
+  @taps = copy taps
+  true
+}
+
+pub fn Model.submit(edit self, task: Int, job: Job) -> Bool {
+  if @tasks[task].job is not none { return false }
+  id = @tasks[task].reserve
+  if job is :compute(_, 0) {
+    @events.push(:finished(task))
+  } else {
+    @tasks[task].job = job
+    @reserves[id].queue.push(task)
+    @consider(id)
+  }
+
+  true
+}
+
+pub fn Model.cancel(edit self, task: Int) -> Bool {
+  if @tasks[task].job is none { return false }
+  id = @tasks[task].reserve
+  if @reserves[id].queue[0] == task {
+    @line.retain(other => other != id)
+    @drain(id)
+  }
+
+  @drop_job(task)
+  @consider(id)
+  true
+}
+
+pub fn Model.next_event(edit self, deadline: Int) -> Event? {
+  loop {
+    if not @events.is_empty() { return @events.remove(0) }
+    if @now >= deadline { return none }
+    @tick()
+  }
+}
+
+fn Model.tick(edit self) {
+  running = if @line.is_empty() { none } else { some(@reserves[@line.remove(0)].queue[0]) }
+  if running is some(task) and @tasks[task].job is some(:compute(power, _)) { @pay(task, power) }
+  @flow()
+  @now += 1
+
+  if running is some(task) and @tasks[task].job is some(:compute(power, time)) {
+    id = @tasks[task].reserve
+    @drop_job(task)
+    if time == 1 {
+      @events.push(:finished(task))
+    } else {
+      @tasks[task].job = :compute(power, time - 1)
+      @reserves[id].queue.push(task)
+    }
+
+    @consider(id)
+  }
+
+  for id in 0..@reserves.size { @consider(id) }
+}
+
+fn Model.flow(edit self) {
+  demand = @taps.sum(tap => if tap.from is none { tap.rate } else { 0 })
+  if demand > @battery { return }
+  @battery -= demand
+  period = @now / @drain_period
+  for id in 1..@reserves.size {
+    amount = net_rate(@taps, id)
+    edit lots = @reserves[id].lots
+    if lots.last()?.period != period { lots.push(Lot { period, amount: 0 }) }
+    lots[lots.size - 1].amount += amount
+  }
+}
+
+// Drains a reserve that has no job, or puts one in line if it can pay for its job.
+fn Model.consider(edit self, id: Int) {
+  task = @reserves[id].queue.first() else return @drain(id)
+  if @tasks[task].job is some(:compute(power, _)) and @level(id) >= power { @line.push_unique(id) }
+}
+
+fn Model.pay(edit self, task: Int, amount: Int) {
+  id = @tasks[task].reserve
+  var owed = amount
+  for edit lot in @reserves[id].lots {
+    part = min(owed, lot.amount)
+    lot.amount -= part
+    owed -= part
+  }
+
+  expect owed == 0
+  @tasks[task].spent += amount
+  @drain(id)
+}
+
+fn Model.drain(edit self, id: Int) {
+  if id == 0 { return }
+  while @reserves[id].lots.first() is some(lot) and lot.period + 2 <= @now / @drain_period {
+    @battery += @reserves[id].lots.remove(0).amount
+  }
+}
+
+fn Model.drop_job(edit self, task: Int) {
+  id = @tasks[task].reserve
+  @tasks[task].job = none
+  @reserves[id].queue.retain(other => other != task)
+}
