@@ -11,6 +11,8 @@ type Totals {
   idle_rate: Power = 0,
   idle_fresh: Energy = 0,
   idle_stale: Energy = 0,
+  pool_rate: Power = 0,
+  pool: Energy = 0,
 }
 
 pub type Ledger {
@@ -40,6 +42,13 @@ pub fn Ledger.rate(self, id: Size) -> Power { @reserves[id].rate }
 
 pub fn Ledger.total_rate(self) -> Power { @totals.rate }
 
+// What the pooled reserves offer toward the radio's startup, and how fast that grows.
+pub fn Ledger.pool(self) -> Energy { @totals.pool }
+
+pub fn Ledger.pool_rate(self) -> Power { @totals.pool_rate }
+
+pub fn Ledger.is_pooled(self, id: Size) -> Bool { @reserves[id].mode is :pooled(_) }
+
 // How long the taps have run.
 pub fn Ledger.flowed(self) -> Millis { @clock.reading }
 
@@ -53,19 +62,43 @@ pub fn Ledger.set_rate(edit self, id: Size, rate: Power) {
 
 // Has a reserve keep its expired energy for a job, until the next withdrawal.
 pub fn Ledger.start_saving(edit self, id: Size) {
+  require not @is_pooled(id)
+
   before = @reserves[id].settled(@clock)
   @replace(id, before, Reserve { ..before, mode: :saving })
 }
 
 pub fn Ledger.stop_saving(edit self, id: Size) {
+  require not @is_pooled(id)
+
   before = @reserves[id].settled(@clock)
   @battery += before.expired
   @replace(id, before, Reserve { ..before, mode: :idle, expired: 0 })
 }
 
+// Offers the radio all that a reserve holds beyond `kept`, and all that flows into it from now on.
+// The energy stays in the reserve until it's withdrawn.
+pub fn Ledger.join_pool(edit self, id: Size, kept: Energy) {
+  require not @is_pooled(id), kept <= @level(id)
+
+  before = @reserves[id].settled(@clock)
+  @replace(id, before, Reserve { ..before, mode: :pooled(kept) })
+}
+
+// Takes back a reserve's offer, and returns how much it was. The reserve goes on saving.
+pub fn Ledger.leave_pool(edit self, id: Size) -> ignorable Energy {
+  require @is_pooled(id)
+
+  before = @reserves[id].settled(@clock)
+  @replace(id, before, Reserve { ..before, mode: :saving })
+  before.offer_at(@clock)
+}
+
 // Takes energy out of a reserve. Any expired energy that this doesn't use goes back to the battery,
 // or else a reserve could hoard just by staying busy.
 pub fn Ledger.withdraw(edit self, id: Size, amount: Energy) {
+  require not @is_pooled(id)
+
   before = @reserves[id].settled(@clock)
   after = before.less(amount)
   @battery += after.expired
@@ -87,6 +120,7 @@ pub fn Ledger.pass(edit self, time: Millis) {
   running = if @can_flow_for(time) { time } else { @battery / @totals.rate }
   @battery -= @totals.rate * running
   @totals.idle_fresh += @totals.idle_rate * running
+  @totals.pool += @totals.pool_rate * running
   @clock.reading += running
   @now += time
   if time == @left_in_period { @end_period() } else { @left_in_period -= time }
@@ -112,9 +146,16 @@ fn Totals.remove(edit self, reserve: Reserve) { @count(reserve, -1) }
 
 inline fn Totals.count(edit self, reserve: Reserve, sign: Int) {
   @rate += sign * reserve.rate
-  if reserve.mode is :idle {
-    @idle_rate += sign * reserve.rate
-    @idle_fresh += sign * reserve.fresh
-    @idle_stale += sign * reserve.stale
+  match reserve.mode {
+    :idle => {
+      @idle_rate += sign * reserve.rate
+      @idle_fresh += sign * reserve.fresh
+      @idle_stale += sign * reserve.stale
+    }
+    :saving => {}
+    :pooled(kept) => {
+      @pool_rate += sign * reserve.rate
+      @pool += sign * (reserve.fresh + reserve.stale + reserve.expired - kept)
+    }
   }
 }

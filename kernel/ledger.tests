@@ -93,3 +93,13 @@ test "a withdrawal uses expired energy first, and returns what it doesn't use" {
   ledger.withdraw(0, amount)
   expect ledger.level(0) == level and ledger.battery == battery
 }
+
+test "the pool is what its reserves hold beyond what they keep" {
+  var ledger = ledger_with_savings()
+  other = ledger.add_fed(1)
+  ledger.join_pool(0, 30)
+  ledger.join_pool(other, 0)
+  for _ in 0..3 { ledger.pass(10) }
+  expect ledger.pool() == 50 + 60 + 30 and ledger.pool_rate() == 3
+  expect ledger.leave_pool(0) == 110 and ledger.pool() == 30 and ledger.level(0) == 140
+}

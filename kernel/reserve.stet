@@ -10,9 +10,13 @@ pub data FlowClock {
   at_previous_start: Millis = 0,
 } where at_previous_start <= at_period_start <= reading
 
-// An idle reserve's expired energy drains back. One that's saving up for a job keeps it for that
-// job.
-pub type Mode = idle | saving
+pub type Mode =
+  // Its expired energy drains back.
+  | idle
+  // It keeps its expired energy for a job.
+  | saving
+  // It's saving, and offers the radio all that it holds beyond this amount.
+  | pooled(Energy)
 
 // The amounts are as of the last settling, when the flow clock showed `mark` and `period`.
 pub data Reserve {
@@ -43,6 +47,11 @@ pub fn Reserve.stale_at(self, clock: FlowClock) -> Int {
 pub fn Reserve.level_at(self, clock: FlowClock) -> Int {
   if @mode is :idle { return @fresh_at(clock) + @stale_at(clock) }
   @fresh + @stale + @expired + @rate * (clock.reading - @mark)
+}
+
+// What it offers toward the radio's startup.
+pub fn Reserve.offer_at(self, clock: FlowClock) -> Int {
+  if @mode is :pooled(kept) { @level_at(clock) - kept } else { 0 }
 }
 
 pub fn Reserve.settled(self, clock: FlowClock) -> Reserve {

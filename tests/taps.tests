@@ -1,4 +1,3 @@
-import reserves
 import ./helpers { fed_reserve, small_kernel }
 
 test "taps can split, chain and join" {
