@@ -14,6 +14,7 @@ pub type Energy = units.Energy
 pub type Power = units.Power
 pub type Millis = units.Millis
 pub type Period = units.Period
+pub type Radio = accounts.Radio
 pub type TaskId = scheduler.TaskId
 pub type Job = scheduler.Job
 pub type Compute = scheduler.Compute
@@ -31,6 +32,7 @@ pub data Handheld {
   charge: Energy,
   // The part of the charge that only emergency tasks may use.
   emergency: Energy,
+  radio: Radio,
   // Energy that reaches a reserve in one period drains back at the end of the next, if it's unused.
   drain_period: Period = 10 * minute,
 } where emergency <= charge
@@ -62,8 +64,8 @@ type Tap { from: Source, to: ReserveId, rate: Power }
 pub type Kernel { scheduler: Scheduler, taps: List<Tap> = [] }
 
 pub fn Kernel.new(handheld: Handheld) -> Kernel {
-  accounts = Accounts.new(handheld.charge, handheld.emergency, handheld.drain_period)
-  Kernel { scheduler: Scheduler.new(accounts) }
+  Handheld { charge, emergency, radio, drain_period } = handheld
+  Kernel { scheduler: Scheduler.new(Accounts.new(charge, emergency, drain_period, radio)) }
 }
 
 // Adds an empty reserve.

@@ -10,17 +10,36 @@ pub type Account = emergency | reserve(Size)
 
 pub data Bill { account: Account, spent: Energy = 0 }
 
+pub data Radio {
+  startup_cost: Energy,
+  // How long it stays awake after it starts. The startup cost pays for all of that time.
+  awake_for: Millis,
+}
+
+// A task that has the cost of its message in hand, and waits for the radio to start.
+data Waiter { task: Size, cost: Energy }
+
 pub type Accounts {
   pub readonly ledger: Ledger,
   pub readonly emergency: Energy,
   pub readonly spent: Energy = 0,
   pub readonly bills: List<Bill> = [],  // There's one for each task.
+  pub readonly radio: Radio,
+  pub readonly radio_started_at: Millis? = none,
+  waiters: List<Waiter> = [],  // These are the ordinary ones.
+  seats: List<Size> = [],      // Where each task is in `waiters`, if it's there.
+  emergency_waiter: Waiter? = none,
 }
 
-pub fn Accounts.new(charge: Energy, set_aside: Energy, drain_period: Period) -> Accounts {
+pub fn Accounts.new(
+  charge: Energy,
+  set_aside: Energy,
+  drain_period: Period,
+  radio: Radio,
+) -> Accounts {
   require set_aside <= charge
 
-  Accounts { ledger: Ledger.new(charge - set_aside, drain_period), emergency: set_aside }
+  Accounts { ledger: Ledger.new(charge - set_aside, drain_period), emergency: set_aside, radio }
 }
 
 pub fn Accounts.add_reserve(edit self) -> Size { @ledger.add_reserve() }
@@ -28,6 +47,7 @@ pub fn Accounts.add_reserve(edit self) -> Size { @ledger.add_reserve() }
 // Tasks are numbered from 0, in the order that they were added.
 pub fn Accounts.add_task(edit self, account: Account) -> Size {
   @bills.push(Bill { account })
+  @seats.push(0)
   @bills.size - 1
 }
 
@@ -53,6 +73,8 @@ pub fn Accounts.pass(edit self, time: Millis) { @ledger.pass(time) }
 
 // Spends energy from a task's own account, which has to hold that much.
 pub fn Accounts.spend(edit self, task: Size, amount: Energy) {
+  require not @is_waiting(@bills[task].account)
+
   match @bills[task].account {
     :reserve(id) => @ledger.withdraw(id, amount)
     :emergency => @emergency -= amount
@@ -60,4 +82,82 @@ pub fn Accounts.spend(edit self, task: Size, amount: Energy) {
 
   @bills[task].spent += amount
   @spent += amount
+}
+
+pub fn Accounts.is_radio_awake(self) -> Bool {
+  @radio_started_at is some(start) and @ledger.now - start < @radio.awake_for
+}
+
+// Whether one of an account's tasks waits for the radio. Only one can at a time.
+pub fn Accounts.is_waiting(self, account: Account) -> Bool {
+  if account is :reserve(id) { @ledger.is_pooled(id) } else { @emergency_waiter is not none }
+}
+
+// Has a task offer the radio all that its account holds beyond the cost of its own message.
+pub fn Accounts.start_waiting(edit self, task: Size, cost: Energy) {
+  require not @is_waiting(@bills[task].account), cost <= @level(@bills[task].account)
+
+  if @bills[task].account is :reserve(id) {
+    @ledger.join_pool(id, cost)
+    @seats[task] = @waiters.size
+    @waiters.push(Waiter { task, cost })
+  } else {
+    @emergency_waiter = Waiter { task, cost }
+  }
+}
+
+pub fn Accounts.stop_waiting(edit self, task: Size) {
+  if @bills[task].account is :reserve(id) {
+    @ledger.leave_pool(id)
+    seat = @seats[task]
+    _ = @waiters.swap_remove(seat)
+    if @waiters.get(seat) is some(moved) { @seats[moved.task] = seat }
+  } else {
+    @emergency_waiter = none
+  }
+}
+
+// What the waiting tasks together offer toward the radio's startup.
+pub fn Accounts.pooled(self) -> Energy {
+  @ledger.pool() + if @emergency_waiter is some(waiter) { @emergency - waiter.cost } else { 0 }
+}
+
+pub fn Accounts.can_start_radio(self) -> Bool {
+  (not @waiters.is_empty() or @emergency_waiter is not none) and @pooled() >= @radio.startup_cost
+}
+
+// Starts the radio, and charges each waiting task for its message and its share of the startup.
+// Returns those tasks.
+//
+// Ordinary tasks share the startup in proportion to what they offer. The emergency reserve only
+// pays what they can't.
+pub fn Accounts.start_radio(edit self) -> List<Size> {
+  require @can_start_radio()
+
+  var senders = @waiters.map(waiter => waiter.task)
+  shortfall = max(@radio.startup_cost - @ledger.pool(), 0)
+  var owed = @radio.startup_cost - shortfall
+  while @waiters.pop() is some(waiter) {
+    :reserve(id) = @bills[waiter.task].account else panic("only ordinary tasks are in `waiters`")
+    pool = @ledger.pool()
+    share = share_of(owed, @ledger.leave_pool(id), pool)
+    @spend(waiter.task, waiter.cost + share)
+    owed -= share
+  }
+
+  if @emergency_waiter.take() is some(waiter) {
+    @spend(waiter.task, waiter.cost + shortfall)
+    senders.push(waiter.task)
+  }
+
+  @radio_started_at = @ledger.now
+  senders
+}
+
+// It rounds up, so the rest of the pool can always cover the rest of what's owed.
+fn share_of(owed: Energy, offer: Energy, pool: Energy) -> Energy {
+  require owed <= pool, offer <= pool
+
+  if pool == 0 { return 0 }
+  owed.mul_div(offer, pool, :ceiling) else panic("a share is no more than the whole")
 }

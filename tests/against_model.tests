@@ -1,6 +1,6 @@
 // Gives the kernel and the plain model the same calls, and compares all that a caller can see.
 import random { Rng }
-import reserves { Event, Handheld, Job, Kernel, ReserveId, Source, TapId, TaskId }
+import reserves { Event, Handheld, Job, Kernel, Radio, ReserveId, Source, TapId, TaskId }
 import ./helpers { compute }
 import ./model { Model }
 
@@ -19,7 +19,8 @@ fn random_pair(edit rng: Rng) -> Pair {
   battery = rng.below([50, 1000, 100_000][rng.below(3)])
   emergency = rng.below(300)
   drain_period = 1 + rng.below([3, 40][rng.below(2)])
-  handheld = Handheld { charge: battery + emergency, emergency, drain_period }
+  radio = Radio { startup_cost: rng.below([3, 200][rng.below(2)]), awake_for: rng.below(10) }
+  handheld = Handheld { charge: battery + emergency, emergency, radio, drain_period }
   Pair {
     kernel: Kernel.new(handheld),
     model: Model { battery, drain_period, reserves: [model.emergency_reserve(emergency)] },

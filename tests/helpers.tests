@@ -1,8 +1,11 @@
-import reserves { Compute, Energy, Handheld, Job, Kernel, Millis, Period, Power, ReserveId, TaskId }
+import reserves {
+  Compute, Energy, Handheld, Job, Kernel, Millis, Period, Power, Radio, ReserveId, TaskId,
+}
 
 // A kernel with 500 in its emergency reserve, and the given amount in its battery.
 pub fn small_kernel(battery: Energy = 10_000, drain_period: Period = 1000) -> Kernel {
-  Kernel.new(Handheld { charge: battery + 500, emergency: 500, drain_period })
+  radio = Radio { startup_cost: 300, awake_for: 20 }
+  Kernel.new(Handheld { charge: battery + 500, emergency: 500, radio, drain_period })
 }
 
 pub fn fed_reserve(edit kernel: Kernel, rate: Power) -> ReserveId {
