@@ -154,3 +154,8 @@ pub fn Kernel.spent_by(self, task: TaskId) -> Energy { @scheduler.accounts.bills
 
 // What's left of a task's job, or none if it has no job.
 pub fn Kernel.job(self, task: TaskId) -> Job? { @scheduler.job(task) }
+
+pub fn Kernel.is_radio_awake(self) -> Bool { @scheduler.accounts.is_radio_awake() }
+
+// What the tasks that wait for the radio offer toward its startup. It's still in their reserves.
+pub fn Kernel.pooled(self) -> Energy { @scheduler.accounts.pooled() }

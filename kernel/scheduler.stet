@@ -1,9 +1,9 @@
 // Decides which job is served next, and skips over the time in which nothing can happen.
 //
 // Each account has a queue of the tasks that have a job, and only the first of them can be served.
-// An account with a job is either in line for the processor or short of energy. If it's short, it
-// has an alarm for when it'll have enough. Alarms go by the flow clock, so they stay right when the
-// battery runs dry and the taps pause.
+// An account with a job is in line for the processor, waiting for the radio, or short of energy. If
+// it's short, it has an alarm for when it'll have enough. Alarms go by the flow clock, so they stay
+// right when the battery runs dry and the taps pause.
 import ./accounts { Account, Accounts }
 import ./alarms { Alarms }
 import ./queues { Queues }
@@ -14,12 +14,21 @@ pub type TaskId { pub readonly index: Size }
 
 TaskId is Equal
 
-pub type Event = finished(TaskId)
+pub type Event = finished(TaskId) | radio_started
 
 // Work for the processor, which draws `power` in each millisecond that it runs.
 pub data Compute { power: Power, time: Millis }
 
-pub type Job = compute(Compute)
+// A message is sent all at once, for the given energy, and only while the radio is awake.
+pub type Job = compute(Compute) | send(Energy)
+
+// The energy that a job needs before it can go any further.
+fn Job.price(self) -> Energy {
+  match self {
+    :compute(work) => work.power
+    :send(cost) => cost
+  }
+}
 
 // A task has one job at a time.
 pub data Busy { task: TaskId }
@@ -40,13 +49,6 @@ pub type Scheduler {
 // The number that stands for an account in the queues and alarms.
 fn slot_of(account: Account) -> Size {
   if account is :reserve(id) { id + 1 } else { 0 }
-}
-
-// The energy that a job needs before it can go any further.
-fn Job.price(self) -> Energy {
-  match self {
-    :compute(work) => work.power
-  }
 }
 
 pub fn Scheduler.new(take accounts: Accounts) -> Scheduler {
@@ -78,7 +80,7 @@ pub fn Scheduler.job(self, task: TaskId) -> Job? { @jobs[task.index] }
 pub fn Scheduler.set_rate(edit self, id: Size, rate: Power) {
   @accounts.set_rate(id, rate)
   slot = slot_of(:reserve(id))
-  if @line.is_queued(slot) { return }
+  if @line.is_queued(slot) or @accounts.is_waiting(:reserve(id)) { return }
   @alarms.clear(slot)
   @review(slot)
 }
@@ -107,6 +109,7 @@ pub fn Scheduler.cancel(edit self, task: TaskId) -> Bool {
   if not was_first { return true }
 
   if @line.is_queued(slot) { @line.remove(0, slot) }
+  if @accounts.is_waiting(account) { @accounts.stop_waiting(task.index) }
   @alarms.clear(slot)
 
   // What was kept for this job mustn't pass to the next, or canceling would be a way to hoard.
@@ -117,8 +120,17 @@ pub fn Scheduler.cancel(edit self, task: TaskId) -> Bool {
 }
 
 pub fn Scheduler.next_event(edit self, deadline: Int) -> Event? {
-  while @events.is_empty() and @accounts.ledger.now < deadline {
-    if @line.first(0) is some(slot) { @run(slot) } else { @accounts.pass(@quiet_time(deadline)) }
+  while @events.is_empty() {
+    if @accounts.can_start_radio() {
+      @start_radio()
+    } else if @accounts.ledger.now >= deadline {
+      return none
+    } else if @line.first(0) is some(slot) {
+      @run(slot)
+    } else {
+      @accounts.pass(@quiet_time(deadline))
+    }
+
     while @alarms.take_due(@accounts.ledger.flowed()) is some(slot) { @review(slot) }
   }
 
@@ -142,32 +154,53 @@ fn Scheduler.run(edit self, slot: Size) {
   @review(slot)
 }
 
-// Finds what a slot has to wait for next. It mustn't be waiting for anything yet.
+// Finds what a slot has to wait for next, and sends any messages that needn't wait. The slot
+// mustn't be waiting for anything yet.
 fn Scheduler.review(edit self, slot: Size) {
-  task = @tasks.first(slot) else return
-  job = @jobs[task] else panic("a task that's queued has a job")
-  account = @accounts.bills[task].account
-  missing = job.price() - @accounts.level(account)
-  if missing <= 0 {
-    @line.push(0, slot)
-  } else if @flow_reading_with(missing, @accounts.rate(account)) is some(due) {
-    @alarms.set(slot, due)
+  while @tasks.first(slot) is some(task) {
+    job = @jobs[task] else panic("a task that's queued has a job")
+    account = @accounts.bills[task].account
+    missing = job.price() - @accounts.level(account)
+    if missing > 0 {
+      if @reading_after(missing, @accounts.rate(account)) is some(due) { @alarms.set(slot, due) }
+      return
+    }
+
+    :send(cost) = job else return @line.push(0, slot)
+    if not @accounts.is_radio_awake() { return @accounts.start_waiting(task, cost) }
+    @accounts.spend(task, cost)
+    @finish(task)
   }
 }
 
+fn Scheduler.start_radio(edit self) {
+  @events.push_back(:radio_started)
+  senders = @accounts.start_radio()
+  for task in senders { @finish(task) }
+  for task in senders { @review(slot_of(@accounts.bills[task].account)) }
+}
+
 // What the flow clock will read once some missing energy has come in, or none if it never will.
-fn Scheduler.flow_reading_with(self, missing: Energy, rate: Power) -> Millis? {
+fn Scheduler.reading_after(self, missing: Energy, rate: Power) -> Millis? {
   if rate == 0 { return none }
   @accounts.ledger.flowed().checked_add(missing.ceil_div(rate))
 }
 
-// How long it is until the deadline, the next drain or the next alarm.
+// How long it is until the deadline, the next drain, the next alarm or the radio's start.
 fn Scheduler.quiet_time(self, deadline: Millis) -> Millis {
   ledger = @accounts.ledger
   time = min(deadline - ledger.now, ledger.left_in_period)
-  due = @alarms.earliest() else return time
+  due = @next_due() else return time
   wait = due - ledger.flowed()
   if wait < time and ledger.can_flow_for(wait) { wait } else { time }
+}
+
+// The next reading of the flow clock at which something can be paid for.
+fn Scheduler.next_due(self) -> Millis? {
+  alarm = @alarms.earliest()
+  missing = @accounts.radio.startup_cost - @accounts.pooled()
+  start = @reading_after(missing, @accounts.ledger.pool_rate()) else return alarm
+  min(start, alarm else start)
 }
 
 fn Scheduler.finish(edit self, task: Size) {

@@ -23,7 +23,13 @@ fn random_pair(edit rng: Rng) -> Pair {
   handheld = Handheld { charge: battery + emergency, emergency, radio, drain_period }
   Pair {
     kernel: Kernel.new(handheld),
-    model: Model { battery, drain_period, reserves: [model.emergency_reserve(emergency)] },
+    model: Model {
+      battery,
+      drain_period,
+      startup_cost: radio.startup_cost,
+      awake_for: radio.awake_for,
+      reserves: [model.emergency_reserve(emergency)],
+    },
     handheld,
   }
 }
@@ -75,18 +81,21 @@ fn Pair.next_event(edit self, deadline: Int) -> Bool {
 fn Pair.real_event(self, event: model.Event) -> Event {
   match event {
     :finished(task) => :finished(@tasks[task])
+    :radio_started => :radio_started
   }
 }
 
 fn real_job(job: model.Job) -> Job {
   match job {
     :compute(power, time) => compute(power, time)
+    :send(cost) => :send(cost)
   }
 }
 
 fn Pair.expect_same(self) {
   expect @kernel.now() == @model.now and @kernel.battery() == @model.battery
-  expect @kernel.emergency() == @model.level(0)
+  expect @kernel.emergency() == @model.level(0) and @kernel.pooled() == @model.pooled()
+  expect @kernel.is_radio_awake() == (@model.now < @model.awake_until)
   for i, id in @reserves { expect @kernel.level(id) == @model.level(i + 1) }
   for i, task in @tasks {
     expect @kernel.spent_by(task) == @model.tasks[i].spent
@@ -98,7 +107,9 @@ fn Pair.expect_same(self) {
 }
 
 fn random_job(edit rng: Rng) -> model.Job {
-  :compute(rng.below([4, 60][rng.below(2)]), rng.below([4, 50][rng.below(2)]))
+  price = rng.below([4, 60][rng.below(2)])
+  if rng.below(2) == 0 { return :send(price) }
+  :compute(price, rng.below([4, 50][rng.below(2)]))
 }
 
 fn Pair.take_random_step(edit self, edit rng: Rng) {

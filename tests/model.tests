@@ -10,18 +10,22 @@ pub data Reserve { lots: List<Lot> = [], queue: List<Int> = [] }
 // A tap that's from none is from the battery.
 pub data Tap { from: Int?, to: Int, rate: Int }
 
-pub type Job = compute(Int, Int)
+pub type Job = compute(Int, Int) | send(Int)
 pub data Task { reserve: Int, job: Job? = none, spent: Int = 0 }
-pub type Event = finished(Int)
+pub type Event = finished(Int) | radio_started
 
 pub data Model {
   battery: Int,
   drain_period: Int,
+  startup_cost: Int,
+  awake_for: Int,
+  awake_until: Int = 0,
   now: Int = 0,
   reserves: List<Reserve>,
   taps: List<Tap> = [],
   tasks: List<Task> = [],
   line: List<Int> = [],
+  waiting: List<Int> = [],  // The reserves that wait for the radio.
   events: List<Event> = [],
 }
 
@@ -64,6 +68,7 @@ pub fn Model.cancel(edit self, task: Int) -> Bool {
   id = @tasks[task].reserve
   if @reserves[id].queue[0] == task {
     @line.retain(other => other != id)
+    @stop_waiting(id)
     @drain(id)
   }
 
@@ -75,9 +80,56 @@ pub fn Model.cancel(edit self, task: Int) -> Bool {
 pub fn Model.next_event(edit self, deadline: Int) -> Event? {
   loop {
     if not @events.is_empty() { return @events.remove(0) }
-    if @now >= deadline { return none }
-    @tick()
+    if not @waiting.is_empty() and @pooled() >= @startup_cost {
+      @start_radio()
+    } else if @now < deadline {
+      @tick()
+    } else {
+      return none
+    }
   }
+}
+
+pub fn Model.pooled(self) -> Int { @waiting.sum(id => @offer(id)) }
+
+fn Model.offer(self, id: Int) -> Int { @level(id) - @message_cost(id) }
+
+fn Model.message_cost(self, id: Int) -> Int {
+  some(:send(cost)) = @tasks[@reserves[id].queue[0]].job else panic("it has no message")
+  cost
+}
+
+// The order of `waiting` only decides who pays an odd nanojoule, and the order of the events. The
+// kernel doesn't promise an order, but this follows it so that the two can be compared exactly.
+fn Model.stop_waiting(edit self, id: Int) {
+  var ordinary = @waiting.filter(other => other != 0)
+  if ordinary.find(id) is some(at) { _ = ordinary.swap_remove(at) }
+  @waiting = ordinary + @waiting.filter(other => other == 0 and id != 0)
+}
+
+fn Model.start_radio(edit self) {
+  ordinary = @waiting.filter(id => id != 0)
+  senders = ordinary + @waiting.filter(id => id == 0)
+  var owed = @startup_cost, pool = ordinary.sum(id => @offer(id))
+  for id in reverse ordinary {
+    offer = @offer(id)
+    share = if owed >= pool { offer } else { (owed * offer).ceil_div(pool) }
+    @pay(@reserves[id].queue[0], @message_cost(id) + share)
+    owed -= share
+    pool -= offer
+  }
+
+  if @waiting.has(0) {
+    @pay(@reserves[0].queue[0], @message_cost(0) + owed)
+  } else {
+    expect owed == 0
+  }
+
+  @waiting = []
+  @awake_until = @now + @awake_for
+  @events.push(:radio_started)
+  for id in senders { @finish(@reserves[id].queue[0]) }
+  for id in senders { @consider(id) }
 }
 
 fn Model.tick(edit self) {
@@ -88,10 +140,10 @@ fn Model.tick(edit self) {
 
   if running is some(task) and @tasks[task].job is some(:compute(power, time)) {
     id = @tasks[task].reserve
-    @drop_job(task)
     if time == 1 {
-      @events.push(:finished(task))
+      @finish(task)
     } else {
+      @drop_job(task)
       @tasks[task].job = :compute(power, time - 1)
       @reserves[id].queue.push(task)
     }
@@ -115,10 +167,16 @@ fn Model.flow(edit self) {
   }
 }
 
-// Drains a reserve that has no job, or puts one in line if it can pay for its job.
+// Drains a reserve that has no job, or moves its first job along if it can pay.
 fn Model.consider(edit self, id: Int) {
   task = @reserves[id].queue.first() else return @drain(id)
   if @tasks[task].job is some(:compute(power, _)) and @level(id) >= power { @line.push_unique(id) }
+  if @tasks[task].job is some(:send(cost)) and @level(id) >= cost {
+    if @now >= @awake_until { return @waiting.push_unique(id) }
+    @pay(task, cost)
+    @finish(task)
+    @consider(id)
+  }
 }
 
 fn Model.pay(edit self, task: Int, amount: Int) {
@@ -140,6 +198,11 @@ fn Model.drain(edit self, id: Int) {
   while @reserves[id].lots.first() is some(lot) and lot.period + 2 <= @now / @drain_period {
     @battery += @reserves[id].lots.remove(0).amount
   }
+}
+
+fn Model.finish(edit self, task: Int) {
+  @drop_job(task)
+  @events.push(:finished(task))
 }
 
 fn Model.drop_job(edit self, task: Int) {

@@ -1,0 +1,65 @@
+// In these tests the radio costs 300 to start, and stays awake for 20 ms.
+import ./helpers { compute, small_kernel, start }
+
+test "tasks that pool their savings start the radio sooner than either would alone" {
+  var alone = small_kernel()
+  _ = start(edit alone, 2, :send(10))
+  expect alone.next_event(1000) == :radio_started and alone.now() == 155
+
+  var kernel = small_kernel()
+  mail = start(edit kernel, 2, :send(10))
+  tiles = start(edit kernel, 2, :send(10))
+  expect kernel.next_event(79) is none and kernel.pooled() == 296 and not kernel.is_radio_awake()
+  expect kernel.run_until(80) == [:radio_started, :finished(mail), :finished(tiles)]
+  expect kernel.spent_by(mail) == 160 and kernel.spent_by(tiles) == 160
+}
+
+test "while the radio is awake, a task only pays for its message" {
+  (time, cost) = each((119, 7), (120, 307))
+  var kernel = small_kernel()
+  _ = start(edit kernel, 3, :send(0))
+  late = start(edit kernel, 10, compute(0, 1))
+  kernel.run_until(time)
+  kernel.submit(late, :send(7))
+  expect kernel.run_until(time).has(:finished(late)) and kernel.spent_by(late) == cost
+}
+
+test "a task that can't pay for its own message neither helps nor holds up the others" {
+  var kernel = small_kernel()
+  video = start(edit kernel, 10, :send(9000))
+  note = start(edit kernel, 1, :send(0))
+  expect kernel.run_until(299) == []
+  expect kernel.run_until(300) == [:radio_started, :finished(note)] and kernel.spent_by(video) == 0
+}
+
+test "a canceled task's savings no longer count" {
+  var kernel = small_kernel()
+  quitter = start(edit kernel, 2, :send(0))
+  _ = start(edit kernel, 1, :send(0))
+  kernel.run_until(99)
+  kernel.cancel(quitter)
+  expect kernel.next_event(1000) == :radio_started and kernel.now() == 300
+  expect kernel.spent_by(quitter) == 0
+}
+
+test "a slow tap starts the radio in the end, despite the drain" {
+  var kernel = small_kernel(drain_period: 5)
+  _ = start(edit kernel, 1, :send(0))
+  expect kernel.next_event(1000) == :radio_started and kernel.now() == 300
+}
+
+test "only the final upload can start the radio from the emergency reserve" {
+  var kernel = small_kernel(100)
+  ordinary = start(edit kernel, 1, :send(20))
+  urgent = kernel.add_emergency_task()
+  expect kernel.run_until(100_000) == [] and kernel.emergency() == 500
+  kernel.submit(urgent, :send(50))
+  expect kernel.run_until(100_000) == [:radio_started, :finished(ordinary), :finished(urgent)]
+  expect kernel.spent_by(ordinary) == 100 and kernel.emergency() == 500 - 50 - 220
+}
+
+test "an emergency message that can't be paid for wastes nothing" {
+  var kernel = small_kernel()
+  kernel.submit(kernel.add_emergency_task(), :send(each(201, 500, 501)))
+  expect kernel.run_until(10_000) == [] and kernel.emergency() == 500
+}
