@@ -52,8 +52,10 @@ pub fn Ledger.is_pooled(self, id: Size) -> Bool { @reserves[id].mode is :pooled(
 // How long the taps have run.
 pub fn Ledger.flowed(self) -> Millis { @clock.reading }
 
-// Whether the battery can feed the taps for this long, if nothing drains back to it.
-pub fn Ledger.can_flow_for(self, time: Millis) -> Bool { i128(@totals.rate) * time <= @battery }
+// How much of this time the battery can feed the taps for, if nothing drains back to it.
+pub fn Ledger.flow_time(self, time: Millis) -> Millis {
+  if i128(@totals.rate) * time <= @battery { time } else { @battery / @totals.rate }
+}
 
 pub fn Ledger.set_rate(edit self, id: Size, rate: Power) {
   before = @reserves[id].settled(@clock)
@@ -117,7 +119,7 @@ fn Ledger.replace(edit self, id: Size, before: Reserve, after: Reserve) {
 pub fn Ledger.pass(edit self, time: Millis) {
   require time <= @left_in_period
 
-  running = if @can_flow_for(time) { time } else { @battery / @totals.rate }
+  running = @flow_time(time)
   @battery -= @totals.rate * running
   @totals.idle_fresh += @totals.idle_rate * running
   @totals.pool += @totals.pool_rate * running

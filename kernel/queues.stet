@@ -27,6 +27,9 @@ pub fn Queues.first(self, queue: Size) -> Size? {
 
 pub fn Queues.is_queued(self, item: Size) -> Bool { @links[item].next != nothing }
 
+// Whether an item is the only one in its queue.
+pub fn Queues.is_alone(self, item: Size) -> Bool { @links[item].next == item }
+
 pub fn Queues.push(edit self, queue: Size, item: Size) {
   require not @is_queued(item)
 

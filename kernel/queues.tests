@@ -21,7 +21,10 @@ test "queues behave like lists" (steps: List<Step>) {
       }
     }
 
-    for item in 0..6 { expect queues.is_queued(item) == model[item % 2].has(item) }
+    for item in 0..6 {
+      expect queues.is_queued(item) == model[item % 2].has(item)
+      expect queues.is_alone(item) == (model[item % 2] == [item])
+    }
   }
 
   for queue, items in model {

@@ -126,7 +126,7 @@ pub fn Scheduler.next_event(edit self, deadline: Int) -> Event? {
     } else if @accounts.ledger.now >= deadline {
       return none
     } else if @line.first(0) is some(slot) {
-      @run(slot)
+      @run(slot, deadline)
     } else {
       @accounts.pass(@quiet_time(deadline))
     }
@@ -137,21 +137,45 @@ pub fn Scheduler.next_event(edit self, deadline: Int) -> Event? {
   @events.pop_front()
 }
 
-// Gives the processor to a slot's first task for a millisecond.
-fn Scheduler.run(edit self, slot: Size) {
+// Gives the processor to a slot's first task for a millisecond. If no other task wants it, this
+// takes all the turns that the task would get in a row.
+fn Scheduler.run(edit self, slot: Size, deadline: Millis) {
   task = @tasks.first(slot) else panic("a slot that's in line has a task")
   some(:compute(work)) = @jobs[task] else panic("a slot is only in line for the processor")
   @line.remove(0, slot)
   @accounts.spend(task, work.power)
+
+  is_alone = @line.first(0) is none and @tasks.is_alone(task)
+  extra = if is_alone { @extra_turns(task, work, deadline) } else { 0 }
+  if extra > 0 {
+    @accounts.pass(extra)
+    @accounts.spend(task, work.power * extra)
+  }
+
   @accounts.pass(1)
-  if work.time == 1 {
+  left = work.time - extra - 1
+  if left == 0 {
     @finish(task)
   } else {
-    @jobs[task] = :compute(Compute { ..work, time: work.time - 1 })
+    @jobs[task] = :compute(Compute { ..work, time: left })
     @tasks.rotate(slot)
   }
 
   @review(slot)
+}
+
+// A task has just paid for a millisecond. This is how many more it can pay for, each as it starts,
+// before anything else happens.
+fn Scheduler.extra_turns(self, task: Size, work: Compute, deadline: Millis) -> Millis {
+  account = @accounts.bills[task].account
+  level = @accounts.level(account)
+  rate = @accounts.rate(account)
+  if level < work.power - rate { return 0 }
+
+  most = min(work.time, @quiet_time(deadline)) - 1
+  flowing = @accounts.ledger.flow_time(most)
+  (limit, loss) = if flowing > 0 { (flowing, work.power - rate) } else { (most, work.power) }
+  if loss > 0 { min(limit, level / loss) } else { limit }
 }
 
 // Finds what a slot has to wait for next, and sends any messages that needn't wait. The slot
@@ -192,7 +216,7 @@ fn Scheduler.quiet_time(self, deadline: Millis) -> Millis {
   time = min(deadline - ledger.now, ledger.left_in_period)
   due = @next_due() else return time
   wait = due - ledger.flowed()
-  if wait < time and ledger.can_flow_for(wait) { wait } else { time }
+  if wait < time and ledger.flow_time(wait) == wait { wait } else { time }
 }
 
 // The next reading of the flow clock at which something can be paid for.

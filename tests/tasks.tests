@@ -99,3 +99,11 @@ test "a deadline in the past lets no time pass" {
   kernel.run_until(5)
   expect kernel.next_event(each(-1, 0, 4)) is none and kernel.now() == 5
 }
+
+test "a task that has the processor to itself doesn't take a step for each millisecond" {
+  time = 10_000_000_000
+  var kernel = small_kernel(5 * time, time / 10)
+  task = start(edit kernel, 5, compute(5, time))
+  expect kernel.next_event(2 * time) == :finished(task) and kernel.now() == time + 1
+  expect kernel.spent() == 5 * time
+}
