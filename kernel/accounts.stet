@@ -71,6 +71,8 @@ pub fn Accounts.stop_saving(edit self, account: Account) {
 
 pub fn Accounts.pass(edit self, time: Millis) { @ledger.pass(time) }
 
+pub fn Accounts.skip_repeats(edit self, time: Millis) { @ledger.skip_repeats(time) }
+
 // Spends energy from a task's own account, which has to hold that much.
 pub fn Accounts.spend(edit self, task: Size, amount: Energy) {
   require not @is_waiting(@bills[task].account)

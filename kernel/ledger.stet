@@ -20,6 +20,7 @@ pub type Ledger {
   pub readonly now: Millis = 0,
   drain_period: Period,
   pub readonly left_in_period: Period,
+  quiet_periods: Int = 0,  // How many periods have ended since a reserve was last changed.
   clock: FlowClock = FlowClock {},
   totals: Totals = Totals {},
   reserves: List<Reserve> = [],
@@ -49,7 +50,7 @@ pub fn Ledger.pool_rate(self) -> Power { @totals.pool_rate }
 
 pub fn Ledger.is_pooled(self, id: Size) -> Bool { @reserves[id].mode is :pooled(_) }
 
-// How long the taps have run.
+// How long the taps have run, apart from the time that `skip_repeats` left out.
 pub fn Ledger.flowed(self) -> Millis { @clock.reading }
 
 // How much of this time the battery can feed the taps for, if nothing drains back to it.
@@ -112,6 +113,7 @@ fn Ledger.replace(edit self, id: Size, before: Reserve, after: Reserve) {
   @totals.remove(before)
   @totals.add(after)
   @reserves[id] = after
+  @quiet_periods = 0
 }
 
 // Lets time pass, to the end of the current drain period at most. The taps run for as many of those
@@ -128,12 +130,30 @@ pub fn Ledger.pass(edit self, time: Millis) {
   if time == @left_in_period { @end_period() } else { @left_in_period -= time }
 }
 
+// Skips as much of this time as would only bring every level back to where it is now.
+pub fn Ledger.skip_repeats(edit self, time: Millis) {
+  if @is_repeating() { @now += time / @drain_period / 2 * 2 * @drain_period }
+}
+
+// Whether the levels now repeat every two periods, for as long as no reserve is changed.
+//
+// After one whole quiet period, the idle reserves hold just what flowed in it. From then on the
+// taps run for all of each period, or else for as long as what the period before left in the
+// battery allows, which alternates between two lengths. A reserve that's saving breaks that pattern
+// for as long as anything flows into it.
+fn Ledger.is_repeating(self) -> Bool {
+  if @quiet_periods < 3 { return false }  // The first of them may not have been quiet throughout.
+  has_run_dry = @battery < @totals.rate and @clock.at_previous_start == @clock.reading
+  @totals.rate == @totals.idle_rate or has_run_dry
+}
+
 // Drains the stale energy of every idle reserve back to the battery, and makes the fresh energy
 // stale.
 fn Ledger.end_period(edit self) {
   @battery += @totals.idle_stale
   @totals = Totals { ..@totals, idle_stale: @totals.idle_fresh, idle_fresh: 0 }
   @left_in_period = @drain_period
+  @quiet_periods += 1
   @clock = FlowClock {
     reading: @clock.reading,
     period: @clock.period + 1,

@@ -103,3 +103,30 @@ test "the pool is what its reserves hold beyond what they keep" {
   expect ledger.pool() == 50 + 60 + 30 and ledger.pool_rate() == 3
   expect ledger.leave_pool(0) == 110 and ledger.pool() == 30 and ledger.level(0) == 140
 }
+
+test "skipping repeats gives what passing every period would, whenever it's tried" {
+  for charge in 0..60 {
+    for late_start in 0..8 {
+      for saver_rate in 0..2 {
+        var slow = Ledger.new(charge, 3)
+        _ = slow.add_fed(1)
+        for _ in 0..late_start { slow.pass(1) }
+        _ = slow.add_fed(3)
+        slow.start_saving(slow.add_fed(saver_rate))
+        for _ in 0..20 {
+          expect_skip_matches(slow, 14)
+          slow.pass(1)
+        }
+      }
+    }
+  }
+}
+
+fn expect_skip_matches(start: Ledger, time: Millis) {
+  var slow = copy start, fast = copy start
+  fast.skip_repeats(time)
+  while fast.now < start.now + time { fast.pass(1) }
+  for _ in 0..time { slow.pass(1) }
+  expect fast.battery == slow.battery and fast.left_in_period == slow.left_in_period
+  for id in 0..start.reserves.size { expect fast.level(id) == slow.level(id) }
+}

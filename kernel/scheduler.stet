@@ -128,6 +128,7 @@ pub fn Scheduler.next_event(edit self, deadline: Int) -> Event? {
     } else if @line.first(0) is some(slot) {
       @run(slot, deadline)
     } else {
+      @accounts.skip_repeats(deadline - @accounts.ledger.now)
       @accounts.pass(@quiet_time(deadline))
     }
 

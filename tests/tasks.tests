@@ -107,3 +107,10 @@ test "a task that has the processor to itself doesn't take a step for each milli
   expect kernel.next_event(2 * time) == :finished(task) and kernel.now() == time + 1
   expect kernel.spent() == 5 * time
 }
+
+test "waiting until the end of time takes only a few steps" {
+  var kernel = small_kernel(each(0, 15, 10_000), each(1, 7, Int.max_value()))
+  _ = fed_reserve(edit kernel, 3)
+  _ = start(edit kernel, each(0, 2), each(compute(Int.max_value(), 1), :send(Int.max_value())))
+  expect kernel.next_event(Int.max_value()) is none and kernel.now() == Int.max_value()
+}
