@@ -55,6 +55,7 @@ fn measure(name: Str, take kernel: Kernel, deadline: Millis = three_days) {
 fn main() {
   measure("1,000,000 idle reserves", idle(1_000_000))
   measure("1 task that never stops", busy(1, processor))
+  measure("1 starved task", busy(1, 10 * milliwatt))
   measure("2 tasks that share the processor", busy(2, processor * 3 / 4))
   measure("10 starved tasks", busy(10, milliwatt))
   measure("1,000 starved tasks", busy(1000, 10))

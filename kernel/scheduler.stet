@@ -147,9 +147,9 @@ fn Scheduler.run(edit self, slot: Size, deadline: Millis) {
   @accounts.spend(task, work.power)
 
   is_alone = @line.first(0) is none and @tasks.is_alone(task)
-  extra = if is_alone { @extra_turns(task, work, deadline) } else { 0 }
+  (extra, time) = if is_alone { @extra_turns(task, work, deadline) } else { (0, 0) }
   if extra > 0 {
-    @accounts.pass(extra)
+    @accounts.pass(time)
     @accounts.spend(task, work.power * extra)
   }
 
@@ -165,18 +165,22 @@ fn Scheduler.run(edit self, slot: Size, deadline: Millis) {
   @review(slot)
 }
 
-// A task has just paid for a millisecond. This is how many more it can pay for, each as it starts,
-// before anything else happens.
-fn Scheduler.extra_turns(self, task: Size, work: Compute, deadline: Millis) -> Millis {
+// A task has just paid for a millisecond, and no other wants the processor. Returns how many more
+// turns it gets before anything else happens, and how long it is until the last of them starts.
+fn Scheduler.extra_turns(self, task: Size, work: Compute, deadline: Millis) -> (Int, Millis) {
   account = @accounts.bills[task].account
   level = @accounts.level(account)
-  rate = @accounts.rate(account)
-  if level < work.power - rate { return 0 }
+  quiet = @quiet_time(deadline) - 1
+  flowing = @accounts.ledger.flow_time(quiet)
+  (span, rate) = if flowing > 0 { (flowing, @accounts.rate(account)) } else { (quiet, 0) }
+  most = min(span, work.time - 1)
+  if rate >= work.power { return (most, most) }
 
-  most = min(work.time, @quiet_time(deadline)) - 1
-  flowing = @accounts.ledger.flow_time(most)
-  (limit, loss) = if flowing > 0 { (flowing, work.power - rate) } else { (most, work.power) }
-  if loss > 0 { min(limit, level / loss) } else { limit }
+  income = level + rate * span
+  if income < work.power { return (0, 0) }
+  turns = min(most, income / work.power)
+  missing = turns * work.power - level
+  (turns, if missing > 0 { max(turns, missing.ceil_div(rate)) } else { turns })
 }
 
 // Finds what a slot has to wait for next, and sends any messages that needn't wait. The slot

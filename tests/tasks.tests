@@ -114,3 +114,10 @@ test "waiting until the end of time takes only a few steps" {
   _ = start(edit kernel, each(0, 2), each(compute(Int.max_value(), 1), :send(Int.max_value())))
   expect kernel.next_event(Int.max_value()) is none and kernel.now() == Int.max_value()
 }
+
+test "nor does a lone task that has to pause between its turns" {
+  time = 10_000_000_000
+  var kernel = small_kernel(8 * time, time / 10)
+  task = start(edit kernel, 2, compute(7, time))
+  expect kernel.next_event(4 * time) == :finished(task) and kernel.now() == 7 * time / 2 + 1
+}
