@@ -2,6 +2,8 @@
 //
 // Letting time pass never visits a reserve. It moves the flow clock, the battery and a few totals.
 // A reserve's own level is worked out from the clock when it's needed.
+part proofs/ledger
+
 import ./reserve { FlowClock, Reserve }
 import ./units { Energy, Millis, Period, Power }
 
@@ -25,13 +27,27 @@ pub type Ledger {
   totals: Totals = Totals {},
   reserves: List<Reserve> = [],
 }
+  claim every reserve in @reserves { reserve.is_valid(@clock) }
+  claim @totals.rate == rate_sum(@reserves)
+  claim @totals.idle_rate == idle_rate_sum(@reserves)
+  claim @totals.idle_fresh == idle_fresh_sum(@reserves, @clock)
+  claim @totals.idle_stale == idle_stale_sum(@reserves, @clock)
+  claim @totals.pool_rate == pool_rate_sum(@reserves)
+  claim @totals.pool == offer_sum(@reserves, @clock)
+
+// All the energy in the ledger.
+pub spec fn Ledger.held(self) -> Int { @battery + level_sum(@reserves, @clock) }
 
 pub fn Ledger.new(charge: Energy, drain_period: Period) -> Ledger {
+  claim result.held() == charge
+
   Ledger { battery: charge, drain_period, left_in_period: drain_period }
 }
 
 // Adds an empty reserve. Reserves are numbered from 0, in the order that they were added.
 pub fn Ledger.add_reserve(edit self) -> Size {
+  claim @held() == (old self).held()
+
   @reserves.push(Reserve.empty(@clock))
   @reserves.size - 1
 }
@@ -59,6 +75,8 @@ pub fn Ledger.flow_time(self, time: Millis) -> Millis {
 }
 
 pub fn Ledger.set_rate(edit self, id: Size, rate: Power) {
+  claim @held() == (old self).held()
+
   before = @reserves[id].settled(@clock)
   @replace(id, before, Reserve { ..before, rate })
 }
@@ -66,6 +84,7 @@ pub fn Ledger.set_rate(edit self, id: Size, rate: Power) {
 // Has a reserve keep its expired energy for a job, until the next withdrawal.
 pub fn Ledger.start_saving(edit self, id: Size) {
   require not @is_pooled(id)
+  claim @held() == (old self).held()
 
   before = @reserves[id].settled(@clock)
   @replace(id, before, Reserve { ..before, mode: :saving })
@@ -73,6 +92,7 @@ pub fn Ledger.start_saving(edit self, id: Size) {
 
 pub fn Ledger.stop_saving(edit self, id: Size) {
   require not @is_pooled(id)
+  claim @held() == (old self).held()
 
   before = @reserves[id].settled(@clock)
   @battery += before.expired
@@ -83,6 +103,7 @@ pub fn Ledger.stop_saving(edit self, id: Size) {
 // The energy stays in the reserve until it's withdrawn.
 pub fn Ledger.join_pool(edit self, id: Size, kept: Energy) {
   require not @is_pooled(id), kept <= @level(id)
+  claim @held() == (old self).held()
 
   before = @reserves[id].settled(@clock)
   @replace(id, before, Reserve { ..before, mode: :pooled(kept) })
@@ -91,6 +112,7 @@ pub fn Ledger.join_pool(edit self, id: Size, kept: Energy) {
 // Takes back a reserve's offer, and returns how much it was. The reserve goes on saving.
 pub fn Ledger.leave_pool(edit self, id: Size) -> ignorable Energy {
   require @is_pooled(id)
+  claim @held() == (old self).held()
 
   before = @reserves[id].settled(@clock)
   @replace(id, before, Reserve { ..before, mode: :saving })
@@ -101,6 +123,7 @@ pub fn Ledger.leave_pool(edit self, id: Size) -> ignorable Energy {
 // or else a reserve could hoard just by staying busy.
 pub fn Ledger.withdraw(edit self, id: Size, amount: Energy) {
   require not @is_pooled(id)
+  claim @held() == (old self).held() - amount
 
   before = @reserves[id].settled(@clock)
   after = before.less(amount)
@@ -108,8 +131,10 @@ pub fn Ledger.withdraw(edit self, id: Size, amount: Energy) {
   @replace(id, before, Reserve { ..after, expired: 0 })
 }
 
-// Both versions of the reserve have to be settled.
 fn Ledger.replace(edit self, id: Size, before: Reserve, after: Reserve) {
+  proved require id < @reserves.size and before.is_settling_of(@reserves[id], @clock)
+  proved require after.is_settled(@clock) and after.is_valid(@clock)
+
   @totals.remove(before)
   @totals.add(after)
   @reserves[id] = after
@@ -120,18 +145,23 @@ fn Ledger.replace(edit self, id: Size, before: Reserve, after: Reserve) {
 // milliseconds as the battery can feed them all.
 pub fn Ledger.pass(edit self, time: Millis) {
   require time <= @left_in_period
+  claim @held() == (old self).held()
 
   running = @flow_time(time)
   @battery -= @totals.rate * running
   @totals.idle_fresh += @totals.idle_rate * running
   @totals.pool += @totals.pool_rate * running
+  spec earlier = @clock
   @clock.reading += running
+  proof sums_after_flow(@reserves, earlier, @clock)
   @now += time
   if time == @left_in_period { @end_period() } else { @left_in_period -= time }
 }
 
 // Skips as much of this time as would only bring every level back to where it is now.
 pub fn Ledger.skip_repeats(edit self, time: Millis) {
+  claim @held() == (old self).held()
+
   if @is_repeating() { @now += time / @drain_period / 2 * 2 * @drain_period }
 }
 
@@ -150,6 +180,8 @@ fn Ledger.is_repeating(self) -> Bool {
 // Drains the stale energy of every idle reserve back to the battery, and makes the fresh energy
 // stale.
 fn Ledger.end_period(edit self) {
+  claim @held() == (old self).held()
+
   @battery += @totals.idle_stale
   @totals = Totals { ..@totals, idle_stale: @totals.idle_fresh, idle_fresh: 0 }
   @left_in_period = @drain_period
@@ -160,6 +192,8 @@ fn Ledger.end_period(edit self) {
     at_period_start: @clock.reading,
     at_previous_start: @clock.at_period_start,
   }
+
+  proof sums_after_period(@reserves, old @clock, @clock)
 }
 
 fn Totals.add(edit self, reserve: Reserve) { @count(reserve, 1) }

@@ -45,6 +45,8 @@ pub fn Reserve.stale_at(self, clock: FlowClock) -> Int {
 }
 
 pub fn Reserve.level_at(self, clock: FlowClock) -> Int {
+  claim result == @exact_level(clock)
+
   if @mode is :idle { return @fresh_at(clock) + @stale_at(clock) }
   @fresh + @stale + @expired + @rate * (clock.reading - @mark)
 }
@@ -55,6 +57,8 @@ pub fn Reserve.offer_at(self, clock: FlowClock) -> Int {
 }
 
 pub fn Reserve.settled(self, clock: FlowClock) -> Reserve {
+  claim result.is_settling_of(self, clock)
+
   fresh = @fresh_at(clock)
   stale = @stale_at(clock)
   expired = @level_at(clock) - fresh - stale
@@ -67,4 +71,58 @@ pub fn Reserve.less(self, amount: Energy) -> Reserve {
   fresh = min(@fresh, left)
   stale = min(@stale, left - fresh)
   Reserve { ..self, fresh, stale, expired: left - fresh - stale }
+}
+
+// The claims are written in terms of these. Their arithmetic is exact, and they're never compiled.
+
+pub spec fn Reserve.exact_fresh(self, clock: FlowClock) -> Int {
+  if @period == clock.period {
+    @fresh + @rate * (clock.reading - @mark)
+  } else {
+    @rate * (clock.reading - clock.at_period_start)
+  }
+}
+
+pub spec fn Reserve.exact_stale(self, clock: FlowClock) -> Int {
+  if @period == clock.period {
+    @stale
+  } else if @period == clock.period - 1 {
+    @fresh + @rate * (clock.at_period_start - @mark)
+  } else {
+    @rate * (clock.at_period_start - clock.at_previous_start)
+  }
+}
+
+pub spec fn Reserve.exact_level(self, clock: FlowClock) -> Int {
+  if @mode is :idle {
+    @exact_fresh(clock) + @exact_stale(clock)
+  } else {
+    @fresh + @stale + @expired + @rate * (clock.reading - @mark)
+  }
+}
+
+pub spec fn Reserve.exact_offer(self, clock: FlowClock) -> Int {
+  if @mode is :pooled(kept) { @exact_level(clock) - kept } else { 0 }
+}
+
+// It was last settled at some earlier reading of this clock, and it holds what its mode says.
+pub spec fn Reserve.is_valid(self, clock: FlowClock) -> Bool {
+  @period <= clock.period
+    and @mark <= clock.reading
+    and (@period == clock.period or @mark <= clock.at_period_start)
+    and (if @mode is :pooled(kept) { kept <= @fresh + @stale + @expired })
+}
+
+pub spec fn Reserve.is_settled(self, clock: FlowClock) -> Bool {
+  @period == clock.period and @mark == clock.reading
+}
+
+// It's the other reserve, brought up to date.
+pub spec fn Reserve.is_settling_of(self, other: Reserve, clock: FlowClock) -> Bool {
+  @is_settled(clock)
+    and @mode == other.mode
+    and @rate == other.rate
+    and @fresh == other.exact_fresh(clock)
+    and @stale == other.exact_stale(clock)
+    and @fresh + @stale + @expired == other.exact_level(clock)
 }

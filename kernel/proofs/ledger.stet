@@ -1,0 +1,63 @@
+// What the ledger's totals stand for, and why they can be kept up without visiting the reserves.
+part of ledger
+
+spec fn level_sum(reserves: [Reserve], clock: FlowClock) -> Int {
+  reserves.sum(reserve => reserve.exact_level(clock))
+}
+
+spec fn rate_sum(reserves: [Reserve]) -> Int { reserves.sum(reserve => reserve.rate) }
+
+spec fn idle_rate_sum(reserves: [Reserve]) -> Int {
+  reserves.sum(reserve => if reserve.mode is :idle { reserve.rate } else { 0 })
+}
+
+spec fn idle_fresh_sum(reserves: [Reserve], clock: FlowClock) -> Int {
+  reserves.sum(reserve => if reserve.mode is :idle { reserve.exact_fresh(clock) } else { 0 })
+}
+
+spec fn idle_stale_sum(reserves: [Reserve], clock: FlowClock) -> Int {
+  reserves.sum(reserve => if reserve.mode is :idle { reserve.exact_stale(clock) } else { 0 })
+}
+
+spec fn pool_rate_sum(reserves: [Reserve]) -> Int {
+  reserves.sum(reserve => if reserve.mode is :pooled(_) { reserve.rate } else { 0 })
+}
+
+spec fn offer_sum(reserves: [Reserve], clock: FlowClock) -> Int {
+  reserves.sum(reserve => reserve.exact_offer(clock))
+}
+
+// While the taps run, each sum grows at the sum of its reserves' rates.
+proof fn sums_after_flow(reserves: [Reserve], before: FlowClock, after: FlowClock) {
+  require after.period == before.period and after.at_period_start == before.at_period_start
+  require after.at_previous_start == before.at_previous_start
+
+  spec time = after.reading - before.reading
+
+  claim level_sum(reserves, after) == level_sum(reserves, before) + rate_sum(reserves) * time
+  claim idle_fresh_sum(reserves, after)
+    == idle_fresh_sum(reserves, before) + idle_rate_sum(reserves) * time
+  claim idle_stale_sum(reserves, after) == idle_stale_sum(reserves, before)
+  claim offer_sum(reserves, after) == offer_sum(reserves, before) + pool_rate_sum(reserves) * time
+
+  if reserves.size > 0 {
+    sums_after_flow(reserves[..reserves.size - 1], before, after)
+  }
+}
+
+// When a period ends, the reserves lose just the stale energy of those that are idle.
+proof fn sums_after_period(reserves: [Reserve], before: FlowClock, after: FlowClock) {
+  require after.period == before.period + 1 and after.reading == before.reading
+  require after.at_period_start == before.reading
+    and after.at_previous_start == before.at_period_start
+  require every reserve in reserves { reserve.period <= before.period }
+
+  claim level_sum(reserves, after) == level_sum(reserves, before) - idle_stale_sum(reserves, before)
+  claim idle_fresh_sum(reserves, after) == 0
+  claim idle_stale_sum(reserves, after) == idle_fresh_sum(reserves, before)
+  claim offer_sum(reserves, after) == offer_sum(reserves, before)
+
+  if reserves.size > 0 {
+    sums_after_period(reserves[..reserves.size - 1], before, after)
+  }
+}
