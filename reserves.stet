@@ -62,8 +62,13 @@ RateError is Shown {
 type Tap { from: Source, to: ReserveId, rate: Power }
 
 pub type Kernel { scheduler: Scheduler, taps: List<Tap> = [] }
+  claim every pub method {
+    @charge() == (old self).charge() and @set_aside() == (old self).set_aside()
+  }
 
 pub fn Kernel.new(handheld: Handheld) -> Kernel {
+  claim result.charge() == handheld.charge and result.set_aside() == handheld.emergency
+
   Handheld { charge, emergency, radio, drain_period } = handheld
   Kernel { scheduler: Scheduler.new(Accounts.new(charge, emergency, drain_period, radio)) }
 }
@@ -110,6 +115,8 @@ fn Kernel.add_power(edit self, id: ReserveId, change: Int) {
 // Adds a task that draws on a reserve. Tasks that share a reserve take turns, and while the one
 // whose turn it is has to wait, so do the others.
 pub fn Kernel.add_task(edit self, id: ReserveId) -> TaskId {
+  claim not @is_emergency_task(result)
+
   @scheduler.add_task(:reserve(id.index))
 }
 
@@ -142,7 +149,11 @@ pub fn Kernel.battery(self) -> Energy { @scheduler.accounts.ledger.battery }
 // What's left in the emergency reserve.
 pub fn Kernel.emergency(self) -> Energy { @scheduler.accounts.emergency }
 
-pub fn Kernel.level(self, id: ReserveId) -> Energy { @scheduler.accounts.ledger.level(id.index) }
+pub fn Kernel.level(self, id: ReserveId) -> Energy {
+  claim result == @levels()[id.index]
+
+  @scheduler.accounts.ledger.level(id.index)
+}
 
 // The rates of the taps into a reserve, less the rates of those out of it.
 pub fn Kernel.net_rate(self, id: ReserveId) -> Power { @scheduler.accounts.ledger.rate(id.index) }
@@ -159,3 +170,31 @@ pub fn Kernel.is_radio_awake(self) -> Bool { @scheduler.accounts.is_radio_awake(
 
 // What the tasks that wait for the radio offer toward its startup. It's still in their reserves.
 pub fn Kernel.pooled(self) -> Energy { @scheduler.accounts.pooled() }
+
+// No energy appears or vanishes.
+pub proof fn energy_is_conserved(kernel: Kernel) {
+  claim kernel.spent() + kernel.battery() + kernel.emergency() + kernel.levels().sum()
+    == kernel.charge()
+}
+
+// Ordinary tasks never draw on the emergency reserve, however much they ask for.
+pub proof fn emergency_reserve_is_safe(kernel: Kernel) {
+  claim kernel.emergency() == kernel.set_aside() - kernel.spent_in_emergencies()
+  claim kernel.spent() - kernel.spent_in_emergencies() <= kernel.charge() - kernel.set_aside()
+}
+
+// The claims above are written in terms of these definitions, which are never compiled.
+
+pub spec fn Kernel.charge(self) -> Int { @scheduler.accounts.charge }
+
+pub spec fn Kernel.set_aside(self) -> Int { @scheduler.accounts.set_aside }
+
+pub spec fn Kernel.levels(self) -> [Int] { @scheduler.accounts.ledger.levels() }
+
+pub spec fn Kernel.is_emergency_task(self, task: TaskId) -> Bool {
+  @scheduler.accounts.bills.get(task.index) is some(bill) and bill.account is :emergency
+}
+
+pub spec fn Kernel.spent_in_emergencies(self) -> Int {
+  @scheduler.accounts.bills.sum(bill => if bill.account is :emergency { bill.spent } else { 0 })
+}

@@ -20,6 +20,8 @@ pub data Radio {
 data Waiter { task: Size, cost: Energy }
 
 pub type Accounts {
+  pub readonly charge: Energy,     // What there was in all, at the start.
+  pub readonly set_aside: Energy,  // The part of it that was put in the emergency reserve.
   pub readonly ledger: Ledger,
   pub readonly emergency: Energy,
   pub readonly spent: Energy = 0,
@@ -30,6 +32,16 @@ pub type Accounts {
   seats: List<Size> = [],      // Where each task is in `waiters`, if it's there.
   emergency_waiter: Waiter? = none,
 }
+  claim @spent + @emergency + @ledger.held() == @charge
+  claim @spent == @bills.sum(bill => bill.spent)
+  // All that has left the emergency reserve was spent by emergency tasks.
+  claim @emergency + @bills.sum(bill => if bill.account is :emergency { bill.spent } else { 0 })
+    == @set_aside
+  // No task ever moves to another account.
+  claim every pub method {
+    @bills.size >= old @bills.size
+      and every task, bill in old @bills { @bills[task].account == bill.account }
+  }
 
 pub fn Accounts.new(
   charge: Energy,
@@ -39,7 +51,8 @@ pub fn Accounts.new(
 ) -> Accounts {
   require set_aside <= charge
 
-  Accounts { ledger: Ledger.new(charge - set_aside, drain_period), emergency: set_aside, radio }
+  ledger = Ledger.new(charge - set_aside, drain_period)
+  Accounts { charge, set_aside, ledger, emergency: set_aside, radio }
 }
 
 pub fn Accounts.add_reserve(edit self) -> Size { @ledger.add_reserve() }
@@ -76,6 +89,8 @@ pub fn Accounts.skip_repeats(edit self, time: Millis) { @ledger.skip_repeats(tim
 // Spends energy from a task's own account, which has to hold that much.
 pub fn Accounts.spend(edit self, task: Size, amount: Energy) {
   require not @is_waiting(@bills[task].account)
+  claim @bills[task].spent == old @bills[task].spent + amount
+  claim if @bills[task].account is :reserve(_) { @emergency == old @emergency }
 
   match @bills[task].account {
     :reserve(id) => @ledger.withdraw(id, amount)

@@ -35,8 +35,14 @@ pub type Ledger {
   claim @totals.pool_rate == pool_rate_sum(@reserves)
   claim @totals.pool == offer_sum(@reserves, @clock)
 
+pub spec fn Ledger.levels(self) -> [Int] { @reserves.map(reserve => reserve.exact_level(@clock)) }
+
 // All the energy in the ledger.
-pub spec fn Ledger.held(self) -> Int { @battery + level_sum(@reserves, @clock) }
+pub spec fn Ledger.held(self) -> Int {
+  claim result == @battery + @levels().sum()
+
+  @battery + level_sum(@reserves, @clock)
+}
 
 pub fn Ledger.new(charge: Energy, drain_period: Period) -> Ledger {
   claim result.held() == charge
@@ -52,7 +58,11 @@ pub fn Ledger.add_reserve(edit self) -> Size {
   @reserves.size - 1
 }
 
-pub fn Ledger.level(self, id: Size) -> Energy { @reserves[id].level_at(@clock) }
+pub fn Ledger.level(self, id: Size) -> Energy {
+  claim result == @levels()[id]
+
+  @reserves[id].level_at(@clock)
+}
 
 // The power that flows into a reserve, less what flows out of it.
 pub fn Ledger.rate(self, id: Size) -> Power { @reserves[id].rate }
