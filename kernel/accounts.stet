@@ -37,11 +37,30 @@ pub type Accounts {
   // All that has left the emergency reserve was spent by emergency tasks.
   claim @emergency + @bills.sum(bill => if bill.account is :emergency { bill.spent } else { 0 })
     == @set_aside
+  claim @waiters.size == @ledger.pooled_count()
+  claim if @emergency_waiter is some(waiter) {
+    waiter.task < @bills.size and @bills[waiter.task].account is :emergency
+  }
+  // Nothing else wakes the radio.
+  claim every pub method except [start_radio] { @radio_started_at == old @radio_started_at }
   // No task ever moves to another account.
   claim every pub method {
     @bills.size >= old @bills.size
       and every task, bill in old @bills { @bills[task].account == bill.account }
   }
+
+// What the waiting tasks have, beyond the cost of their own messages.
+spec fn Accounts.offers(self) -> Int {
+  @ledger.offers() + if @emergency_waiter is some(waiter) { @emergency - waiter.cost } else { 0 }
+}
+
+pub spec fn Accounts.is_startup_covered(self) -> Bool {
+  (@waiters.size > 0 or @emergency_waiter is not none) and @offers() >= @radio.startup_cost
+}
+
+spec fn Accounts.message_costs(self) -> Int {
+  @waiters.sum(waiter => waiter.cost) + (@emergency_waiter?.cost else 0)
+}
 
 pub fn Accounts.new(
   charge: Energy,
@@ -91,6 +110,11 @@ pub fn Accounts.spend(edit self, task: Size, amount: Energy) {
   require not @is_waiting(@bills[task].account)
   claim @bills[task].spent == old @bills[task].spent + amount
   claim if @bills[task].account is :reserve(_) { @emergency == old @emergency }
+  claim @ledger.pool() == (old @ledger).pool()
+  claim match @bills[task].account {
+    :reserve(id) => @ledger.changed_only(old @ledger, id)
+    :emergency => @ledger.changed_only(old @ledger, -1)
+  }
 
   match @bills[task].account {
     :reserve(id) => @ledger.withdraw(id, amount)
@@ -140,6 +164,8 @@ pub fn Accounts.pooled(self) -> Energy {
 }
 
 pub fn Accounts.can_start_radio(self) -> Bool {
+  claim result == @is_startup_covered()
+
   (not @waiters.is_empty() or @emergency_waiter is not none) and @pooled() >= @radio.startup_cost
 }
 
@@ -149,12 +175,30 @@ pub fn Accounts.can_start_radio(self) -> Bool {
 // Ordinary tasks share the startup in proportion to what they offer. The emergency reserve only
 // pays what they can't.
 pub fn Accounts.start_radio(edit self) -> List<Size> {
-  require @can_start_radio()
+  proved require @is_startup_covered()
+
+  // The startup is paid for in full, and only once.
+  claim @spent == old @spent + @radio.startup_cost + (old self).message_costs()
+
+  // Nobody pays who wasn't waiting.
+  claim @ledger.changed_only_pool(old @ledger)
+  claim old @emergency - @emergency
+    == if old @emergency_waiter is some(waiter) {
+      waiter.cost + max(@radio.startup_cost - (old @ledger).offers(), 0)
+    } else {
+      0
+    }
 
   var senders = @waiters.map(waiter => waiter.task)
   shortfall = max(@radio.startup_cost - @ledger.pool(), 0)
   var owed = @radio.startup_cost - shortfall
   while @waiters.pop() is some(waiter) {
+    invariant 0 <= owed <= @ledger.pool()
+    invariant @spent + owed + shortfall + @message_costs()
+      == old @spent + @radio.startup_cost + (old self).message_costs()
+    invariant @emergency == old @emergency and @emergency_waiter == old @emergency_waiter
+    invariant @ledger.changed_only_pool(old @ledger)
+
     :reserve(id) = @bills[waiter.task].account else panic("only ordinary tasks are in `waiters`")
     pool = @ledger.pool()
     share = share_of(owed, @ledger.leave_pool(id), pool)
@@ -162,6 +206,7 @@ pub fn Accounts.start_radio(edit self) -> List<Size> {
     owed -= share
   }
 
+  proof @ledger.empty_pool_offers_nothing()
   if @emergency_waiter.take() is some(waiter) {
     @spend(waiter.task, waiter.cost + shortfall)
     senders.push(waiter.task)
@@ -174,6 +219,7 @@ pub fn Accounts.start_radio(edit self) -> List<Size> {
 // It rounds up, so the rest of the pool can always cover the rest of what's owed.
 fn share_of(owed: Energy, offer: Energy, pool: Energy) -> Energy {
   require owed <= pool, offer <= pool
+  claim result <= owed and owed - result <= pool - offer
 
   if pool == 0 { return 0 }
   owed.mul_div(offer, pool, :ceiling) else panic("a share is no more than the whole")

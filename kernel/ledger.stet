@@ -37,6 +37,29 @@ pub type Ledger {
 
 pub spec fn Ledger.levels(self) -> [Int] { @reserves.map(reserve => reserve.exact_level(@clock)) }
 
+pub spec fn Ledger.pooled_count(self) -> Int {
+  @reserves.count(reserve => reserve.mode is :pooled(_))
+}
+
+// What the pooled reserves really hold beyond what they keep, without the running total.
+pub spec fn Ledger.offers(self) -> Int { offer_sum(@reserves, @clock) }
+
+// Every reserve but this one is as it was.
+pub spec fn Ledger.changed_only(self, before: Ledger, id: Int) -> Bool {
+  @clock == before.clock
+    and @reserves.size == before.reserves.size
+    and every other, reserve in before.reserves { other == id or @reserves[other] == reserve }
+}
+
+// Every reserve that wasn't pooled is as it was.
+pub spec fn Ledger.changed_only_pool(self, before: Ledger) -> Bool {
+  @clock == before.clock
+    and @reserves.size == before.reserves.size
+    and every id, reserve in before.reserves {
+      reserve.mode is :pooled(_) or @reserves[id] == reserve
+    }
+}
+
 // All the energy in the ledger.
 pub spec fn Ledger.held(self) -> Int {
   claim result == @battery + @levels().sum()
@@ -123,6 +146,8 @@ pub fn Ledger.join_pool(edit self, id: Size, kept: Energy) {
 pub fn Ledger.leave_pool(edit self, id: Size) -> ignorable Energy {
   require @is_pooled(id)
   claim @held() == (old self).held()
+  claim @pool() == (old self).pool() - result and @pooled_count() == (old self).pooled_count() - 1
+  claim @changed_only(old self, id)
 
   before = @reserves[id].settled(@clock)
   @replace(id, before, Reserve { ..before, mode: :saving })
@@ -134,6 +159,8 @@ pub fn Ledger.leave_pool(edit self, id: Size) -> ignorable Energy {
 pub fn Ledger.withdraw(edit self, id: Size, amount: Energy) {
   require not @is_pooled(id)
   claim @held() == (old self).held() - amount
+  claim @pool() == (old self).pool() and @pooled_count() == (old self).pooled_count()
+  claim @changed_only(old self, id)
 
   before = @reserves[id].settled(@clock)
   after = before.less(amount)

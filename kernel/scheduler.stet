@@ -203,6 +203,8 @@ fn Scheduler.review(edit self, slot: Size) {
 }
 
 fn Scheduler.start_radio(edit self) {
+  proved require @accounts.is_startup_covered()
+
   @events.push_back(:radio_started)
   senders = @accounts.start_radio()
   for task in senders { @finish(task) }

@@ -61,3 +61,7 @@ proof fn sums_after_period(reserves: [Reserve], before: FlowClock, after: FlowCl
     sums_after_period(reserves[..reserves.size - 1], before, after)
   }
 }
+
+pub proof fn Ledger.empty_pool_offers_nothing(self) {
+  claim if @pooled_count() == 0 { @pool() == 0 }
+}
