@@ -177,6 +177,11 @@ pub proof fn energy_is_conserved(kernel: Kernel) {
     == kernel.charge()
 }
 
+// Nor is any borrowed.
+pub proof fn no_reserve_is_overdrawn(kernel: Kernel) {
+  claim every level in kernel.levels() { level >= 0 }
+}
+
 // Ordinary tasks never draw on the emergency reserve, however much they ask for.
 pub proof fn emergency_reserve_is_safe(kernel: Kernel) {
   claim kernel.emergency() == kernel.set_aside() - kernel.spent_in_emergencies()
