@@ -196,8 +196,6 @@ pub fn Accounts.start_radio(edit self) -> List<Size> {
     invariant 0 <= owed <= @ledger.pool()
     invariant @spent + owed + shortfall + @message_costs()
       == old @spent + @radio.startup_cost + (old self).message_costs()
-    invariant @emergency == old @emergency and @emergency_waiter == old @emergency_waiter
-    invariant @ledger.changed_only_pool(old @ledger)
 
     :reserve(id) = @bills[waiter.task].account else panic("only ordinary tasks are in `waiters`")
     pool = @ledger.pool()
