@@ -120,7 +120,8 @@ pub fn Kernel.add_task(edit self, id: ReserveId) -> TaskId {
   @scheduler.add_task(:reserve(id.index))
 }
 
-// Adds a task that draws on the emergency reserve. No other kind of task can.
+// Adds a task that draws on the emergency reserve. No other kind of task can. It never waits for
+// energy: a job that can't be paid for is dropped, with an `unaffordable` event.
 pub fn Kernel.add_emergency_task(edit self) -> TaskId { @scheduler.add_task(:emergency) }
 
 // Gives a task a job. It only starts once its reserve can pay, and pauses whenever it can't.

@@ -14,7 +14,12 @@ pub type TaskId { pub readonly index: Size }
 
 TaskId is Equal
 
-pub type Event = finished(TaskId) | radio_started
+pub type Event =
+  | finished(TaskId)
+  | radio_started
+  // An emergency task's job was dropped, since what's left can't pay for it. The emergency reserve
+  // never refills, so waiting would only hold up the other emergency tasks.
+  | unaffordable(TaskId)
 
 // Work for the processor, which draws `power` in each millisecond that it runs.
 pub data Compute { power: Power, time: Millis }
@@ -123,6 +128,8 @@ pub fn Scheduler.next_event(edit self, deadline: Int) -> Event? {
   while @events.is_empty() {
     if @accounts.can_start_radio() {
       @start_radio()
+    } else if @accounts.is_waiting(:emergency) {
+      @drop_emergency_message()
     } else if @accounts.ledger.now >= deadline {
       return none
     } else if @line.first(0) is some(slot) {
@@ -190,6 +197,11 @@ fn Scheduler.review(edit self, slot: Size) {
     job = @jobs[task] else panic("a task that's queued has a job")
     account = @accounts.bills[task].account
     missing = job.price() - @accounts.level(account)
+    if missing > 0 and account is :emergency {
+      @drop_unaffordable(task)
+      continue
+    }
+
     if missing > 0 {
       if @reading_after(missing, @accounts.rate(account)) is some(due) { @alarms.set(slot, due) }
       return
@@ -209,6 +221,14 @@ fn Scheduler.start_radio(edit self) {
   senders = @accounts.start_radio()
   for task in senders { @finish(task) }
   for task in senders { @review(slot_of(@accounts.bills[task].account)) }
+}
+
+fn Scheduler.drop_emergency_message(edit self) {
+  slot = slot_of(:emergency)
+  task = @tasks.first(slot) else panic("an account that waits for the radio has a task")
+  @accounts.stop_waiting(task)
+  @drop_unaffordable(task)
+  @review(slot)
 }
 
 // What the flow clock will read once some missing energy has come in, or none if it never will.
@@ -235,9 +255,18 @@ fn Scheduler.next_due(self) -> Millis? {
 }
 
 fn Scheduler.finish(edit self, task: Size) {
+  @end_job(task)
+  @events.push_back(:finished(TaskId { index: task }))
+}
+
+fn Scheduler.drop_unaffordable(edit self, task: Size) {
+  @end_job(task)
+  @events.push_back(:unaffordable(TaskId { index: task }))
+}
+
+fn Scheduler.end_job(edit self, task: Size) {
   account = @accounts.bills[task].account
   @jobs[task] = none
   @tasks.remove(slot_of(account), task)
   if @tasks.first(slot_of(account)) is none { @accounts.stop_saving(account) }
-  @events.push_back(:finished(TaskId { index: task }))
 }

@@ -81,6 +81,7 @@ fn Pair.next_event(edit self, deadline: Int) -> Bool {
 fn Pair.real_event(self, event: model.Event) -> Event {
   match event {
     :finished(task) => :finished(@tasks[task])
+    :unaffordable(task) => :unaffordable(@tasks[task])
     :radio_started => :radio_started
   }
 }

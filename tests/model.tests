@@ -12,7 +12,7 @@ pub data Tap { from: Int?, to: Int, rate: Int }
 
 pub type Job = compute(Int, Int) | send(Int)
 pub data Task { reserve: Int, job: Job? = none, spent: Int = 0 }
-pub type Event = finished(Int) | radio_started
+pub type Event = finished(Int) | radio_started | unaffordable(Int)
 
 pub data Model {
   battery: Int,
@@ -82,6 +82,9 @@ pub fn Model.next_event(edit self, deadline: Int) -> Event? {
     if not @events.is_empty() { return @events.remove(0) }
     if not @waiting.is_empty() and @pooled() >= @startup_cost {
       @start_radio()
+    } else if @waiting.has(0) {
+      @stop_waiting(0)
+      @give_up_emergency_job()
     } else if @now < deadline {
       @tick()
     } else {
@@ -170,6 +173,10 @@ fn Model.flow(edit self) {
 // Drains a reserve that has no job, or moves its first job along if it can pay.
 fn Model.consider(edit self, id: Int) {
   task = @reserves[id].queue.first() else return @drain(id)
+  if id == 0 and @tasks[task].job is some(:compute(price, _) | :send(price)) and @level(0) < price {
+    return @give_up_emergency_job()
+  }
+
   if @tasks[task].job is some(:compute(power, _)) and @level(id) >= power { @line.push_unique(id) }
   if @tasks[task].job is some(:send(cost)) and @level(id) >= cost {
     if @now >= @awake_until { return @waiting.push_unique(id) }
@@ -198,6 +205,13 @@ fn Model.drain(edit self, id: Int) {
   while @reserves[id].lots.first() is some(lot) and lot.period + 2 <= @now / @drain_period {
     @battery += @reserves[id].lots.remove(0).amount
   }
+}
+
+fn Model.give_up_emergency_job(edit self) {
+  task = @reserves[0].queue[0]
+  @drop_job(task)
+  @events.push(:unaffordable(task))
+  @consider(0)
 }
 
 fn Model.finish(edit self, task: Int) {

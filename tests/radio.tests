@@ -58,8 +58,11 @@ test "only the final upload can start the radio from the emergency reserve" {
   expect kernel.spent_by(ordinary) == 100 and kernel.emergency() == 500 - 50 - 220
 }
 
-test "an emergency message that can't be paid for wastes nothing" {
+test "an emergency message that can't be paid for wastes nothing, and doesn't block a smaller one" {
   var kernel = small_kernel()
-  kernel.submit(kernel.add_emergency_task(), :send(each(201, 500, 501)))
-  expect kernel.run_until(10_000) == [] and kernel.emergency() == 500
+  (photos, summary) = (kernel.add_emergency_task(), kernel.add_emergency_task())
+  kernel.submit(photos, :send(each(201, 500, 501)))
+  kernel.submit(summary, :send(200))
+  expect kernel.next_event(0) == :unaffordable(photos) and kernel.emergency() == 500
+  expect kernel.run_until(0) == [:radio_started, :finished(summary)] and kernel.emergency() == 0
 }

@@ -47,8 +47,8 @@ test "a greedy task can empty the battery, but not the emergency reserve" {
 
   urgent = kernel.add_emergency_task()
   kernel.submit(urgent, compute(7, 100))
-  kernel.run_until(20_000)
-  expect kernel.job(urgent) == compute(7, 29) and kernel.emergency() == 3
+  expect kernel.run_until(20_000) == [:unaffordable(urgent)]
+  expect kernel.spent_by(urgent) == 7 * 71 and kernel.emergency() == 3
 }
 
 test "what drains from an idle reserve reaches a busy one after the battery has run dry" {
