@@ -1,0 +1,39 @@
+// The plain model is only given small numbers. These go up to the largest that each type allows.
+import reserves { Energy, Handheld, Job, Kernel, Period, Power, Radio }
+
+type Pick = Int where 0 <= it < 3
+type Step = set_rate(Pick, Power) | submit(Pick, Job) | submit_urgent(Job) | cancel(Pick) | wait(u8)
+
+test "no amount overflows, loses energy or lets an ordinary task into the emergency reserve" (
+  charge: Energy,
+  emergency: Energy,
+  radio: Radio,
+  drain_period: Period,
+  steps: List<Step>,
+) {
+  set_aside = min(emergency, charge)
+  var kernel = Kernel.new(Handheld { charge, emergency: set_aside, radio, drain_period })
+  ids = [kernel.add_reserve(), kernel.add_reserve(), kernel.add_reserve()]
+  taps = [
+    kernel.add_tap(:battery, ids[0], 0),
+    kernel.add_tap(:battery, ids[1], 0),
+    kernel.add_tap(:reserve(ids[1]), ids[2], 0),
+  ]
+
+  tasks = ids.map(id => kernel.add_task(id))
+  urgent = kernel.add_emergency_task()
+  for step in steps {
+    // A call that's refused is part of the test too.
+    match step {
+      :set_rate(pick, rate) => kernel.set_rate(taps[pick], rate) catch _ {}
+      :submit(pick, job) => kernel.submit(tasks[pick], job) catch _ {}
+      :submit_urgent(job) => kernel.submit(urgent, job) catch _ {}
+      :cancel(pick) => _ = kernel.cancel(tasks[pick])
+      :wait(time) => _ = kernel.run_until(kernel.now() + time)
+    }
+
+    held = kernel.battery() + kernel.emergency() + ids.sum(id => kernel.level(id))
+    expect kernel.spent() + held == charge
+    expect kernel.emergency() == set_aside - kernel.spent_by(urgent)
+  }
+}
