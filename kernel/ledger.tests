@@ -130,3 +130,14 @@ fn expect_skip_matches(start: Ledger, time: Millis) {
   expect fast.battery == slow.battery and fast.left_in_period == slow.left_in_period
   for id in 0..start.reserves.size { expect fast.level(id) == slow.level(id) }
 }
+
+test "skipping repeats allows for a hoard from an earlier, faster rate" {
+  var ledger = Ledger.new(each(0..60), 3)
+  id = ledger.add_fed(20)
+  ledger.pass(1)
+  ledger.set_rate(id, each(1..4))
+  for _ in 0..15 {
+    expect_skip_matches(ledger, 14)
+    ledger.pass(1)
+  }
+}

@@ -121,3 +121,17 @@ test "nor does a lone task that has to pause between its turns" {
   task = start(edit kernel, 2, compute(7, time))
   expect kernel.next_event(4 * time) == :finished(task) and kernel.now() == 7 * time / 2 + 1
 }
+
+test "a lone task ends up the same in one long run as in runs of a millisecond" {
+  var at_once = small_kernel(each(45, 1000), 25)
+  id = fed_reserve(edit at_once, each(1..4))
+  task = at_once.add_task(id)
+  at_once.run_until(each(0, 7, 20))
+  at_once.submit(task, compute(each(0..6), each(2, 9, 14, 30)))
+
+  var stepped = copy at_once
+  event = at_once.next_event(150)
+  while stepped.now() < 150 and stepped.next_event(stepped.now() + 1) is none {}
+  expect at_once.now() == stepped.now() and (event is none) == (stepped.job(task) is not none)
+  expect at_once.level(id) == stepped.level(id) and at_once.battery() == stepped.battery()
+}
