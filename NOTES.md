@@ -22,6 +22,24 @@ SPEC.md is a short brief. These are the choices that its owner is likeliest to w
 3. The radio starts only when the tasks that wait for it have together covered its startup cost, and
    nobody else is charged for that.
 4. A task runs only while its own reserve can pay, and no reserve goes below zero.
-5. A reserve that isn't used can't hoard. It holds at most what came in during this drain period and
-   the last.
+5. A reserve with no job can't hoard. It holds at most what came in during this drain period and the
+   last.
 6. An idle reserve costs no work, and when or how often I look at it makes no difference.
+
+## Other rules
+- What a job saves past the drain is for that job alone. At its reserve's next payment, or when the
+  job is canceled, the expired energy that's left goes back to the battery.
+- An ordinary job has no time limit. One that can never be paid for holds its reserve's energy, and
+  the tasks behind it, until it's canceled.
+- A task offers the radio nothing until it can pay for its own message, so a large message doesn't
+  hold up other reserves' small ones. A canceled task pays nothing toward the startup.
+- Sending takes no time, and doesn't keep the radio awake any longer.
+- The radio starts inside `next_event` or `run_until`, so messages that are submitted together share
+  a startup. Their `finished` events come in no promised order.
+- An emergency task gets no priority for the processor.
+- A millisecond on the processor is paid for as it starts, before that millisecond's energy flows in.
+- A compute job of 0 ms finishes at once, for nothing. A deadline in the past lets no time pass.
+- A tap can't join a reserve to itself. Longer loops are allowed.
+- When the battery is flat, less than one millisecond of the taps' flow may be left in it.
+- Reserves, taps and tasks are never removed. An id from another kernel may panic, or name the wrong
+  thing.
