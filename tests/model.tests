@@ -173,7 +173,7 @@ fn Model.flow(edit self) {
 // Drains a reserve that has no job, or moves its first job along if it can pay.
 fn Model.consider(edit self, id: Int) {
   task = @reserves[id].queue.first() else return @drain(id)
-  if id == 0 and @tasks[task].job is some(:compute(price, _) | :send(price)) and @level(0) < price {
+  if id == 0 and @tasks[task].job is some(job) and @level(0) < cost_to_finish(job) {
     return @give_up_emergency_job()
   }
 
@@ -183,6 +183,13 @@ fn Model.consider(edit self, id: Int) {
     @pay(task, cost)
     @finish(task)
     @consider(id)
+  }
+}
+
+fn cost_to_finish(job: Job) -> Int {
+  match job {
+    :compute(power, time) => power * time
+    :send(cost) => cost
   }
 }
 
