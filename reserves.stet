@@ -62,6 +62,7 @@ RateError is Shown {
 type Tap { from: Source, to: ReserveId, rate: Power }
 
 pub type Kernel { scheduler: Scheduler, taps: List<Tap> = [] }
+  claim @scheduler.can_finish_emergency_job()
   claim every pub method {
     @charge() == (old self).charge() and @set_aside() == (old self).set_aside()
   }

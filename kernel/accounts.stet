@@ -180,6 +180,8 @@ pub fn Accounts.start_radio(edit self) -> List<Size> {
   // The startup is paid for in full, and only once.
   claim @spent == old @spent + @radio.startup_cost + (old self).message_costs()
 
+  claim if old @emergency_waiter is some(waiter) { result.last() == waiter.task }
+
   // Nobody pays who wasn't waiting.
   claim @ledger.changed_only_pool(old @ledger)
   claim old @emergency - @emergency

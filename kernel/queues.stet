@@ -32,6 +32,11 @@ pub fn Queues.is_alone(self, item: Size) -> Bool { @links[item].next == item }
 
 pub fn Queues.push(edit self, queue: Size, item: Size) {
   require not @is_queued(item)
+  claim every own: Int, marks: [Bool] {
+    if (old self).keeps_apart(own, marks) and marks[item] == (queue == own) {
+      @keeps_apart(own, marks)
+    }
+  }
 
   first = @firsts[queue]
   if first == nothing {
@@ -49,6 +54,9 @@ pub fn Queues.push(edit self, queue: Size, item: Size) {
 // Takes an item out of the queue that it's in.
 pub fn Queues.remove(edit self, queue: Size, item: Size) {
   require @is_queued(item)
+  claim every own: Int, marks: [Bool] {
+    if (old self).keeps_apart(own, marks) { @keeps_apart(own, marks) }
+  }
 
   Links { previous, next } = @links[item]
   @links[previous].next = next
@@ -61,3 +69,22 @@ pub fn Queues.remove(edit self, queue: Size, item: Size) {
 
 // Moves a queue's first item to its back.
 pub fn Queues.rotate(edit self, queue: Size) { @firsts[queue] = @links[@firsts[queue]].next }
+
+// Claims are written in terms of these definitions, which are never compiled.
+
+pub spec fn Queues.is_first(self, queue: Int, item: Int) -> Bool {
+  item != nothing and @firsts.get(queue) is some(first) and first == item
+}
+
+// One queue holds only the items that are marked, and no other queue holds any of them.
+pub spec fn Queues.keeps_apart(self, queue: Int, marks: [Bool]) -> Bool {
+  marks.size == @links.size <= nothing
+    and every other, first in @firsts { leads_to(first, marks, other == queue) }
+    and every item, links in @links {
+      leads_to(links.previous, marks, marks[item]) and leads_to(links.next, marks, marks[item])
+    }
+}
+
+spec fn leads_to(link: Int, marks: [Bool], mark: Bool) -> Bool {
+  link == nothing or marks.get(link) == mark
+}

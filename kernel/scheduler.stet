@@ -50,13 +50,31 @@ pub type Scheduler {
   alarms: Alarms = Alarms.new(),
   events: Deque<Event> = Deque(),
 }
+  claim @tasks.keeps_apart(emergency_slot, @accounts.bills.map(bill => bill.account is :emergency))
+  claim @jobs.size == @accounts.bills.size
+  claim every pub method {
+    if (old self).can_finish_emergency_job() { @can_finish_emergency_job() }
+  }
+
+// If the emergency task whose turn it is has a compute job, the reserve can pay for all of it.
+pub spec fn Scheduler.can_finish_emergency_job(self) -> Bool {
+  every task, job in @jobs {
+    if @tasks.is_first(emergency_slot, task) and job is some(:compute(work)) {
+      work.power * work.time <= @accounts.emergency
+    }
+  }
+}
+
+const emergency_slot = 0
 
 // The number that stands for an account in the queues and alarms.
 fn slot_of(account: Account) -> Size {
-  if account is :reserve(id) { id + 1 } else { 0 }
+  if account is :reserve(id) { id + 1 } else { emergency_slot }
 }
 
 pub fn Scheduler.new(take accounts: Accounts) -> Scheduler {
+  proved require accounts.bills.is_empty()
+
   var scheduler = Scheduler { accounts }
   scheduler.line.add_queue()
   scheduler.add_slot()  // This one is the emergency reserve's.
@@ -125,7 +143,11 @@ pub fn Scheduler.cancel(edit self, task: TaskId) -> Bool {
 }
 
 pub fn Scheduler.next_event(edit self, deadline: Int) -> Event? {
+  proved require @can_finish_emergency_job()
+
   while @events.is_empty() {
+    invariant @can_finish_emergency_job()
+
     if @accounts.can_start_radio() {
       @start_radio()
     } else if @accounts.is_waiting(:emergency) {
@@ -148,9 +170,18 @@ pub fn Scheduler.next_event(edit self, deadline: Int) -> Event? {
 // Gives the processor to a slot's first task for a millisecond. If no other task wants it, this
 // takes all the turns that the task would get in a row.
 fn Scheduler.run(edit self, slot: Size, deadline: Millis) {
+  proved require @can_finish_emergency_job()
+  claim @can_finish_emergency_job()
+
   task = @tasks.first(slot) else panic("a slot that's in line has a task")
   some(:compute(work)) = @jobs[task] else panic("a slot is only in line for the processor")
   @line.remove(0, slot)
+
+  // The emergency reserve never pays for a millisecond of a job that it can't pay to finish.
+  prove if @accounts.bills[task].account is :emergency {
+    work.power * work.time <= @accounts.emergency
+  }
+
   @accounts.spend(task, work.power)
 
   is_alone = @line.first(0) is none and @tasks.is_alone(task)
@@ -193,7 +224,15 @@ fn Scheduler.extra_turns(self, task: Size, work: Compute, deadline: Millis) -> (
 // Finds what a slot has to wait for next, and sends any messages that needn't wait. The slot
 // mustn't be waiting for anything yet.
 fn Scheduler.review(edit self, slot: Size) {
+  claim if slot == emergency_slot or (old self).can_finish_emergency_job() {
+    @can_finish_emergency_job()
+  }
+
   while @tasks.first(slot) is some(task) {
+    invariant if slot != emergency_slot and (old self).can_finish_emergency_job() {
+      @can_finish_emergency_job()
+    }
+
     job = @jobs[task] else panic("a task that's queued has a job")
     account = @accounts.bills[task].account
     missing = job.price() - @accounts.level(account)
@@ -216,14 +255,33 @@ fn Scheduler.review(edit self, slot: Size) {
 
 fn Scheduler.start_radio(edit self) {
   proved require @accounts.is_startup_covered()
+  proved require @can_finish_emergency_job()
+  claim @can_finish_emergency_job()
 
   @events.push_back(:radio_started)
   senders = @accounts.start_radio()
-  for task in senders { @finish(task) }
-  for task in senders { @review(slot_of(@accounts.bills[task].account)) }
+  for task in senders {
+    invariant @can_finish_emergency_job() or @has_emergency_task(senders)
+
+    @finish(task)
+  }
+
+  for at, task in senders {
+    invariant @can_finish_emergency_job() or @has_emergency_task(senders[at..])
+
+    @review(slot_of(@accounts.bills[task].account))
+  }
+}
+
+spec fn Scheduler.has_emergency_task(self, tasks: [Size]) -> Bool {
+  any task in tasks {
+    @accounts.bills.get(task) is some(bill) and bill.account is :emergency
+  }
 }
 
 fn Scheduler.drop_emergency_message(edit self) {
+  claim @can_finish_emergency_job()
+
   slot = slot_of(:emergency)
   task = @tasks.first(slot) else panic("an account that waits for the radio has a task")
   @accounts.stop_waiting(task)
