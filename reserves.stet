@@ -122,7 +122,8 @@ pub fn Kernel.add_task(edit self, id: ReserveId) -> TaskId {
 }
 
 // Adds a task that draws on the emergency reserve. No other kind of task can. It never waits for
-// energy: a job that can't be paid for is dropped, with an `unaffordable` event.
+// energy: whenever a job comes up for a turn and the reserve can't pay for all that's left of it,
+// it's dropped, with an `unaffordable` event.
 pub fn Kernel.add_emergency_task(edit self) -> TaskId { @scheduler.add_task(:emergency) }
 
 // Gives a task a job. It only starts once its reserve can pay, and pauses whenever it can't.

@@ -17,8 +17,8 @@ TaskId is Equal
 pub type Event =
   | finished(TaskId)
   | radio_started
-  // An emergency task's job was dropped, since what's left can't pay for it. The emergency reserve
-  // never refills, so waiting would only hold up the other emergency tasks.
+  // An emergency task's job was dropped, since what's left can't pay to finish it. The emergency
+  // reserve never refills, so waiting would only hold up the other emergency tasks.
   | unaffordable(TaskId)
 
 // Work for the processor, which draws `power` in each millisecond that it runs.
@@ -31,6 +31,14 @@ pub type Job = compute(Compute) | send(Energy)
 fn Job.price(self) -> Energy {
   match self {
     :compute(work) => work.power
+    :send(cost) => cost
+  }
+}
+
+// The energy for all that's left of a job, which may be more than an Int can hold.
+fn Job.cost_to_finish(self) -> i128 {
+  match self {
+    :compute(work) => i128(work.power) * work.time
     :send(cost) => cost
   }
 }
@@ -235,12 +243,12 @@ fn Scheduler.review(edit self, slot: Size) {
 
     job = @jobs[task] else panic("a task that's queued has a job")
     account = @accounts.bills[task].account
-    missing = job.price() - @accounts.level(account)
-    if missing > 0 and account is :emergency {
+    if account is :emergency and job.cost_to_finish() > @accounts.emergency {
       @drop_unaffordable(task)
       continue
     }
 
+    missing = job.price() - @accounts.level(account)
     if missing > 0 {
       if @reading_after(missing, @accounts.rate(account)) is some(due) { @alarms.set(slot, due) }
       return

@@ -47,7 +47,9 @@ test "a greedy task can empty the battery, but not the emergency reserve" {
 
   urgent = kernel.add_emergency_task()
   kernel.submit(urgent, compute(7, 100))
-  expect kernel.run_until(20_000) == [:unaffordable(urgent)]
+  expect kernel.run_until(10_000) == [:unaffordable(urgent)] and kernel.emergency() == 500
+  kernel.submit(urgent, compute(7, 71))
+  expect kernel.run_until(20_000) == [:finished(urgent)]
   expect kernel.spent_by(urgent) == 7 * 71 and kernel.emergency() == 3
 }
 
