@@ -1,5 +1,6 @@
 // The plain model is only given small numbers. These go up to the largest that each type allows.
 import reserves { Energy, Handheld, Job, Kernel, Period, Power, Radio }
+import ./helpers { compute }
 
 type Pick = Int where 0 <= it < 3
 type Step = set_rate(Pick, Power) | submit(Pick, Job) | submit_urgent(Job) | cancel(Pick) | wait(u8)
@@ -36,4 +37,16 @@ test "no amount overflows, loses energy or lets an ordinary task into the emerge
     expect kernel.spent() + held == charge
     expect kernel.emergency() == set_aside - kernel.spent_by(urgent)
   }
+}
+
+test "the largest emergency reserve pays for a job of just that cost, and for no larger one" {
+  most = Int.max_value()
+  radio = Radio { startup_cost: 0, awake_for: 0 }
+  var kernel = Kernel.new(Handheld { charge: most, emergency: most, radio, drain_period: most })
+  urgent = kernel.add_emergency_task()
+  kernel.submit(urgent, each(compute(2, most / 2 + 1), compute(most, 2), compute(most, most)))
+  expect kernel.run_until(0) == [:unaffordable(urgent)] and kernel.emergency() == most
+
+  kernel.submit(urgent, each(compute(1, most), compute(7, most / 7), compute(most, 1)))
+  expect kernel.run_until(most) == [:finished(urgent)] and kernel.emergency() == 0
 }
