@@ -25,6 +25,9 @@ SPEC.md is a short brief. These are the choices that its owner is likeliest to w
 5. A reserve with no job can't hoard. It holds at most what came in during this drain period and the
    last.
 6. An idle reserve costs no work, and when or how often I look at it makes no difference.
+7. The emergency reserve never pays for a millisecond of a job that it can't pay to finish.
+8. An emergency compute job that the reserve can pay for in full is finished, unless I cancel it or
+   another emergency job takes the energy.
 
 ## Other rules
 - What a job saves past the drain is for that job alone. At its reserve's next payment, or when the
@@ -37,6 +40,8 @@ SPEC.md is a short brief. These are the choices that its owner is likeliest to w
 - The radio starts inside `next_event` or `run_until`, so messages that are submitted together share
   a startup. Their `finished` events come in no promised order.
 - An emergency task gets no priority for the processor.
+- An emergency job comes up for a turn as soon as it's first among the emergency jobs. So one that's
+  too big is reported then, even if ordinary tasks are ahead of it for the processor.
 - A millisecond on the processor is paid for as it starts, before that millisecond's energy flows in.
 - A compute job of 0 ms finishes at once, for nothing. A deadline in the past lets no time pass.
 - A tap can't join a reserve to itself. Longer loops are allowed.
