@@ -2,6 +2,7 @@
 // tap or drain can reach it.
 //
 // The scheduler can only spend through this module, so what holds here holds whatever it does.
+import cost
 import ./ledger { Ledger }
 import ./units { Energy, Millis, Period, Power }
 
@@ -47,6 +48,10 @@ pub type Accounts {
   claim every pub method {
     @bills.size >= old @bills.size
       and every task, bill in old @bills { @bills[task].account == bill.account }
+  }
+  // Only a start of the radio has a loop, and that's over the waiting tasks.
+  claim every method except [add_reserve, add_task, start_waiting, start_radio] {
+    cost.steps() == 0
   }
 
 // What the waiting tasks have, beyond the cost of their own messages.
@@ -176,6 +181,7 @@ pub fn Accounts.can_start_radio(self) -> Bool {
 // pays what they can't.
 pub fn Accounts.start_radio(edit self) -> List<Size> {
   proved require @is_startup_covered()
+  claim cost.steps() <= 4 * (old @waiters.size + 1)
 
   // The startup is paid for in full, and only once.
   claim @spent == old @spent + @radio.startup_cost + (old self).message_costs()

@@ -4,6 +4,7 @@
 // A reserve's own level is worked out from the clock when it's needed.
 part proofs/ledger
 
+import cost
 import ./reserve { FlowClock, Reserve }
 import ./units { Energy, Millis, Period, Power }
 
@@ -34,6 +35,8 @@ pub type Ledger {
   claim @totals.idle_stale == idle_stale_sum(@reserves, @clock)
   claim @totals.pool_rate == pool_rate_sum(@reserves)
   claim @totals.pool == offer_sum(@reserves, @clock)
+  // No change loops over the reserves, or copies them.
+  claim every method except [add_reserve] { cost.steps() == 0 }
 
 pub spec fn Ledger.levels(self) -> [Int] { @reserves.map(reserve => reserve.exact_level(@clock)) }
 
@@ -83,6 +86,7 @@ pub fn Ledger.add_reserve(edit self) -> Size {
 
 pub fn Ledger.level(self, id: Size) -> Energy {
   claim result == @levels()[id]
+  claim cost.steps() == 0
 
   @reserves[id].level_at(@clock)
 }

@@ -1,0 +1,53 @@
+// An idle reserve costs no work. Each test here takes many thousands of steps beside a crowd of
+// idle reserves, so a kernel that visited them at any of those steps would run out of time.
+import reserves { Energy, Kernel, ReserveId }
+import ./helpers { compute, fed_reserve, small_kernel, start }
+
+const crowd = 1_000_000
+const rounds = 100_000
+const period = 2
+
+// Each of the crowd has a tap that brings 1, and a task whose job has been canceled.
+fn crowded_kernel(battery: Energy) -> (Kernel, ReserveId) {
+  var kernel = small_kernel(battery, period)
+  for _ in 1..crowd { kernel.cancel(start(edit kernel, 1, compute(1, 1))) }
+  id = fed_reserve(edit kernel, 1)
+  (kernel, id)
+}
+
+test "idle reserves aren't visited as periods end, or when the state is read" {
+  var (kernel, id) = crowded_kernel(10 * crowd)
+  for round in 1..=rounds {
+    expect kernel.next_event(round * period) is none
+    expect kernel.level(id) == period and kernel.net_rate(id) == 1
+    expect kernel.battery() == (10 - period) * crowd and kernel.emergency() == 500
+    expect kernel.spent() == 0 and kernel.pooled() == 0 and not kernel.is_radio_awake()
+  }
+}
+
+test "nor when the taps pause and start again" {
+  var (kernel, id) = crowded_kernel(crowd)
+  for round in 1..=rounds {
+    expect kernel.next_event(round * period) is none and kernel.level(id) == round % 2
+  }
+}
+
+test "nor when other tasks compute, send, wait or are canceled" {
+  var (kernel, _) = crowded_kernel(1000 * crowd)
+  id = kernel.add_reserve()
+  tap = kernel.add_tap(:battery, id, 0)
+  (task, rival) = (kernel.add_task(id), kernel.add_task(fed_reserve(edit kernel, 50)))
+  urgent = kernel.add_emergency_task()
+  var finished = 0
+  for round in 0..rounds {
+    kernel.set_rate(tap, 100 + round % 2)
+    kernel.submit(task, if round % 2 == 0 { compute(300, 3) } else { :send(400) })
+    kernel.submit(rival, compute(1, 99))
+    kernel.submit(urgent, if round % 2 == 0 { compute(0, 2) } else { :send(501) })
+    finished += kernel.run_until(kernel.now() + 15).count(event => event == :finished(task))
+    expect kernel.cancel(rival) and kernel.job(rival) is none and kernel.spent_by(rival) > round
+    expect kernel.next_event(kernel.now() + 1) is none
+  }
+
+  expect finished == rounds
+}
