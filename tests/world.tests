@@ -1,0 +1,87 @@
+// A kernel that's given random calls, beside a note of what its caller has set up. The tests that
+// use it judge the kernel by the rules alone, so they can catch a mistake that the model shares.
+import random { Rng }
+import reserves { Event, Handheld, Job, Kernel, Radio, ReserveId, Source, TapId, TaskId }
+import ./helpers { compute }
+
+pub data Tap { id: TapId, from: Source, to: ReserveId, rate: Int }
+
+// An emergency task has no reserve.
+pub data Task { id: TaskId, reserve: ReserveId? }
+
+pub data World {
+  handheld: Handheld,
+  kernel: Kernel,
+  reserves: List<ReserveId> = [],
+  taps: List<Tap> = [],
+  tasks: List<Task> = [],
+}
+
+pub type Call = set_rate(Int, Int) | submit(TaskId, Job) | cancel(TaskId) | wait(Int)
+
+// The numbers are small, so that batteries run dry, periods end and alarms tie all the time.
+pub fn random_world(edit rng: Rng) -> World {
+  battery = rng.below([50, 1000, 100_000][rng.below(3)])
+  emergency = rng.below(300)
+  drain_period = 1 + rng.below([3, 40][rng.below(2)])
+  radio = Radio { startup_cost: rng.below([3, 200][rng.below(2)]), awake_for: rng.below(10) }
+  handheld = Handheld { charge: battery + emergency, emergency, radio, drain_period }
+  var world = World { handheld, kernel: Kernel.new(handheld) }
+  for _ in 0..=rng.below(4) {
+    id = world.add_reserve(1 + rng.below(5))
+    for _ in 0..=rng.below(3) { world.add_task(id) }
+    other = world.reserves[rng.below(world.reserves.size)]
+    if other != id { world.add_tap(:reserve(other), id, 0) }
+  }
+
+  for _ in 0..rng.below(3) { world.add_task(none) }
+  world
+}
+
+pub fn World.add_reserve(edit self, rate: Int) -> ReserveId {
+  id = @kernel.add_reserve()
+  @reserves.push(id)
+  @add_tap(:battery, id, rate)
+  id
+}
+
+fn World.add_tap(edit self, from: Source, to: ReserveId, rate: Int) {
+  @taps.push(Tap { id: @kernel.add_tap(from, to, rate), from, to, rate })
+}
+
+fn World.add_task(edit self, reserve: ReserveId?) {
+  id = if reserve is some(own) { @kernel.add_task(own) } else { @kernel.add_emergency_task() }
+  @tasks.push(Task { id, reserve })
+}
+
+// It only gives a job to a task that has none.
+pub fn World.random_call(self, edit rng: Rng, longest_wait: Int) -> Call {
+  task = @tasks[rng.below(@tasks.size)].id
+  price = rng.below([4, 60][rng.below(2)])
+  match rng.below(10) {
+    0 => :set_rate(rng.below(@taps.size), rng.below(6))
+    1 => :cancel(task)
+    2 | 3 if @kernel.job(task) is none => :submit(task, :send(price))
+    4 | 5 if @kernel.job(task) is none => :submit(task, compute(price, rng.below(12)))
+    else => :wait(rng.below([4, longest_wait][rng.below(2)]))
+  }
+}
+
+// Makes a call, and returns the events up to its end, each with its time.
+pub fn World.apply(edit self, call: Call) -> List<(Int, Event)> {
+  var deadline = @kernel.now(), events = List<(Int, Event)>()
+  match call {
+    :set_rate(tap, rate) => @set_rate(tap, rate)
+    :submit(task, job) => @kernel.submit(task, job)
+    :cancel(task) => _ = @kernel.cancel(task)
+    :wait(time) => deadline += time
+  }
+
+  while @kernel.next_event(deadline) is some(event) { events.push((@kernel.now(), event)) }
+  events
+}
+
+fn World.set_rate(edit self, tap: Int, rate: Int) {
+  @kernel.set_rate(@taps[tap].id, rate) catch :overdrawn(_) { return }
+  @taps[tap].rate = rate
+}
