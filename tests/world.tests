@@ -28,7 +28,9 @@ pub fn random_world(edit rng: Rng) -> World {
   handheld = Handheld { charge: battery + emergency, emergency, radio, drain_period }
   var world = World { handheld, kernel: Kernel.new(handheld) }
   for _ in 0..=rng.below(4) {
-    id = world.add_reserve(1 + rng.below(5))
+    id = world.kernel.add_reserve()
+    world.reserves.push(id)
+    world.add_tap(:battery, id, 1 + rng.below(5))
     for _ in 0..=rng.below(3) { world.add_task(id) }
     other = world.reserves[rng.below(world.reserves.size)]
     if other != id { world.add_tap(:reserve(other), id, 0) }
@@ -36,13 +38,6 @@ pub fn random_world(edit rng: Rng) -> World {
 
   for _ in 0..rng.below(3) { world.add_task(none) }
   world
-}
-
-pub fn World.add_reserve(edit self, rate: Int) -> ReserveId {
-  id = @kernel.add_reserve()
-  @reserves.push(id)
-  @add_tap(:battery, id, rate)
-  id
 }
 
 fn World.add_tap(edit self, from: Source, to: ReserveId, rate: Int) {
@@ -84,4 +79,49 @@ pub fn World.apply(edit self, call: Call) -> List<(Int, Event)> {
 fn World.set_rate(edit self, tap: Int, rate: Int) {
   @kernel.set_rate(@taps[tap].id, rate) catch :overdrawn(_) { return }
   @taps[tap].rate = rate
+}
+
+// One call, or one millisecond, as its caller saw it.
+pub data Step { call: Call, before: Kernel, after: Kernel, events: List<Event>, taps: List<Tap> }
+
+// Makes random calls, and stops in every millisecond.
+pub fn World.random_steps(edit self, edit rng: Rng) -> List<Step> {
+  var steps = List<Step>()
+  for _ in 0..100 {
+    call = @random_call(edit rng, longest_wait: 30)
+    if call is :wait(time) {
+      for _ in 0..time { steps.push(@step(:wait(1))) }
+    } else {
+      steps.push(@step(call))
+    }
+  }
+
+  steps
+}
+
+fn World.step(edit self, call: Call) -> Step {
+  before = copy @kernel
+  events = @apply(call).map(((_, event)) => event)
+  Step { call, before, after: @kernel, events, taps: @taps }
+}
+
+pub fn World.tasks_of(self, reserve: ReserveId?) -> List<TaskId> {
+  @tasks.filter(task => task.reserve == reserve).map(task => task.id)
+}
+
+pub fn Step.billed(self, task: TaskId) -> Int { @after.spent_by(task) - @before.spent_by(task) }
+
+// The job that a task had as the step began, or was given by it.
+pub fn Step.job(self, task: TaskId) -> Job? {
+  if @call is :submit(given, job) and given == task { job } else { @before.job(task) }
+}
+
+// How many milliseconds of its compute job a task has been through.
+pub fn Step.turns(self, task: TaskId) -> Int {
+  some(:compute(work)) = @job(task) else return 0
+  if @after.job(task) is some(:compute(left)) { return work.time - left.time }
+  if @events.has(:finished(task)) { return work.time }
+
+  // An emergency job that had a turn may have been dropped just afterward.
+  if @billed(task) > 0 and @events.has(:unaffordable(task)) { 1 } else { 0 }
 }

@@ -1,0 +1,75 @@
+// Checks what flows into each reserve and what drains from it, in random runs and without the
+// model.
+import random
+import reserves { ReserveId }
+import ./helpers { compute, fed_reserve }
+import ./world { Step, World, random_world }
+
+// Adds a reserve whose level says how long the taps have run, since its job keeps all that it gets.
+fn add_meter(edit run: World) -> ReserveId {
+  meter = fed_reserve(edit run.kernel, 1)
+  run.kernel.submit(run.kernel.add_task(meter), compute(Int.max_value(), 1))
+  meter
+}
+
+fn net_rate(step: Step, id: ReserveId) -> Int {
+  inflow = step.taps.filter(tap => tap.to == id).sum(tap => tap.rate)
+  inflow - step.taps.filter(tap => tap.from == :reserve(id)).sum(tap => tap.rate)
+}
+
+test "the taps run in just those milliseconds when the battery can feed them all" (seed: u32) {
+  var rng = random.new(seed)
+  var run = random_world(edit rng)
+  meter = add_meter(edit run)
+  for step in run.random_steps(edit rng) {
+    flowed = step.after.level(meter) - step.before.level(meter)
+    demand = 1 + step.taps.filter(tap => tap.from == :battery).sum(tap => tap.rate)
+    if step.call is not :wait(_) {
+      expect flowed == 0
+    } else if step.before.battery() >= demand {
+      expect flowed == 1
+    } else if run.tasks.all(task => step.turns(task.id) == 0) {
+      expect flowed == 0  // A turn could have sent expired energy back, just in time.
+    }
+  }
+}
+
+test "a reserve keeps what's recent or saved for a job, and hoards nothing else" (seed: u32) {
+  var rng = random.new(seed)
+  var run = random_world(edit rng)
+  meter = add_meter(edit run)
+  steps = run.random_steps(edit rng)
+  period = run.handheld.drain_period
+  for id in run.reserves {
+    tasks = run.tasks_of(id)
+    var this_period = 0, last_period = 0
+    for step in steps {
+      inflow = net_rate(step, id) * (step.after.level(meter) - step.before.level(meter))
+      this_period += inflow
+      recent_before_drain = last_period + this_period
+      if step.after.now() / period > step.before.now() / period {
+        last_period = replace(edit this_period, 0)
+      }
+
+      // Its tasks' bills come out of it, and it holds no more than that leaves.
+      level = step.after.level(id)
+      billed = tasks.sum(task => step.billed(task))
+      undrained = step.before.level(id) + inflow - billed
+      recent = last_period + this_period
+      expect 0 <= level <= undrained
+
+      // The oldest energy is spent first. But once one job has been served or canceled, the expired
+      // energy is gone, so another job in the same step has to use what's recent.
+      changed_jobs = tasks.count(task => step.after.job(task) != step.job(task))
+      expect level >= min(undrained, if changed_jobs > 1 { recent - billed } else { recent })
+
+      if tasks.all(task => step.after.job(task) is none) {
+        expect level <= recent
+      } else if billed > 0 {
+        expect level <= recent_before_drain
+      } else if changed_jobs == 0 {
+        expect level == undrained
+      }
+    }
+  }
+}
