@@ -8,7 +8,24 @@ type Links { previous: u32, next: u32 }
 
 const unlinked = Links { previous: nothing, next: nothing }
 
-pub type Queues { firsts: List<u32> = [], links: List<Links> = [] }
+pub type Queues {
+  firsts: List<u32> = [],
+  links: List<Links> = [],
+  pub readonly homes: ProofOnly<List<Size?>> = proof_only([]),  // The queue that each item is in.
+}
+  claim @homes.size == @links.size <= nothing
+  claim every queue, first in @firsts { first == nothing or @is_in(queue, first) }
+  claim every item, links in @links {
+    if @homes[item] is some(queue) {
+      queue < @firsts.size
+        and @is_in(queue, links.next)
+        and @is_in(queue, links.previous)
+        and @links[links.next].previous == item
+        and @links[links.previous].next == item
+    } else {
+      links == unlinked
+    }
+  }
 
 pub fn Queues.new() -> Queues { Queues {} }
 
@@ -19,6 +36,7 @@ pub fn Queues.add_item(edit self) {
   require @links.size < nothing
 
   @links.push(unlinked)
+  @homes = proof_only(@homes + [none])
 }
 
 pub fn Queues.first(self, queue: Size) -> Size? {
@@ -32,13 +50,11 @@ pub fn Queues.is_alone(self, item: Size) -> Bool { @links[item].next == item }
 
 pub fn Queues.push(edit self, queue: Size, item: Size) {
   require not @is_queued(item)
-  claim every own: Int, marks: [Bool] {
-    if (old self).keeps_apart(own, marks) and marks[item] == (queue == own) {
-      @keeps_apart(own, marks)
-    }
-  }
+  claim @homes == (old @homes).with_item_at(item, queue)
+  claim @head(queue) == ((old self).head(queue) else item) and @changed_only(old self, queue)
 
   first = @firsts[queue]
+  @homes = proof_only(@homes.with_item_at(item, queue))
   if first == nothing {
     @firsts[queue] = u32(item)
     @links[item] = Links { previous: u32(item), next: u32(item) }
@@ -54,11 +70,12 @@ pub fn Queues.push(edit self, queue: Size, item: Size) {
 // Takes an item out of the queue that it's in.
 pub fn Queues.remove(edit self, queue: Size, item: Size) {
   require @is_queued(item)
-  claim every own: Int, marks: [Bool] {
-    if (old self).keeps_apart(own, marks) { @keeps_apart(own, marks) }
-  }
+  proved require if @homes.get(item) is some(some(home)) { home == queue }
+  claim @homes == (old @homes).with_item_at(item, none) and @changed_only(old self, queue)
+  claim if (old self).head(queue) != item { @head(queue) == (old self).head(queue) }
 
   Links { previous, next } = @links[item]
+  @homes = proof_only(@homes.with_item_at(item, none))
   @links[previous].next = next
   @links[next].previous = previous
   @links[item] = unlinked
@@ -68,23 +85,27 @@ pub fn Queues.remove(edit self, queue: Size, item: Size) {
 }
 
 // Moves a queue's first item to its back.
-pub fn Queues.rotate(edit self, queue: Size) { @firsts[queue] = @links[@firsts[queue]].next }
+pub fn Queues.rotate(edit self, queue: Size) {
+  claim @head(queue) is not none and @changed_only(old self, queue)
+
+  @firsts[queue] = @links[@firsts[queue]].next
+}
 
 // Claims are written in terms of these definitions, which are never compiled.
 
-pub spec fn Queues.is_first(self, queue: Int, item: Int) -> Bool {
-  item != nothing and @firsts.get(queue) is some(first) and first == item
+pub spec fn Queues.queue_count(self) -> Int { @firsts.size }
+
+pub spec fn Queues.is_in(self, queue: Int, item: Int) -> Bool {
+  0 <= item < @homes.size and @homes[item] == queue
 }
 
-// One queue holds only the items that are marked, and no other queue holds any of them.
-pub spec fn Queues.keeps_apart(self, queue: Int, marks: [Bool]) -> Bool {
-  marks.size == @links.size <= nothing
-    and every other, first in @firsts { leads_to(first, marks, other == queue) }
-    and every item, links in @links {
-      leads_to(links.previous, marks, marks[item]) and leads_to(links.next, marks, marks[item])
-    }
+// A queue's first item, or none if it's empty or there's no such queue.
+pub spec fn Queues.head(self, queue: Int) -> Int? {
+  if 0 <= queue < @firsts.size and @firsts[queue] != nothing { @firsts[queue] } else { none }
 }
 
-spec fn leads_to(link: Int, marks: [Bool], mark: Bool) -> Bool {
-  link == nothing or marks.get(link) == mark
+// Every queue but this one starts with the item that it did.
+pub spec fn Queues.changed_only(self, before: Queues, queue: Int) -> Bool {
+  @firsts.size == before.firsts.size
+    and every other, first in before.firsts { other == queue or @firsts[other] == first }
 }

@@ -58,8 +58,16 @@ pub type Scheduler {
   alarms: Alarms = Alarms.new(),
   events: Deque<Event> = Deque(),
 }
-  claim @tasks.keeps_apart(emergency_slot, @accounts.bills.map(bill => bill.account is :emergency))
-  claim @jobs.size == @accounts.bills.size
+  claim @jobs.size == @accounts.bills.size == @tasks.homes.size
+  // A task is in its own account's queue if it has a job, and otherwise in none.
+  claim every task, job in @jobs {
+    if job is none {
+      @tasks.homes[task] is none
+    } else {
+      @tasks.is_in(exact_slot(@accounts.bills[task].account), task)
+    }
+  }
+  claim @line.queue_count() <= 1
   claim every pub method {
     if (old self).can_finish_emergency_job() { @can_finish_emergency_job() }
   }
@@ -67,7 +75,7 @@ pub type Scheduler {
 // If the emergency task whose turn it is has a compute job, the reserve can pay for all of it.
 pub spec fn Scheduler.can_finish_emergency_job(self) -> Bool {
   every task, job in @jobs {
-    if @tasks.is_first(emergency_slot, task) and job is some(:compute(work)) {
+    if @tasks.head(emergency_slot) == task and job is some(:compute(work)) {
       work.power * work.time <= @accounts.emergency
     }
   }
@@ -77,6 +85,10 @@ const emergency_slot = 0
 
 // The number that stands for an account in the queues and alarms.
 fn slot_of(account: Account) -> Size {
+  if account is :reserve(id) { id + 1 } else { emergency_slot }
+}
+
+spec fn exact_slot(account: Account) -> Int {
   if account is :reserve(id) { id + 1 } else { emergency_slot }
 }
 
