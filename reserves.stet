@@ -191,6 +191,13 @@ pub proof fn emergency_reserve_is_safe(kernel: Kernel) {
   claim kernel.spent() - kernel.spent_in_emergencies() <= kernel.charge() - kernel.set_aside()
 }
 
+// A reserve with no job holds at most what came in during this drain period and the last.
+pub proof fn no_reserve_hoards(kernel: Kernel, id: ReserveId) {
+  claim if not kernel.has_job_for(id) and kernel.levels().get(id.index) is some(level) {
+    level <= kernel.recent_inflow(id)
+  }
+}
+
 // The claims above are written in terms of these definitions, which are never compiled.
 
 pub spec fn Kernel.charge(self) -> Int { @scheduler.accounts.charge }
@@ -205,4 +212,12 @@ pub spec fn Kernel.is_emergency_task(self, task: TaskId) -> Bool {
 
 pub spec fn Kernel.spent_in_emergencies(self) -> Int {
   @scheduler.accounts.bills.sum(bill => if bill.account is :emergency { bill.spent } else { 0 })
+}
+
+pub spec fn Kernel.has_job_for(self, id: ReserveId) -> Bool {
+  @scheduler.has_job_for(:reserve(id.index))
+}
+
+pub spec fn Kernel.recent_inflow(self, id: ReserveId) -> Int {
+  @scheduler.accounts.ledger.recent_inflow(id.index)
 }

@@ -115,7 +115,7 @@ pub fn Accounts.spend(edit self, task: Size, amount: Energy) {
   require not @is_waiting(@bills[task].account)
   claim @bills[task].spent == old @bills[task].spent + amount
   claim if @bills[task].account is :reserve(_) { @emergency == old @emergency }
-  claim @ledger.pool() == (old @ledger).pool()
+  claim @ledger.pool() == (old @ledger).pool() and @ledger.modes() == (old @ledger).modes()
   claim match @bills[task].account {
     :reserve(id) => @ledger.changed_only(old @ledger, id)
     :emergency => @ledger.changed_only(old @ledger, -1)

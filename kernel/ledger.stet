@@ -5,7 +5,7 @@
 part proofs/ledger
 
 import cost
-import ./reserve { FlowClock, Reserve }
+import ./reserve { FlowClock, Mode, Reserve }
 import ./units { Energy, Millis, Period, Power }
 
 // Sums over the reserves, which are always up to date.
@@ -18,6 +18,9 @@ type Totals {
   pool: Energy = 0,
 }
 
+// What a reserve's taps brought it, less what they took, in this drain period and in the last.
+spec data Inflow { this_period: Int = 0, last_period: Int = 0 }
+
 pub type Ledger {
   pub readonly battery: Energy,
   pub readonly now: Millis = 0,
@@ -27,6 +30,8 @@ pub type Ledger {
   clock: FlowClock = FlowClock {},
   totals: Totals = Totals {},
   reserves: List<Reserve> = [],
+  // There's one for each reserve. Unlike the levels, they're added up whenever time passes.
+  inflows: ProofOnly<List<Inflow>> = proof_only([]),
 }
   claim every reserve in @reserves { reserve.is_valid(@clock) }
   claim @totals.rate == rate_sum(@reserves)
@@ -35,10 +40,30 @@ pub type Ledger {
   claim @totals.idle_stale == idle_stale_sum(@reserves, @clock)
   claim @totals.pool_rate == pool_rate_sum(@reserves)
   claim @totals.pool == offer_sum(@reserves, @clock)
+  // A period ends at each multiple of the drain period.
+  claim @left_in_period == @drain_period - @now % @drain_period
+  claim @inflows.size == @reserves.size
+  claim every id, reserve in @reserves {
+    reserve.exact_fresh(@clock) <= @inflows[id].this_period
+      and reserve.exact_stale(@clock) <= @inflows[id].last_period
+  }
+  claim every reserve in @reserves {
+    reserve.period + @quiet_periods <= @clock.period or reserve.is_unused()
+  }
+  claim every pub method except [add_reserve, start_saving, stop_saving, join_pool, leave_pool] {
+    @modes() == (old self).modes()
+  }
   // No change loops over the reserves, or copies them.
   claim every method except [add_reserve] { cost.steps() == 0 }
 
 pub spec fn Ledger.levels(self) -> [Int] { @reserves.map(reserve => reserve.exact_level(@clock)) }
+
+// What came into a reserve during this drain period and the last.
+pub spec fn Ledger.recent_inflow(self, id: Int) -> Int {
+  if @inflows.get(id) is some(inflow) { inflow.this_period + inflow.last_period } else { 0 }
+}
+
+pub spec fn Ledger.modes(self) -> [Mode] { @reserves.map(reserve => reserve.mode) }
 
 pub spec fn Ledger.pooled_count(self) -> Int {
   @reserves.count(reserve => reserve.mode is :pooled(_))
@@ -79,8 +104,10 @@ pub fn Ledger.new(charge: Energy, drain_period: Period) -> Ledger {
 // Adds an empty reserve. Reserves are numbered from 0, in the order that they were added.
 pub fn Ledger.add_reserve(edit self) -> Size {
   claim @held() == (old self).held()
+  claim @modes() == (old self).modes() + [:idle]
 
   @reserves.push(Reserve.empty(@clock))
+  @inflows = proof_only(@inflows + [Inflow {}])
   @reserves.size - 1
 }
 
@@ -122,6 +149,7 @@ pub fn Ledger.set_rate(edit self, id: Size, rate: Power) {
 pub fn Ledger.start_saving(edit self, id: Size) {
   require not @is_pooled(id)
   claim @held() == (old self).held()
+  claim @modes() == (old self).modes().with_item_at(id, :saving)
 
   before = @reserves[id].settled(@clock)
   @replace(id, before, Reserve { ..before, mode: :saving })
@@ -130,6 +158,7 @@ pub fn Ledger.start_saving(edit self, id: Size) {
 pub fn Ledger.stop_saving(edit self, id: Size) {
   require not @is_pooled(id)
   claim @held() == (old self).held()
+  claim @modes() == (old self).modes().with_item_at(id, :idle)
 
   before = @reserves[id].settled(@clock)
   @battery += before.expired
@@ -141,6 +170,7 @@ pub fn Ledger.stop_saving(edit self, id: Size) {
 pub fn Ledger.join_pool(edit self, id: Size, kept: Energy) {
   require not @is_pooled(id), kept <= @level(id)
   claim @held() == (old self).held()
+  claim @modes() == (old self).modes().with_item_at(id, :pooled(kept))
 
   before = @reserves[id].settled(@clock)
   @replace(id, before, Reserve { ..before, mode: :pooled(kept) })
@@ -150,6 +180,7 @@ pub fn Ledger.join_pool(edit self, id: Size, kept: Energy) {
 pub fn Ledger.leave_pool(edit self, id: Size) -> ignorable Energy {
   require @is_pooled(id)
   claim @held() == (old self).held()
+  claim @modes() == (old self).modes().with_item_at(id, :saving)
   claim @pool() == (old self).pool() - result and @pooled_count() == (old self).pooled_count() - 1
   claim @changed_only(old self, id)
 
@@ -175,6 +206,7 @@ pub fn Ledger.withdraw(edit self, id: Size, amount: Energy) {
 fn Ledger.replace(edit self, id: Size, before: Reserve, after: Reserve) {
   proved require id < @reserves.size and before.is_settling_of(@reserves[id], @clock)
   proved require after.is_settled(@clock) and after.is_valid(@clock)
+  proved require after.fresh <= before.fresh and after.stale <= before.stale
 
   @totals.remove(before)
   @totals.add(after)
@@ -195,15 +227,25 @@ pub fn Ledger.pass(edit self, time: Millis) {
   spec earlier = @clock
   @clock.reading += running
   proof sums_after_flow(@reserves, earlier, @clock)
-  @now += time
-  if time == @left_in_period { @end_period() } else { @left_in_period -= time }
+  @inflows = proof_only(inflows_after(@inflows, @reserves, running))
+  if time == @left_in_period {
+    @end_period()
+  } else {
+    @now += time
+    @left_in_period -= time
+  }
 }
 
 // Skips as much of this time as would only bring every level back to where it is now.
 pub fn Ledger.skip_repeats(edit self, time: Millis) {
   claim @held() == (old self).held()
 
-  if @is_repeating() { @now += time / @drain_period / 2 * 2 * @drain_period }
+  if not @is_repeating() { return }
+  @now += time / @drain_period / 2 * 2 * @drain_period
+
+  // All that came in before the skip is now too old to count. That the taps would have run for as
+  // long in the last two periods as in the two before the skip is only tested.
+  @inflows = proof_only(@reserves.map(reserve => steady_inflow(reserve.rate, @clock)))
 }
 
 // Whether the levels now repeat every two periods, for as long as no reserve is changed.
@@ -218,13 +260,15 @@ fn Ledger.is_repeating(self) -> Bool {
   @totals.rate == @totals.idle_rate or has_run_dry
 }
 
-// Drains the stale energy of every idle reserve back to the battery, and makes the fresh energy
-// stale.
+// Moves on to the end of the period. That drains the stale energy of every idle reserve back to the
+// battery, and makes the fresh energy stale.
 fn Ledger.end_period(edit self) {
   claim @held() == (old self).held()
 
   @battery += @totals.idle_stale
   @totals = Totals { ..@totals, idle_stale: @totals.idle_fresh, idle_fresh: 0 }
+  @inflows = proof_only(@inflows.map(inflow => Inflow { last_period: inflow.this_period }))
+  @now += @left_in_period
   @left_in_period = @drain_period
   @quiet_periods += 1
   @clock = FlowClock {

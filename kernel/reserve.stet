@@ -113,6 +113,8 @@ pub spec fn Reserve.is_valid(self, clock: FlowClock) -> Bool {
     and (if @mode is :pooled(kept) { kept <= @fresh + @stale + @expired })
 }
 
+pub spec fn Reserve.is_unused(self) -> Bool { @rate == 0 and @fresh == 0 and @stale == 0 }
+
 pub spec fn Reserve.is_settled(self, clock: FlowClock) -> Bool {
   @period == clock.period and @mark == clock.reading
 }

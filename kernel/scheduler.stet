@@ -68,6 +68,10 @@ pub type Scheduler {
     }
   }
   claim @line.queue_count() <= 1
+  // Only a reserve with a job keeps its expired energy.
+  claim every id, mode in @accounts.ledger.modes() {
+    mode is :idle or @tasks.head(exact_slot(:reserve(id))) is not none
+  }
   claim every pub method {
     if (old self).can_finish_emergency_job() { @can_finish_emergency_job() }
   }
@@ -79,6 +83,11 @@ pub spec fn Scheduler.can_finish_emergency_job(self) -> Bool {
       work.power * work.time <= @accounts.emergency
     }
   }
+}
+
+// Whether any task that draws on this account has a job.
+pub spec fn Scheduler.has_job_for(self, account: Account) -> Bool {
+  any task, job in @jobs { job is not none and @accounts.bills[task].account == account }
 }
 
 const emergency_slot = 0
@@ -93,7 +102,7 @@ spec fn exact_slot(account: Account) -> Int {
 }
 
 pub fn Scheduler.new(take accounts: Accounts) -> Scheduler {
-  proved require accounts.bills.is_empty()
+  proved require accounts.bills.is_empty() and accounts.ledger.modes().is_empty()
 
   var scheduler = Scheduler { accounts }
   scheduler.line.add_queue()
