@@ -198,6 +198,11 @@ pub proof fn no_reserve_hoards(kernel: Kernel, id: ReserveId) {
   }
 }
 
+// What counts toward the radio's startup is what the waiting tasks hold beyond their own messages.
+pub proof fn only_spare_energy_is_pooled(kernel: Kernel) {
+  claim kernel.pooled() == kernel.spare_energy()
+}
+
 // The claims above are written in terms of these definitions, which are never compiled.
 
 pub spec fn Kernel.charge(self) -> Int { @scheduler.accounts.charge }
@@ -221,3 +226,5 @@ pub spec fn Kernel.has_job_for(self, id: ReserveId) -> Bool {
 pub spec fn Kernel.recent_inflow(self, id: ReserveId) -> Int {
   @scheduler.accounts.ledger.recent_inflow(id.index)
 }
+
+pub spec fn Kernel.spare_energy(self) -> Int { @scheduler.spare_energy() }

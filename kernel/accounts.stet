@@ -40,7 +40,29 @@ pub type Accounts {
     == @set_aside
   claim @waiters.size == @ledger.pooled_count()
   claim if @emergency_waiter is some(waiter) {
-    waiter.task < @bills.size and @bills[waiter.task].account is :emergency
+    waiter.task < @bills.size
+      and @bills[waiter.task].account is :emergency
+      and waiter.cost <= @emergency
+  }
+  claim @seats.size == @bills.size
+  // Each waiter's reserve keeps back the cost of its message, and has no other waiter.
+  claim every seat, waiter in @waiters {
+    waiter.task < @bills.size
+      and @seats[waiter.task] == seat
+      and @bills[waiter.task].account is :reserve(id)
+      and @ledger.modes().get(id) == :pooled(waiter.cost)
+  }
+  claim every seat, waiter in @waiters {
+    every earlier in 0..seat {
+      @bills[@waiters[earlier].task].account != @bills[waiter.task].account
+    }
+  }
+  // Nobody waits for a radio that's awake, so nobody pays to start one.
+  claim if @radio_started_at is some(start) {
+    start <= @ledger.now
+      and if @ledger.now < start + @radio.awake_for {
+        @waiters.size == 0 and @emergency_waiter is none
+      }
   }
   // Nothing else wakes the radio.
   claim every pub method except [start_radio] { @radio_started_at == old @radio_started_at }
@@ -61,6 +83,20 @@ spec fn Accounts.offers(self) -> Int {
 
 pub spec fn Accounts.is_startup_covered(self) -> Bool {
   (@waiters.size > 0 or @emergency_waiter is not none) and @offers() >= @radio.startup_cost
+}
+
+// The cost of the message that a task waits to send, or none if it isn't waiting.
+pub spec fn Accounts.waiting_cost(self, task: Int) -> Int? {
+  if @emergency_waiter is some(waiter) and waiter.task == task { return waiter.cost }
+  seat = try @seats.get(task)
+  if @waiters.get(seat) is some(waiter) and waiter.task == task { waiter.cost } else { none }
+}
+
+// Every task but this one waits just as it did.
+pub spec fn Accounts.others_wait_as_in(self, before: Accounts, task: Int) -> Bool {
+  every other in 0..@bills.size {
+    other == task or @waiting_cost(other) == before.waiting_cost(other)
+  }
 }
 
 spec fn Accounts.message_costs(self) -> Int {
@@ -142,6 +178,8 @@ pub fn Accounts.is_waiting(self, account: Account) -> Bool {
 // Has a task offer the radio all that its account holds beyond the cost of its own message.
 pub fn Accounts.start_waiting(edit self, task: Size, cost: Energy) {
   require not @is_waiting(@bills[task].account), cost <= @level(@bills[task].account)
+  proved require not @is_radio_awake()
+  claim @waiting_cost(task) == cost and @others_wait_as_in(old self, task)
 
   if @bills[task].account is :reserve(id) {
     @ledger.join_pool(id, cost)
@@ -153,6 +191,9 @@ pub fn Accounts.start_waiting(edit self, task: Size, cost: Energy) {
 }
 
 pub fn Accounts.stop_waiting(edit self, task: Size) {
+  proved require @waiting_cost(task) is not none
+  claim @waiting_cost(task) is none and @others_wait_as_in(old self, task)
+
   if @bills[task].account is :reserve(id) {
     @ledger.leave_pool(id)
     seat = @seats[task]
@@ -187,6 +228,8 @@ pub fn Accounts.start_radio(edit self) -> List<Size> {
   claim @spent == old @spent + @radio.startup_cost + (old self).message_costs()
 
   claim if old @emergency_waiter is some(waiter) { result.last() == waiter.task }
+  claim every task in 0..@bills.size { @waiting_cost(task) is none }
+  claim every mode in @ledger.modes() { mode is not :pooled(_) }
 
   // Nobody pays who wasn't waiting.
   claim @ledger.changed_only_pool(old @ledger)

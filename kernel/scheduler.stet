@@ -72,6 +72,22 @@ pub type Scheduler {
   claim every id, mode in @accounts.ledger.modes() {
     mode is :idle or @tasks.head(exact_slot(:reserve(id))) is not none
   }
+  // A task that waits for the radio is first in its queue, and keeps back just what its message
+  // costs.
+  claim every task, job in @jobs {
+    if @accounts.waiting_cost(task) is some(kept) {
+      job is some(:send(cost))
+        and cost == kept
+        and @tasks.head(exact_slot(@accounts.bills[task].account)) == task
+    }
+  }
+  // No other reserve offers the radio anything.
+  claim every id, mode in @accounts.ledger.modes() {
+    if mode is :pooled(_) {
+      @tasks.head(exact_slot(:reserve(id))) is some(task)
+        and @accounts.waiting_cost(task) is not none
+    }
+  }
   claim every pub method {
     if (old self).can_finish_emergency_job() { @can_finish_emergency_job() }
   }
@@ -88,6 +104,19 @@ pub spec fn Scheduler.can_finish_emergency_job(self) -> Bool {
 // Whether any task that draws on this account has a job.
 pub spec fn Scheduler.has_job_for(self, account: Account) -> Bool {
   any task, job in @jobs { job is not none and @accounts.bills[task].account == account }
+}
+
+// What the accounts whose first task waits for the radio hold beyond the cost of that task's job.
+pub spec fn Scheduler.spare_energy(self) -> Int {
+  levels = @accounts.ledger.levels()
+  @spare_in(emergency_slot, @accounts.emergency)
+    + range_list(0, levels.size).sum(id => @spare_in(id + 1, levels[id]))
+}
+
+spec fn Scheduler.spare_in(self, slot: Int, level: Int) -> Int {
+  task = @tasks.head(slot) else return 0
+  some(some(:send(cost))) = @jobs.get(task) else return 0
+  if @accounts.waiting_cost(task) is none { 0 } else { level - cost }
 }
 
 const emergency_slot = 0
@@ -221,6 +250,8 @@ fn Scheduler.run(edit self, slot: Size, deadline: Millis) {
   }
 
   @accounts.pass(1)
+  prove slot == exact_slot(@accounts.bills[task].account)
+  prove slot == emergency_slot or @can_finish_emergency_job()
   left = work.time - extra - 1
   if left == 0 {
     @finish(task)
@@ -309,6 +340,7 @@ spec fn Scheduler.has_emergency_task(self, tasks: [Size]) -> Bool {
 }
 
 fn Scheduler.drop_emergency_message(edit self) {
+  proved require @accounts.is_waiting(:emergency)
   claim @can_finish_emergency_job()
 
   slot = slot_of(:emergency)
@@ -342,18 +374,34 @@ fn Scheduler.next_due(self) -> Millis? {
 }
 
 fn Scheduler.finish(edit self, task: Size) {
+  proved require @accounts.waiting_cost(task) is none
+  claim @ended_only(old self, task)
+
   @end_job(task)
   @events.push_back(:finished(TaskId { index: task }))
 }
 
 fn Scheduler.drop_unaffordable(edit self, task: Size) {
+  proved require @accounts.waiting_cost(task) is none
+  claim @ended_only(old self, task)
+
   @end_job(task)
   @events.push_back(:unaffordable(TaskId { index: task }))
 }
 
 fn Scheduler.end_job(edit self, task: Size) {
+  proved require @accounts.waiting_cost(task) is none
+  claim @ended_only(old self, task)
+
   account = @accounts.bills[task].account
   @jobs[task] = none
   @tasks.remove(slot_of(account), task)
   if @tasks.first(slot_of(account)) is none { @accounts.stop_saving(account) }
+}
+
+// This task's job has ended, and no other job or queue has changed.
+spec fn Scheduler.ended_only(self, before: Scheduler, task: Int) -> Bool {
+  0 <= task < before.jobs.size
+    and @jobs == before.jobs.with_item_at(task, none)
+    and @tasks.changed_only(before.tasks, exact_slot(before.accounts.bills[task].account))
 }
