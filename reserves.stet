@@ -116,7 +116,7 @@ fn Kernel.add_power(edit self, id: ReserveId, change: Int) {
 // Adds a task that draws on a reserve. Tasks that share a reserve take turns, and while the one
 // whose turn it is has to wait, so do the others.
 pub fn Kernel.add_task(edit self, id: ReserveId) -> TaskId {
-  claim not @is_emergency_task(result)
+  claim @draws_on(result, id) and not @is_emergency_task(result)
 
   @scheduler.add_task(:reserve(id.index))
 }
@@ -124,7 +124,11 @@ pub fn Kernel.add_task(edit self, id: ReserveId) -> TaskId {
 // Adds a task that draws on the emergency reserve. No other kind of task can. It never waits for
 // energy: whenever a job comes up for a turn and the reserve can't pay for all that's left of it,
 // it's dropped, with an `unaffordable` event.
-pub fn Kernel.add_emergency_task(edit self) -> TaskId { @scheduler.add_task(:emergency) }
+pub fn Kernel.add_emergency_task(edit self) -> TaskId {
+  claim @is_emergency_task(result)
+
+  @scheduler.add_task(:emergency)
+}
 
 // Gives a task a job. It only starts once its reserve can pay, and pauses whenever it can't.
 pub fn Kernel.submit(edit self, task: TaskId, job: Job) fails Busy { @scheduler.submit(task, job) }
@@ -191,6 +195,13 @@ pub proof fn emergency_reserve_is_safe(kernel: Kernel) {
   claim kernel.spent() - kernel.spent_in_emergencies() <= kernel.charge() - kernel.set_aside()
 }
 
+// Nor on another task's reserve. All that a reserve's tasks have spent came through its own taps.
+pub proof fn tasks_live_on_their_own_reserve(kernel: Kernel, id: ReserveId) {
+  claim if kernel.levels().get(id.index) is some(level) {
+    kernel.spent_from(id) + level <= kernel.total_inflow(id)
+  }
+}
+
 // A reserve with no job holds at most what came in during this drain period and the last.
 pub proof fn no_reserve_hoards(kernel: Kernel, id: ReserveId) {
   claim if not kernel.has_job_for(id) and kernel.levels().get(id.index) is some(level) {
@@ -221,6 +232,18 @@ pub spec fn Kernel.spent_in_emergencies(self) -> Int {
 
 pub spec fn Kernel.has_job_for(self, id: ReserveId) -> Bool {
   @scheduler.has_job_for(:reserve(id.index))
+}
+
+pub spec fn Kernel.draws_on(self, task: TaskId, id: ReserveId) -> Bool {
+  @scheduler.accounts.bills.get(task.index) is some(bill) and bill.account == :reserve(id.index)
+}
+
+pub spec fn Kernel.spent_from(self, id: ReserveId) -> Int {
+  accounts.billed_to(@scheduler.accounts.bills, id.index)
+}
+
+pub spec fn Kernel.total_inflow(self, id: ReserveId) -> Int {
+  @scheduler.accounts.ledger.total_inflow(id.index)
 }
 
 pub spec fn Kernel.recent_inflow(self, id: ReserveId) -> Int {

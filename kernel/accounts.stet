@@ -38,6 +38,8 @@ pub type Accounts {
   // All that has left the emergency reserve was spent by emergency tasks.
   claim @emergency + @bills.sum(bill => if bill.account is :emergency { bill.spent } else { 0 })
     == @set_aside
+  // All that was withdrawn from a reserve was billed to its own tasks, and nothing else was.
+  claim every id: Size { @ledger.withdrawn(id) == billed_to(@bills, id) }
   claim @waiters.size == @ledger.pooled_count()
   claim if @emergency_waiter is some(waiter) {
     waiter.task < @bills.size
@@ -75,6 +77,11 @@ pub type Accounts {
   claim every method except [add_reserve, add_task, start_waiting, start_radio] {
     cost.steps() == 0
   }
+
+// What the tasks that draw on a reserve have spent.
+pub spec fn billed_to(bills: [Bill], id: Int) -> Int {
+  bills.sum(bill => if bill.account is :reserve(own) and own == id { bill.spent } else { 0 })
+}
 
 // What the waiting tasks have, beyond the cost of their own messages.
 spec fn Accounts.offers(self) -> Int {

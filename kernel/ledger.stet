@@ -18,8 +18,11 @@ type Totals {
   pool: Energy = 0,
 }
 
-// What a reserve's taps brought it, less what they took, in this drain period and in the last.
-spec data Inflow { this_period: Int = 0, last_period: Int = 0 }
+// What a reserve's taps brought it, less what they took: in this drain period, in the last, and in
+// all the time that wasn't skipped.
+spec data Inflow { this_period: Int = 0, last_period: Int = 0, in_all: Int = 0 }
+
+spec data Total { amount: Int = 0 }
 
 pub type Ledger {
   pub readonly battery: Energy,
@@ -32,6 +35,7 @@ pub type Ledger {
   reserves: List<Reserve> = [],
   // There's one for each reserve. Unlike the levels, they're added up whenever time passes.
   inflows: ProofOnly<List<Inflow>> = proof_only([]),
+  withdrawals: ProofOnly<List<Total>> = proof_only([]),
 }
   claim every reserve in @reserves { reserve.is_valid(@clock) }
   claim @totals.rate == rate_sum(@reserves)
@@ -42,7 +46,10 @@ pub type Ledger {
   claim @totals.pool == offer_sum(@reserves, @clock)
   // A period ends at each multiple of the drain period.
   claim @left_in_period == @drain_period - @now % @drain_period
-  claim @inflows.size == @reserves.size
+  claim @inflows.size == @withdrawals.size == @reserves.size
+  claim every id, reserve in @reserves {
+    reserve.exact_level(@clock) + @withdrawals[id].amount <= @inflows[id].in_all
+  }
   claim every id, reserve in @reserves {
     reserve.exact_fresh(@clock) <= @inflows[id].this_period
       and reserve.exact_stale(@clock) <= @inflows[id].last_period
@@ -62,6 +69,10 @@ pub spec fn Ledger.levels(self) -> [Int] { @reserves.map(reserve => reserve.exac
 pub spec fn Ledger.recent_inflow(self, id: Int) -> Int {
   if @inflows.get(id) is some(inflow) { inflow.this_period + inflow.last_period } else { 0 }
 }
+
+pub spec fn Ledger.total_inflow(self, id: Int) -> Int { @inflows.get(id)?.in_all else 0 }
+
+pub spec fn Ledger.withdrawn(self, id: Int) -> Int { @withdrawals.get(id)?.amount else 0 }
 
 pub spec fn Ledger.modes(self) -> [Mode] { @reserves.map(reserve => reserve.mode) }
 
@@ -108,6 +119,7 @@ pub fn Ledger.add_reserve(edit self) -> Size {
 
   @reserves.push(Reserve.empty(@clock))
   @inflows = proof_only(@inflows + [Inflow {}])
+  @withdrawals = proof_only(@withdrawals + [Total {}])
   @reserves.size - 1
 }
 
@@ -201,12 +213,15 @@ pub fn Ledger.withdraw(edit self, id: Size, amount: Energy) {
   after = before.less(amount)
   @battery += after.expired
   @replace(id, before, Reserve { ..after, expired: 0 })
+  @withdrawals =
+    proof_only(@withdrawals.with_item_at(id, Total { amount: @withdrawn(id) + amount }))
 }
 
 fn Ledger.replace(edit self, id: Size, before: Reserve, after: Reserve) {
   proved require id < @reserves.size and before.is_settling_of(@reserves[id], @clock)
   proved require after.is_settled(@clock) and after.is_valid(@clock)
   proved require after.fresh <= before.fresh and after.stale <= before.stale
+  proved require after.expired <= before.expired
 
   @totals.remove(before)
   @totals.add(after)
@@ -245,7 +260,7 @@ pub fn Ledger.skip_repeats(edit self, time: Millis) {
 
   // All that came in before the skip is now too old to count. That the taps would have run for as
   // long in the last two periods as in the two before the skip is only tested.
-  @inflows = proof_only(@reserves.map(reserve => steady_inflow(reserve.rate, @clock)))
+  @inflows = proof_only(steady_inflows(@inflows, @reserves, @clock))
 }
 
 // Whether the levels now repeat every two periods, for as long as no reserve is changed.
@@ -267,7 +282,9 @@ fn Ledger.end_period(edit self) {
 
   @battery += @totals.idle_stale
   @totals = Totals { ..@totals, idle_stale: @totals.idle_fresh, idle_fresh: 0 }
-  @inflows = proof_only(@inflows.map(inflow => Inflow { last_period: inflow.this_period }))
+  @inflows = proof_only(
+    @inflows.map(inflow => Inflow { ..inflow, this_period: 0, last_period: inflow.this_period })
+  )
   @now += @left_in_period
   @left_in_period = @drain_period
   @quiet_periods += 1

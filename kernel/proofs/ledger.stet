@@ -64,6 +64,9 @@ proof fn sums_after_period(reserves: [Reserve], before: FlowClock, after: FlowCl
 
 pub proof fn Ledger.empty_pool_offers_nothing(self) {
   claim if @pooled_count() == 0 { @pool() == 0 }
+  claim if @pooled_count() == 0 {
+    every mode in @modes() { mode is not :pooled(_) }
+  }
 }
 
 // The inflows once the taps have run for this much longer.
@@ -73,13 +76,17 @@ spec fn inflows_after(inflows: [Inflow], reserves: [Reserve], time: Int) -> [Inf
   range_list(0, reserves.size).map(id => Inflow {
     ..inflows[id],
     this_period: inflows[id].this_period + reserves[id].rate * time,
+    in_all: inflows[id].in_all + reserves[id].rate * time,
   })
 }
 
-// What a reserve gets in this period and the last if its rate doesn't change in either.
-spec fn steady_inflow(rate: Int, clock: FlowClock) -> Inflow {
-  Inflow {
-    this_period: rate * (clock.reading - clock.at_period_start),
-    last_period: rate * (clock.at_period_start - clock.at_previous_start),
-  }
+// The inflows if no rate has changed in this period or the last.
+spec fn steady_inflows(inflows: [Inflow], reserves: [Reserve], clock: FlowClock) -> [Inflow] {
+  require inflows.size == reserves.size
+
+  range_list(0, reserves.size).map(id => Inflow {
+    ..inflows[id],
+    this_period: reserves[id].rate * (clock.reading - clock.at_period_start),
+    last_period: reserves[id].rate * (clock.at_period_start - clock.at_previous_start),
+  })
 }
