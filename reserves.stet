@@ -66,6 +66,9 @@ pub type Kernel { scheduler: Scheduler, taps: List<Tap> = [] }
   claim every pub method {
     @charge() == (old self).charge() and @set_aside() == (old self).set_aside()
   }
+  // A task is billed only for its own job, and in full. Each job that ends is reported once.
+  claim every pub method except [submit, cancel] { @scheduler.has_served_since(old @scheduler) }
+  claim every pub method except [next_event, run_until] { @delivered() == (old self).delivered() }
 
 pub fn Kernel.new(handheld: Handheld) -> Kernel {
   claim result.charge() == handheld.charge and result.set_aside() == handheld.emergency
@@ -131,19 +134,43 @@ pub fn Kernel.add_emergency_task(edit self) -> TaskId {
 }
 
 // Gives a task a job. It only starts once its reserve can pay, and pauses whenever it can't.
-pub fn Kernel.submit(edit self, task: TaskId, job: Job) fails Busy { @scheduler.submit(task, job) }
+pub fn Kernel.submit(edit self, task: TaskId, job: Job) fails Busy {
+  claim fails == ((old self).job(task) is not none)
+  claim if fails { identical(self, old self) }
+  claim if succeeds {
+    @scheduler.has_served_since_change(old @scheduler, task.index, job)
+  }
+
+  @scheduler.submit(task, job)
+}
 
 // Drops what's left of a task's job, and returns whether it had one.
-pub fn Kernel.cancel(edit self, task: TaskId) -> ignorable Bool { @scheduler.cancel(task) }
+pub fn Kernel.cancel(edit self, task: TaskId) -> ignorable Bool {
+  claim @scheduler.has_served_since_change(old @scheduler, task.index, none)
+
+  @scheduler.cancel(task)
+}
 
 // Lets time pass until something happens, so that the caller can react at that moment. Returns none
 // once it has reached the deadline and there's nothing more to report.
-pub fn Kernel.next_event(edit self, deadline: Int) -> Event? { @scheduler.next_event(deadline) }
+pub fn Kernel.next_event(edit self, deadline: Int) -> Event? {
+  claim @delivered() == (old self).delivered() + if result is some(event) { [event] } else { [] }
+
+  @scheduler.next_event(deadline)
+}
 
 // Lets time pass until the deadline, and returns all that happened.
 pub fn Kernel.run_until(edit self, deadline: Int) -> ignorable List<Event> {
+  claim @delivered() == (old self).delivered() + result
+
   var events = List<Event>()
-  while @next_event(deadline) is some(event) { events.push(event) }
+  while @next_event(deadline) is some(event) {
+    invariant @scheduler.has_served_since(old @scheduler)
+    invariant @delivered() == (old self).delivered() + events
+
+    events.push(event)
+  }
+
   events
 }
 
@@ -251,3 +278,6 @@ pub spec fn Kernel.recent_inflow(self, id: ReserveId) -> Int {
 }
 
 pub spec fn Kernel.spare_energy(self) -> Int { @scheduler.spare_energy() }
+
+// All the events that `next_event` has returned.
+pub spec fn Kernel.delivered(self) -> [Event] { @scheduler.delivered }

@@ -157,7 +157,8 @@ pub fn Accounts.skip_repeats(edit self, time: Millis) { @ledger.skip_repeats(tim
 pub fn Accounts.spend(edit self, task: Size, amount: Energy) {
   require not @is_waiting(@bills[task].account)
   claim @bills[task].spent == old @bills[task].spent + amount
-  claim if @bills[task].account is :reserve(_) { @emergency == old @emergency }
+  claim every other, bill in old @bills { other == task or @bills[other] == bill }
+  claim @emergency == old @emergency - if @bills[task].account is :emergency { amount } else { 0 }
   claim @ledger.pool() == (old @ledger).pool() and @ledger.modes() == (old @ledger).modes()
   claim match @bills[task].account {
     :reserve(id) => @ledger.changed_only(old @ledger, id)
@@ -238,6 +239,17 @@ pub fn Accounts.start_radio(edit self) -> List<Size> {
   claim every task in 0..@bills.size { @waiting_cost(task) is none }
   claim every mode in @ledger.modes() { mode is not :pooled(_) }
 
+  // The senders are the tasks that were waiting, and each pays for its own message.
+  claim every task in result { (old self).waiting_cost(task) is not none }
+  claim every task, bill in old @bills {
+    billed = @bills[task].spent - bill.spent
+    if (old self).waiting_cost(task) is some(cost) {
+      result.has(task) and cost <= billed <= cost + @radio.startup_cost
+    } else {
+      billed == 0
+    }
+  }
+
   // Nobody pays who wasn't waiting.
   claim @ledger.changed_only_pool(old @ledger)
   claim old @emergency - @emergency
@@ -251,7 +263,17 @@ pub fn Accounts.start_radio(edit self) -> List<Size> {
   shortfall = max(@radio.startup_cost - @ledger.pool(), 0)
   var owed = @radio.startup_cost - shortfall
   while @waiters.pop() is some(waiter) {
-    invariant 0 <= owed <= @ledger.pool()
+    invariant 0 <= owed <= @ledger.pool() and owed <= @radio.startup_cost
+    invariant @waiters.is_prefix_of(old @waiters)
+    invariant every task, bill in old @bills {
+      billed = @bills[task].spent - bill.spent
+      if (old self).waiting_cost(task) is some(cost) and @waiting_cost(task) is none {
+        cost <= billed <= cost + @radio.startup_cost
+      } else {
+        billed == 0
+      }
+    }
+
     invariant @spent + owed + shortfall + @message_costs()
       == old @spent + @radio.startup_cost + (old self).message_costs()
 

@@ -4,6 +4,8 @@
 // An account with a job is in line for the processor, waiting for the radio, or short of energy. If
 // it's short, it has an alarm for when it'll have enough. Alarms go by the flow clock, so they stay
 // right when the battery runs dry and the taps pause.
+part service
+
 import ./accounts { Account, Accounts }
 import ./alarms { Alarms }
 import ./queues { Queues }
@@ -57,6 +59,8 @@ pub type Scheduler {
   line: Queues = Queues.new(),   // Its one queue has the slots that can pay for the processor.
   alarms: Alarms = Alarms.new(),
   events: Deque<Event> = Deque(),
+  // What `next_event` has returned.
+  pub readonly delivered: ProofOnly<List<Event>> = proof_only([]),
 }
   claim @jobs.size == @accounts.bills.size == @tasks.homes.size
   // A task is in its own account's queue if it has a job, and otherwise in none.
@@ -91,6 +95,7 @@ pub type Scheduler {
   claim every pub method {
     if (old self).can_finish_emergency_job() { @can_finish_emergency_job() }
   }
+  claim every pub method except [submit, cancel] { @has_served_since(old self) }
 
 // If the emergency task whose turn it is has a compute job, the reserve can pay for all of it.
 pub spec fn Scheduler.can_finish_emergency_job(self) -> Bool {
@@ -167,6 +172,9 @@ pub fn Scheduler.set_rate(edit self, id: Size, rate: Power) {
 }
 
 pub fn Scheduler.submit(edit self, task: TaskId, job: Job) fails Busy {
+  claim if succeeds { @has_served_since_change(old self, task.index, job) }
+  claim if fails { identical(self, old self) }
+
   if @jobs[task.index] is not none { fail Busy { task } }
   if job is :compute(work) and work.time == 0 { return @events.push_back(:finished(task)) }
 
@@ -181,6 +189,8 @@ pub fn Scheduler.submit(edit self, task: TaskId, job: Job) fails Busy {
 }
 
 pub fn Scheduler.cancel(edit self, task: TaskId) -> Bool {
+  claim @has_served_since_change(old self, task.index, none)
+
   if @jobs[task.index] is none { return false }
   account = @accounts.bills[task.index].account
   slot = slot_of(account)
@@ -204,7 +214,7 @@ pub fn Scheduler.next_event(edit self, deadline: Int) -> Event? {
   proved require @can_finish_emergency_job()
 
   while @events.is_empty() {
-    invariant @can_finish_emergency_job()
+    invariant @can_finish_emergency_job() and @has_served_since(old self)
 
     if @accounts.can_start_radio() {
       @start_radio()
@@ -219,10 +229,16 @@ pub fn Scheduler.next_event(edit self, deadline: Int) -> Event? {
       @accounts.pass(@quiet_time(deadline))
     }
 
-    while @alarms.take_due(@accounts.ledger.flowed()) is some(slot) { @review(slot) }
+    while @alarms.take_due(@accounts.ledger.flowed()) is some(slot) {
+      invariant @has_served_since(old self)
+
+      @review(slot)
+    }
   }
 
-  @events.pop_front()
+  event = try @events.pop_front()
+  @delivered = proof_only(@delivered + [event])
+  event
 }
 
 // Gives the processor to a slot's first task for a millisecond. If no other task wants it, this
@@ -230,6 +246,7 @@ pub fn Scheduler.next_event(edit self, deadline: Int) -> Event? {
 fn Scheduler.run(edit self, slot: Size, deadline: Millis) {
   proved require @can_finish_emergency_job()
   claim @can_finish_emergency_job()
+  claim @has_served_since(old self)
 
   task = @tasks.first(slot) else panic("a slot that's in line has a task")
   some(:compute(work)) = @jobs[task] else panic("a slot is only in line for the processor")
@@ -260,6 +277,16 @@ fn Scheduler.run(edit self, slot: Size, deadline: Millis) {
     @tasks.rotate(slot)
   }
 
+  prove extra >= 0 and left >= 0
+  prove @accounts.bills[task].spent - old @accounts.bills[task].spent
+    == work.power * work.time - work.power * left
+  prove @standing(task).follows((old self).standing(task), @accounts.radio.startup_cost)
+  prove every other, _ in @jobs {
+    other == task
+      or @standing(other).follows((old self).standing(other), @accounts.radio.startup_cost)
+  }
+
+  prove @has_served_since(old self)
   @review(slot)
 }
 
@@ -288,7 +315,10 @@ fn Scheduler.review(edit self, slot: Size) {
     @can_finish_emergency_job()
   }
 
+  claim @has_served_since(old self)
+
   while @tasks.first(slot) is some(task) {
+    invariant @has_served_since(old self)
     invariant if slot != emergency_slot and (old self).can_finish_emergency_job() {
       @can_finish_emergency_job()
     }
@@ -317,17 +347,28 @@ fn Scheduler.start_radio(edit self) {
   proved require @accounts.is_startup_covered()
   proved require @can_finish_emergency_job()
   claim @can_finish_emergency_job()
+  claim @has_served_since(old self)
 
   @events.push_back(:radio_started)
   senders = @accounts.start_radio()
-  for task in senders {
+  spec paid = self
+  for at, task in senders {
     invariant @can_finish_emergency_job() or @has_emergency_task(senders)
+    invariant every other, _ in paid.jobs {
+      earlier = paid.standing(other)
+      if senders[..at].has(other) {
+        @standing(other) == Standing { ..earlier, job: none, finishes: earlier.finishes + 1 }
+      } else {
+        @standing(other) == earlier
+      }
+    }
 
     @finish(task)
   }
 
   for at, task in senders {
     invariant @can_finish_emergency_job() or @has_emergency_task(senders[at..])
+    invariant @has_served_since(old self)
 
     @review(slot_of(@accounts.bills[task].account))
   }
@@ -340,8 +381,9 @@ spec fn Scheduler.has_emergency_task(self, tasks: [Size]) -> Bool {
 }
 
 fn Scheduler.drop_emergency_message(edit self) {
-  proved require @accounts.is_waiting(:emergency)
+  proved require @accounts.is_waiting(:emergency) and not @accounts.is_startup_covered()
   claim @can_finish_emergency_job()
+  claim @has_served_since(old self)
 
   slot = slot_of(:emergency)
   task = @tasks.first(slot) else panic("an account that waits for the radio has a task")
@@ -376,6 +418,7 @@ fn Scheduler.next_due(self) -> Millis? {
 fn Scheduler.finish(edit self, task: Size) {
   proved require @accounts.waiting_cost(task) is none
   claim @ended_only(old self, task)
+  claim @events.items() == (old @events).items() + [:finished(TaskId { index: task })]
 
   @end_job(task)
   @events.push_back(:finished(TaskId { index: task }))
@@ -384,6 +427,7 @@ fn Scheduler.finish(edit self, task: Size) {
 fn Scheduler.drop_unaffordable(edit self, task: Size) {
   proved require @accounts.waiting_cost(task) is none
   claim @ended_only(old self, task)
+  claim @events.items() == (old @events).items() + [:unaffordable(TaskId { index: task })]
 
   @end_job(task)
   @events.push_back(:unaffordable(TaskId { index: task }))
@@ -402,6 +446,7 @@ fn Scheduler.end_job(edit self, task: Size) {
 // This task's job has ended, and no other job or queue has changed.
 spec fn Scheduler.ended_only(self, before: Scheduler, task: Int) -> Bool {
   0 <= task < before.jobs.size
+    and before.jobs[task] is not none
     and @jobs == before.jobs.with_item_at(task, none)
     and @tasks.changed_only(before.tasks, exact_slot(before.accounts.bills[task].account))
 }

@@ -1,0 +1,100 @@
+// What may become of a task's job, in terms of what its caller can see: the job, the bill and the
+// events. The scheduler's claims are written with these definitions, which are never compiled.
+part of scheduler
+
+// One task, at one moment.
+spec data Standing {
+  job: Job?,
+  spent: Int,
+  finishes: Int,  // How many `finished` events it has had.
+  drops: Int,     // How many `unaffordable` events it has had.
+  is_emergency: Bool,
+  emergency: Int,  // What's in the emergency reserve.
+}
+
+spec fn Scheduler.standing(self, task: Size) -> Standing {
+  require task < @jobs.size == @accounts.bills.size
+
+  Standing {
+    job: @jobs[task],
+    spent: @accounts.bills[task].spent,
+    finishes: @count_events(:finished(TaskId { index: task })),
+    drops: @count_events(:unaffordable(TaskId { index: task })),
+    is_emergency: @accounts.bills[task].account is :emergency,
+    emergency: @accounts.emergency,
+  }
+}
+
+// How often an event has happened, whether or not the caller has had it yet.
+pub spec fn Scheduler.count_events(self, event: Event) -> Int {
+  @delivered.count_of(event) + @events.items().count_of(event)
+}
+
+spec fn full_cost(job: Job) -> Int {
+  match job {
+    :compute(work) => work.power * work.time
+    :send(cost) => cost
+  }
+}
+
+spec fn is_rest_of(rest: Job, job: Job) -> Bool {
+  if rest is :compute(left) and job is :compute(work) {
+    left.power == work.power and left.time <= work.time
+  } else {
+    rest == job
+  }
+}
+
+// The rule for a task whose job is neither submitted nor canceled between two moments.
+spec fn Standing.follows(self, before: Standing, startup_cost: Int) -> Bool {
+  billed = @spent - before.spent
+  reports = (@finishes - before.finishes, @drops - before.drops)
+
+  // A task with no job is billed nothing.
+  job = before.job else return @job is none and billed == 0 and reports == (0, 0)
+  cost = full_cost(job)
+  if billed < 0 { return false }
+
+  // The emergency reserve pays nothing toward a job that it can't pay to finish.
+  if @is_emergency and billed > 0 and cost > before.emergency { return false }
+
+  // A job that goes on is billed for just the part that's done.
+  if @job is some(rest) {
+    return reports == (0, 0) and is_rest_of(rest, job) and billed == cost - full_cost(rest)
+  }
+
+  // A job that's finished was paid for in full. Only a message may pay toward a startup too.
+  extra = if job is :send(_) { startup_cost } else { 0 }
+  if reports == (1, 0) { return cost <= billed <= cost + extra }
+
+  // Otherwise it was reported as unaffordable, and the emergency reserve really can't pay for it.
+  reports == (0, 1)
+    and @is_emergency
+    and cost + extra - billed > @emergency
+    and (job is :compute(_) or billed == 0)
+}
+
+// Every task has been served by that rule since an earlier moment.
+pub spec fn Scheduler.has_served_since(self, before: Scheduler) -> Bool {
+  @has_served_since_change(before, -1, none)
+}
+
+// The same, but one task's job was first replaced.
+pub spec fn Scheduler.has_served_since_change(
+  self,
+  before: Scheduler,
+  changed: Int,
+  job: Job?,
+) -> Bool {
+  before.accounts.bills.size == before.jobs.size <= @jobs.size == @accounts.bills.size
+    and @accounts.radio == before.accounts.radio
+    and @accounts.emergency <= before.accounts.emergency
+    and every task, bill in before.accounts.bills {
+      earlier = before.standing(task)
+      @accounts.bills[task].account == bill.account
+        and @standing(task).follows(
+          if task == changed { Standing { ..earlier, job } } else { earlier },
+          @accounts.radio.startup_cost,
+        )
+    }
+}
