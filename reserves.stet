@@ -68,7 +68,13 @@ pub type Kernel { scheduler: Scheduler, taps: List<Tap> = [] }
   }
   // A task is billed only for its own job, and in full. Each job that ends is reported once.
   claim every pub method except [submit, cancel] { @scheduler.has_served_since(old @scheduler) }
-  claim every pub method except [next_event, run_until] { @delivered() == (old self).delivered() }
+  // A message goes only while the radio is on. `run_until` may go on until it's asleep again.
+  claim every pub method except [run_until] {
+    @scheduler.has_radio_for_messages_since(old @scheduler)
+  }
+  claim every pub method except [next_event, run_until] {
+    @delivered() == (old self).delivered() and @scheduler.is_same_moment(old @scheduler)
+  }
 
 pub fn Kernel.new(handheld: Handheld) -> Kernel {
   claim result.charge() == handheld.charge and result.set_aside() == handheld.emergency
@@ -141,6 +147,10 @@ pub fn Kernel.submit(edit self, task: TaskId, job: Job) fails Busy {
     @scheduler.has_served_since_change(old @scheduler, task.index, job)
   }
 
+  claim if job is :send(_) and @scheduler.has_finished_since(old @scheduler, task.index) {
+    @scheduler.is_radio_on()
+  }
+
   @scheduler.submit(task, job)
 }
 
@@ -155,6 +165,9 @@ pub fn Kernel.cancel(edit self, task: TaskId) -> ignorable Bool {
 // once it has reached the deadline and there's nothing more to report.
 pub fn Kernel.next_event(edit self, deadline: Int) -> Event? {
   claim @delivered() == (old self).delivered() + if result is some(event) { [event] } else { [] }
+
+  // An event is returned at the moment when it happened.
+  claim if (old @scheduler).has_events() { @scheduler.is_same_moment(old @scheduler) }
 
   @scheduler.next_event(deadline)
 }
@@ -241,6 +254,11 @@ pub proof fn only_spare_energy_is_pooled(kernel: Kernel) {
   claim kernel.pooled() == kernel.spare_energy()
 }
 
+// There's one `radio_started` event for each start that was paid for.
+pub proof fn each_reported_start_was_paid_for(kernel: Kernel) {
+  claim kernel.reported_starts() == kernel.paid_starts()
+}
+
 // The claims above are written in terms of these definitions, which are never compiled.
 
 pub spec fn Kernel.charge(self) -> Int { @scheduler.accounts.charge }
@@ -281,3 +299,8 @@ pub spec fn Kernel.spare_energy(self) -> Int { @scheduler.spare_energy() }
 
 // All the events that `next_event` has returned.
 pub spec fn Kernel.delivered(self) -> [Event] { @scheduler.delivered }
+
+// This includes any that the caller has yet to read.
+pub spec fn Kernel.reported_starts(self) -> Int { @scheduler.count_events(:radio_started) }
+
+pub spec fn Kernel.paid_starts(self) -> Int { @scheduler.accounts.starts.times }

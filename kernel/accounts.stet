@@ -20,6 +20,8 @@ pub data Radio {
 // A task that has the cost of its message in hand, and waits for the radio to start.
 data Waiter { task: Size, cost: Energy }
 
+pub spec data Count { times: Int = 0 }
+
 pub type Accounts {
   pub readonly charge: Energy,     // What there was in all, at the start.
   pub readonly set_aside: Energy,  // The part of it that was put in the emergency reserve.
@@ -29,8 +31,9 @@ pub type Accounts {
   pub readonly bills: List<Bill> = [],  // There's one for each task.
   pub readonly radio: Radio,
   pub readonly radio_started_at: Millis? = none,
+  pub readonly starts: ProofOnly<Count> = proof_only(Count {}),  // Each of them was paid for.
   waiters: List<Waiter> = [],  // These are the ordinary ones.
-  seats: List<Size> = [],      // Where each task is in `waiters`, if it's there.
+  seats: List<Size> = [],  // Where each task is in `waiters`, if it's there.
   emergency_waiter: Waiter? = none,
 }
   claim @spent + @emergency + @ledger.held() == @charge
@@ -67,7 +70,9 @@ pub type Accounts {
       }
   }
   // Nothing else wakes the radio.
-  claim every pub method except [start_radio] { @radio_started_at == old @radio_started_at }
+  claim every pub method except [start_radio] {
+    @radio_started_at == old @radio_started_at and @starts == old @starts
+  }
   // No task ever moves to another account.
   claim every pub method {
     @bills.size >= old @bills.size
@@ -234,6 +239,7 @@ pub fn Accounts.start_radio(edit self) -> List<Size> {
 
   // The startup is paid for in full, and only once.
   claim @spent == old @spent + @radio.startup_cost + (old self).message_costs()
+  claim @starts.times == old @starts.times + 1 and @radio_started_at == @ledger.now
 
   claim if old @emergency_waiter is some(waiter) { result.last() == waiter.task }
   claim every task in 0..@bills.size { @waiting_cost(task) is none }
@@ -291,6 +297,7 @@ pub fn Accounts.start_radio(edit self) -> List<Size> {
   }
 
   @radio_started_at = @ledger.now
+  @starts = proof_only(Count { times: @starts.times + 1 })
   senders
 }
 

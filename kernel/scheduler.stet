@@ -92,10 +92,14 @@ pub type Scheduler {
         and @accounts.waiting_cost(task) is not none
     }
   }
+  // Each `radio_started` event stands for one start, and each start has one.
+  claim @count_events(:radio_started) == @accounts.starts.times
   claim every pub method {
     if (old self).can_finish_emergency_job() { @can_finish_emergency_job() }
   }
   claim every pub method except [submit, cancel] { @has_served_since(old self) }
+  claim every pub method { @has_radio_for_messages_since(old self) }
+  claim every pub method except [next_event] { @is_same_moment(old self) }
 
 // If the emergency task whose turn it is has a compute job, the reserve can pay for all of it.
 pub spec fn Scheduler.can_finish_emergency_job(self) -> Bool {
@@ -137,6 +141,7 @@ spec fn exact_slot(account: Account) -> Int {
 
 pub fn Scheduler.new(take accounts: Accounts) -> Scheduler {
   proved require accounts.bills.is_empty() and accounts.ledger.modes().is_empty()
+  proved require accounts.starts.times == 0
 
   var scheduler = Scheduler { accounts }
   scheduler.line.add_queue()
@@ -174,6 +179,7 @@ pub fn Scheduler.set_rate(edit self, id: Size, rate: Power) {
 pub fn Scheduler.submit(edit self, task: TaskId, job: Job) fails Busy {
   claim if succeeds { @has_served_since_change(old self, task.index, job) }
   claim if fails { identical(self, old self) }
+  claim if job is :send(_) and @has_finished_since(old self, task.index) { @is_radio_on() }
 
   if @jobs[task.index] is not none { fail Busy { task } }
   if job is :compute(work) and work.time == 0 { return @events.push_back(:finished(task)) }
@@ -212,9 +218,12 @@ pub fn Scheduler.cancel(edit self, task: TaskId) -> Bool {
 
 pub fn Scheduler.next_event(edit self, deadline: Int) -> Event? {
   proved require @can_finish_emergency_job()
+  claim if (old self).has_events() { @is_same_moment(old self) }
 
   while @events.is_empty() {
     invariant @can_finish_emergency_job() and @has_served_since(old self)
+    invariant @has_radio_for_messages_since(old self)
+    invariant if (old self).has_events() { @has_events() and @is_same_moment(old self) }
 
     if @accounts.can_start_radio() {
       @start_radio()
@@ -230,7 +239,7 @@ pub fn Scheduler.next_event(edit self, deadline: Int) -> Event? {
     }
 
     while @alarms.take_due(@accounts.ledger.flowed()) is some(slot) {
-      invariant @has_served_since(old self)
+      invariant @has_served_since(old self) and @has_radio_for_messages_since(old self)
 
       @review(slot)
     }
@@ -246,7 +255,7 @@ pub fn Scheduler.next_event(edit self, deadline: Int) -> Event? {
 fn Scheduler.run(edit self, slot: Size, deadline: Millis) {
   proved require @can_finish_emergency_job()
   claim @can_finish_emergency_job()
-  claim @has_served_since(old self)
+  claim @has_served_since(old self) and @has_radio_for_messages_since(old self)
 
   task = @tasks.first(slot) else panic("a slot that's in line has a task")
   some(:compute(work)) = @jobs[task] else panic("a slot is only in line for the processor")
@@ -315,10 +324,10 @@ fn Scheduler.review(edit self, slot: Size) {
     @can_finish_emergency_job()
   }
 
-  claim @has_served_since(old self)
+  claim @has_served_since(old self) and @has_radio_for_messages_since(old self)
 
   while @tasks.first(slot) is some(task) {
-    invariant @has_served_since(old self)
+    invariant @has_served_since(old self) and @has_radio_for_messages_since(old self)
     invariant if slot != emergency_slot and (old self).can_finish_emergency_job() {
       @can_finish_emergency_job()
     }
@@ -347,7 +356,7 @@ fn Scheduler.start_radio(edit self) {
   proved require @accounts.is_startup_covered()
   proved require @can_finish_emergency_job()
   claim @can_finish_emergency_job()
-  claim @has_served_since(old self)
+  claim @has_served_since(old self) and @has_radio_for_messages_since(old self)
 
   @events.push_back(:radio_started)
   senders = @accounts.start_radio()
@@ -383,7 +392,7 @@ spec fn Scheduler.has_emergency_task(self, tasks: [Size]) -> Bool {
 fn Scheduler.drop_emergency_message(edit self) {
   proved require @accounts.is_waiting(:emergency) and not @accounts.is_startup_covered()
   claim @can_finish_emergency_job()
-  claim @has_served_since(old self)
+  claim @has_served_since(old self) and @has_radio_for_messages_since(old self)
 
   slot = slot_of(:emergency)
   task = @tasks.first(slot) else panic("an account that waits for the radio has a task")

@@ -10,6 +10,7 @@ spec data Standing {
   drops: Int,     // How many `unaffordable` events it has had.
   is_emergency: Bool,
   emergency: Int,  // What's in the emergency reserve.
+  starts: Int,     // How often the radio has started.
 }
 
 spec fn Scheduler.standing(self, task: Size) -> Standing {
@@ -22,6 +23,7 @@ spec fn Scheduler.standing(self, task: Size) -> Standing {
     drops: @count_events(:unaffordable(TaskId { index: task })),
     is_emergency: @accounts.bills[task].account is :emergency,
     emergency: @accounts.emergency,
+    starts: @accounts.starts.times,
   }
 }
 
@@ -63,14 +65,17 @@ spec fn Standing.follows(self, before: Standing, startup_cost: Int) -> Bool {
     return reports == (0, 0) and is_rest_of(rest, job) and billed == cost - full_cost(rest)
   }
 
-  // A job that's finished was paid for in full. Only a message may pay toward a startup too.
-  extra = if job is :send(_) { startup_cost } else { 0 }
-  if reports == (1, 0) { return cost <= billed <= cost + extra }
+  // A job that's finished was paid for in full. Only a message pays more, and only if the radio had
+  // to be started.
+  startup = if job is :send(_) { startup_cost } else { 0 }
+  if reports == (1, 0) {
+    return billed == cost or (@starts > before.starts and cost <= billed <= cost + startup)
+  }
 
   // Otherwise it was reported as unaffordable, and the emergency reserve really can't pay for it.
   reports == (0, 1)
     and @is_emergency
-    and cost + extra - billed > @emergency
+    and cost + startup - billed > @emergency
     and (job is :compute(_) or billed == 0)
 }
 
@@ -89,6 +94,7 @@ pub spec fn Scheduler.has_served_since_change(
   before.accounts.bills.size == before.jobs.size <= @jobs.size == @accounts.bills.size
     and @accounts.radio == before.accounts.radio
     and @accounts.emergency <= before.accounts.emergency
+    and @accounts.starts.times >= before.accounts.starts.times
     and every task, bill in before.accounts.bills {
       earlier = before.standing(task)
       @accounts.bills[task].account == bill.account
@@ -98,3 +104,30 @@ pub spec fn Scheduler.has_served_since_change(
         )
     }
 }
+
+// The radio is awake, or has started at this very moment. Those differ if `awake_for` is 0.
+pub spec fn Scheduler.is_radio_on(self) -> Bool {
+  @accounts.radio_started_at is some(start)
+    and start <= @accounts.ledger.now < start + max(@accounts.radio.awake_for, 1)
+}
+
+pub spec fn Scheduler.has_finished_since(self, before: Scheduler, task: Size) -> Bool {
+  event: Event = :finished(TaskId { index: task })
+  @count_events(event) > before.count_events(event)
+}
+
+// If a task had a message at an earlier moment and has since been told it's finished, the radio is
+// on.
+pub spec fn Scheduler.has_radio_for_messages_since(self, before: Scheduler) -> Bool {
+  every task, job in before.jobs {
+    if job is some(:send(_)) and @has_finished_since(before, task) { @is_radio_on() }
+  }
+}
+
+// No time has passed, and the radio hasn't started.
+pub spec fn Scheduler.is_same_moment(self, before: Scheduler) -> Bool {
+  @accounts.ledger.now == before.accounts.ledger.now
+    and @accounts.radio_started_at == before.accounts.radio_started_at
+}
+
+pub spec fn Scheduler.has_events(self) -> Bool { @events.items().size > 0 }
