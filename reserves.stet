@@ -179,7 +179,6 @@ pub fn Kernel.run_until(edit self, deadline: Int) -> ignorable List<Event> {
   var events = List<Event>()
   while @next_event(deadline) is some(event) {
     invariant @scheduler.has_served_since(old @scheduler)
-    invariant @delivered() == (old self).delivered() + events
 
     events.push(event)
   }

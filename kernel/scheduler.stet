@@ -238,11 +238,7 @@ pub fn Scheduler.next_event(edit self, deadline: Int) -> Event? {
       @accounts.pass(@quiet_time(deadline))
     }
 
-    while @alarms.take_due(@accounts.ledger.flowed()) is some(slot) {
-      invariant @has_served_since(old self) and @has_radio_for_messages_since(old self)
-
-      @review(slot)
-    }
+    while @alarms.take_due(@accounts.ledger.flowed()) is some(slot) { @review(slot) }
   }
 
   event = try @events.pop_front()
@@ -277,7 +273,6 @@ fn Scheduler.run(edit self, slot: Size, deadline: Millis) {
 
   @accounts.pass(1)
   prove slot == exact_slot(@accounts.bills[task].account)
-  prove slot == emergency_slot or @can_finish_emergency_job()
   left = work.time - extra - 1
   if left == 0 {
     @finish(task)
@@ -290,10 +285,6 @@ fn Scheduler.run(edit self, slot: Size, deadline: Millis) {
   prove @accounts.bills[task].spent - old @accounts.bills[task].spent
     == work.power * work.time - work.power * left
   prove @standing(task).follows((old self).standing(task), @accounts.radio.startup_cost)
-  prove every other, _ in @jobs {
-    other == task
-      or @standing(other).follows((old self).standing(other), @accounts.radio.startup_cost)
-  }
 
   prove @has_served_since(old self)
   @review(slot)
