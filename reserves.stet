@@ -251,6 +251,8 @@ pub proof fn no_reserve_hoards(kernel: Kernel, id: ReserveId) {
 // What counts toward the radio's startup is what the waiting tasks hold beyond their own messages.
 pub proof fn only_spare_energy_is_pooled(kernel: Kernel) {
   claim kernel.pooled() == kernel.spare_energy()
+
+  kernel.scheduler.pools_spare_energy()
 }
 
 // There's one `radio_started` event for each start that was paid for.

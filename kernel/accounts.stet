@@ -78,7 +78,7 @@ pub type Accounts {
     @bills.size >= old @bills.size
       and every task, bill in old @bills { @bills[task].account == bill.account }
   }
-  // Only a start of the radio has a loop, and that's over the waiting tasks.
+  // Apart from growing a list, only a start of the radio has a loop. That's over the waiting tasks.
   claim every method except [add_reserve, add_task, start_waiting, start_radio] {
     cost.steps() == 0
   }

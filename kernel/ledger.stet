@@ -60,7 +60,7 @@ pub type Ledger {
   claim every pub method except [add_reserve, start_saving, stop_saving, join_pool, leave_pool] {
     @modes() == (old self).modes()
   }
-  // No change loops over the reserves, or copies them.
+  // No change loops over the reserves, or copies them. Only adding one may have to move the list.
   claim every method except [add_reserve] { cost.steps() == 0 }
 
 pub spec fn Ledger.levels(self) -> [Int] { @reserves.map(reserve => reserve.exact_level(@clock)) }
@@ -82,6 +82,11 @@ pub spec fn Ledger.pooled_count(self) -> Int {
 
 // What the pooled reserves really hold beyond what they keep, without the running total.
 pub spec fn Ledger.offers(self) -> Int { offer_sum(@reserves, @clock) }
+
+// The same, for one reserve.
+pub spec fn Ledger.offer(self, id: Int) -> Int {
+  if @reserves.get(id) is some(reserve) { reserve.exact_offer(@clock) } else { 0 }
+}
 
 // Every reserve but this one is as it was.
 pub spec fn Ledger.changed_only(self, before: Ledger, id: Int) -> Bool {

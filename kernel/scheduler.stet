@@ -122,6 +122,15 @@ pub spec fn Scheduler.spare_energy(self) -> Int {
     + range_list(0, levels.size).sum(id => @spare_in(id + 1, levels[id]))
 }
 
+pub proof fn Scheduler.pools_spare_energy(self) {
+  claim @accounts.pooled() == @spare_energy()
+
+  // The two sums agree reserve by reserve.
+  ledger = @accounts.ledger
+  ledger.pool_is_all_offers()
+  prove every id, level in ledger.levels() { @spare_in(id + 1, level) == ledger.offer(id) }
+}
+
 spec fn Scheduler.spare_in(self, slot: Int, level: Int) -> Int {
   task = @tasks.head(slot) else return 0
   some(some(:send(cost))) = @jobs.get(task) else return 0
@@ -281,12 +290,13 @@ fn Scheduler.run(edit self, slot: Size, deadline: Millis) {
     @tasks.rotate(slot)
   }
 
+  // The bill has grown by just what the job has shrunk.
   prove extra >= 0 and left >= 0
   prove @accounts.bills[task].spent - old @accounts.bills[task].spent
     == work.power * work.time - work.power * left
   prove @standing(task).follows((old self).standing(task), @accounts.radio.startup_cost)
-
   prove @has_served_since(old self)
+
   @review(slot)
 }
 

@@ -90,3 +90,7 @@ spec fn steady_inflows(inflows: [Inflow], reserves: [Reserve], clock: FlowClock)
     last_period: reserves[id].rate * (clock.at_period_start - clock.at_previous_start),
   })
 }
+
+pub proof fn Ledger.pool_is_all_offers(self) {
+  claim @pool() == range_list(0, @levels().size).sum(id => @offer(id))
+}
