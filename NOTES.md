@@ -37,6 +37,7 @@ SPEC.md is a short brief. These are the choices that its owner is likeliest to w
 - A task offers the radio nothing until it can pay for its own message, so a large message doesn't
   hold up other reserves' small ones. A canceled task pays nothing toward the startup.
 - Sending takes no time, and doesn't keep the radio awake any longer.
+- A radio whose `awake_for` is 0 sends the messages that started it, and is asleep again at once.
 - The radio starts inside `next_event` or `run_until`, so messages that are submitted together share
   a startup. Their `finished` events come in no promised order.
 - An emergency task gets no priority for the processor.
