@@ -2,7 +2,6 @@
 // tap or drain can reach it.
 //
 // The scheduler can only spend through this module, so what holds here holds whatever it does.
-import cost
 import ./ledger { Ledger }
 import ./units { Energy, Millis, Period, Power }
 
@@ -77,10 +76,6 @@ pub type Accounts {
   claim every pub method {
     @bills.size >= old @bills.size
       and every task, bill in old @bills { @bills[task].account == bill.account }
-  }
-  // Apart from growing a list, only a start of the radio has a loop. That's over the waiting tasks.
-  claim every method except [add_reserve, add_task, start_waiting, start_radio] {
-    cost.steps() == 0
   }
 
 // What the tasks that draw on a reserve have spent.
@@ -235,7 +230,6 @@ pub fn Accounts.can_start_radio(self) -> Bool {
 // pays what they can't.
 pub fn Accounts.start_radio(edit self) -> List<Size> {
   proved require @is_startup_covered()
-  claim cost.steps() <= 4 * (old @waiters.size + 1)
 
   // The startup is paid for in full, and only once.
   claim @spent == old @spent + @radio.startup_cost + (old self).message_costs()

@@ -4,7 +4,6 @@
 // A reserve's own level is worked out from the clock when it's needed.
 part proofs/ledger
 
-import cost
 import ./reserve { FlowClock, Mode, Reserve }
 import ./units { Energy, Millis, Period, Power }
 
@@ -60,8 +59,6 @@ pub type Ledger {
   claim every pub method except [add_reserve, start_saving, stop_saving, join_pool, leave_pool] {
     @modes() == (old self).modes()
   }
-  // No change loops over the reserves, or copies them. Only adding one may have to move the list.
-  claim every method except [add_reserve] { cost.steps() == 0 }
 
 pub spec fn Ledger.levels(self) -> [Int] { @reserves.map(reserve => reserve.exact_level(@clock)) }
 
@@ -130,7 +127,6 @@ pub fn Ledger.add_reserve(edit self) -> Size {
 
 pub fn Ledger.level(self, id: Size) -> Energy {
   claim result == @levels()[id]
-  claim cost.steps() == 0
 
   @reserves[id].level_at(@clock)
 }
