@@ -9,28 +9,34 @@ type Pair {
   kernel: Kernel,
   model: Model,
   handheld: Handheld,
+  unit: Int,  // Every energy and power that they're given is a multiple of this.
   reserves: List<ReserveId> = [],
   taps: List<TapId> = [],
   tasks: List<TaskId> = [],
 }
 
-// The numbers are small, so that batteries run dry, periods end and alarms tie all the time.
-fn random_pair(edit rng: Rng) -> Pair {
-  battery = rng.below([50, 1000, 100_000][rng.below(3)])
-  emergency = rng.below(300)
+// Amounts are a few units, so that batteries run dry, periods end and alarms tie all the time. A
+// huge unit is the largest at which the charge and the startup cost still fit in an Int.
+fn random_pair(edit rng: Rng, is_huge: Bool) -> Pair {
+  battery_units = rng.below([50, 1000, 100_000][rng.below(3)])
+  emergency_units = rng.below(300)
+  unit = if is_huge { Int.max_value() / max(battery_units + emergency_units, 200) } else { 1 }
+  (battery, emergency) = (unit * battery_units, unit * emergency_units)
   drain_period = 1 + rng.below([3, 40][rng.below(2)])
-  radio = Radio { startup_cost: rng.below([3, 200][rng.below(2)]), awake_for: rng.below(10) }
+  startup_cost = unit * rng.below([3, 200][rng.below(2)])
+  radio = Radio { startup_cost, awake_for: rng.below(10) }
   handheld = Handheld { charge: battery + emergency, emergency, radio, drain_period }
   Pair {
     kernel: Kernel.new(handheld),
     model: Model {
       battery,
       drain_period,
-      startup_cost: radio.startup_cost,
+      startup_cost,
       awake_for: radio.awake_for,
       reserves: [model.emergency_reserve(emergency)],
     },
     handheld,
+    unit,
   }
 }
 
@@ -107,8 +113,8 @@ fn Pair.expect_same(self) {
   expect @kernel.spent() + held == @handheld.charge
 }
 
-fn random_job(edit rng: Rng) -> model.Job {
-  price = rng.below([4, 60][rng.below(2)])
+fn random_job(edit rng: Rng, unit: Int) -> model.Job {
+  price = unit * rng.below([4, 60][rng.below(2)])
   if rng.below(2) == 0 { return :send(price) }
   :compute(price, rng.below([4, 50][rng.below(2)]))
 }
@@ -121,10 +127,10 @@ fn Pair.take_random_step(edit self, edit rng: Rng) {
     1 => @add_task(rng.below(@reserves.size + 1))
     2 => if @taps.size < 8 {
       from = if rng.below(2) == 0 { none } else { some(1 + rng.below(@reserves.size)) }
-      @add_tap(model.Tap { from, to: reserve, rate: rng.below(5) })
+      @add_tap(model.Tap { from, to: reserve, rate: @unit * rng.below(5) })
     }
-    3 | 4 => @set_rate(rng.below(@taps.size), rng.below(6))
-    5..=10 => @submit(task, random_job(edit rng))
+    3 | 4 => @set_rate(rng.below(@taps.size), @unit * rng.below(6))
+    5..=10 => @submit(task, random_job(edit rng, @unit))
     11 | 12 => expect @kernel.cancel(@tasks[task]) == @model.cancel(task)
     13..=18 => _ = @next_event(@model.now + rng.below(20) - 2)
     else => {
@@ -134,12 +140,12 @@ fn Pair.take_random_step(edit self, edit rng: Rng) {
   }
 }
 
-test "the kernel does just what the plain model does" (seed: u32) {
+fn compare_random_run(seed: u32, is_huge: Bool) {
   var rng = random.new(seed)
-  var pair = random_pair(edit rng)
+  var pair = random_pair(edit rng, is_huge)
   for reserve in 1..=1 + rng.below(4) {
     pair.add_reserve()
-    pair.add_tap(model.Tap { from: none, to: reserve, rate: rng.below(5) })
+    pair.add_tap(model.Tap { from: none, to: reserve, rate: pair.unit * rng.below(5) })
     pair.add_task(reserve)
   }
 
@@ -147,4 +153,12 @@ test "the kernel does just what the plain model does" (seed: u32) {
     pair.take_random_step(edit rng)
     pair.expect_same()
   }
+}
+
+test "the kernel does just what the plain model does" (seed: u32) {
+  compare_random_run(seed, is_huge: false)
+}
+
+test "it still does with a charge that only just fits in an Int" (seed: u32) {
+  compare_random_run(seed, is_huge: true)
 }

@@ -1,4 +1,5 @@
-// The plain model is only given small numbers. These go up to the largest that each type allows.
+// The plain model is only given amounts that suit each other. Here each one may be as large as its
+// type allows.
 import reserves { Energy, Handheld, Job, Kernel, Period, Power, Radio }
 import ./helpers { compute }
 

@@ -116,7 +116,7 @@ fn Model.start_radio(edit self) {
   var owed = @startup_cost, pool = ordinary.sum(id => @offer(id))
   for id in reverse ordinary {
     offer = @offer(id)
-    share = if owed >= pool { offer } else { (owed * offer).ceil_div(pool) }
+    share = if owed >= pool { offer } else { Int((i128(owed) * offer + pool - 1) / pool) }
     @pay(@reserves[id].queue[0], @message_cost(id) + share)
     owed -= share
     pool -= offer
@@ -186,9 +186,9 @@ fn Model.consider(edit self, id: Int) {
   }
 }
 
-fn cost_to_finish(job: Job) -> Int {
+fn cost_to_finish(job: Job) -> i128 {
   match job {
-    :compute(power, time) => power * time
+    :compute(power, time) => i128(power) * time
     :send(cost) => cost
   }
 }
