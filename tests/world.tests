@@ -40,11 +40,11 @@ pub fn random_world(edit rng: Rng) -> World {
   world
 }
 
-fn World.add_tap(edit self, from: Source, to: ReserveId, rate: Int) {
+pub fn World.add_tap(edit self, from: Source, to: ReserveId, rate: Int) {
   @taps.push(Tap { id: @kernel.add_tap(from, to, rate), from, to, rate })
 }
 
-fn World.add_task(edit self, reserve: ReserveId?) {
+pub fn World.add_task(edit self, reserve: ReserveId?) {
   id = if reserve is some(own) { @kernel.add_task(own) } else { @kernel.add_emergency_task() }
   @tasks.push(Task { id, reserve })
 }
