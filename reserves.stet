@@ -66,6 +66,9 @@ pub type Kernel { scheduler: Scheduler, taps: List<Tap> = [] }
   claim every pub method {
     @charge() == (old self).charge() and @set_aside() == (old self).set_aside()
   }
+  claim every pub method {
+    @radio() == (old self).radio() and @drain_period() == (old self).drain_period()
+  }
   // A task is billed only for its own job, and in full. Each job that ends is reported once.
   claim every pub method except [submit, cancel] { @scheduler.has_served_since(old @scheduler) }
   // A message goes only while the radio is on. `run_until` may go on until it's asleep again.
@@ -78,6 +81,7 @@ pub type Kernel { scheduler: Scheduler, taps: List<Tap> = [] }
 
 pub fn Kernel.new(handheld: Handheld) -> Kernel {
   claim result.charge() == handheld.charge and result.set_aside() == handheld.emergency
+  claim result.radio() == handheld.radio and result.drain_period() == handheld.drain_period
 
   Handheld { charge, emergency, radio, drain_period } = handheld
   Kernel { scheduler: Scheduler.new(Accounts.new(charge, emergency, drain_period, radio)) }
@@ -265,6 +269,10 @@ pub proof fn each_reported_start_was_paid_for(kernel: Kernel) {
 pub spec fn Kernel.charge(self) -> Int { @scheduler.accounts.charge }
 
 pub spec fn Kernel.set_aside(self) -> Int { @scheduler.accounts.set_aside }
+
+pub spec fn Kernel.radio(self) -> Radio { @scheduler.accounts.radio }
+
+pub spec fn Kernel.drain_period(self) -> Int { @scheduler.accounts.ledger.drain_period }
 
 pub spec fn Kernel.levels(self) -> [Int] { @scheduler.accounts.ledger.levels() }
 

@@ -26,7 +26,7 @@ spec data Total { amount: Int = 0 }
 pub type Ledger {
   pub readonly battery: Energy,
   pub readonly now: Millis = 0,
-  drain_period: Period,
+  pub readonly drain_period: Period,
   pub readonly left_in_period: Period,
   quiet_periods: Int = 0,  // How many periods have ended since a reserve was last changed.
   clock: FlowClock = FlowClock {},
