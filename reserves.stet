@@ -172,6 +172,8 @@ pub fn Kernel.next_event(edit self, deadline: Int) -> Event? {
 
   // An event is returned at the moment when it happened.
   claim if (old @scheduler).has_events() { @scheduler.is_same_moment(old @scheduler) }
+  claim @scheduler.has_kept_deadline(old @scheduler, deadline)
+  claim if result is none { @now() >= deadline and @scheduler.is_caught_up() }
 
   @scheduler.next_event(deadline)
 }
@@ -179,10 +181,12 @@ pub fn Kernel.next_event(edit self, deadline: Int) -> Event? {
 // Lets time pass until the deadline, and returns all that happened.
 pub fn Kernel.run_until(edit self, deadline: Int) -> ignorable List<Event> {
   claim @delivered() == (old self).delivered() + result
+  claim @now() == max((old self).now(), deadline) and @scheduler.is_caught_up()
 
   var events = List<Event>()
   while @next_event(deadline) is some(event) {
     invariant @scheduler.has_served_since(old @scheduler)
+    invariant @scheduler.has_kept_deadline(old @scheduler, deadline)
 
     events.push(event)
   }

@@ -228,10 +228,12 @@ pub fn Scheduler.cancel(edit self, task: TaskId) -> Bool {
 pub fn Scheduler.next_event(edit self, deadline: Int) -> Event? {
   proved require @can_finish_emergency_job()
   claim if (old self).has_events() { @is_same_moment(old self) }
+  claim @has_kept_deadline(old self, deadline)
+  claim if result is none { @accounts.ledger.now >= deadline and @is_caught_up() }
 
   while @events.is_empty() {
     invariant @can_finish_emergency_job() and @has_served_since(old self)
-    invariant @has_radio_for_messages_since(old self)
+    invariant @has_radio_for_messages_since(old self) and @has_kept_deadline(old self, deadline)
     invariant if (old self).has_events() { @has_events() and @is_same_moment(old self) }
 
     if @accounts.can_start_radio() {
@@ -261,6 +263,7 @@ fn Scheduler.run(edit self, slot: Size, deadline: Millis) {
   proved require @can_finish_emergency_job()
   claim @can_finish_emergency_job()
   claim @has_served_since(old self) and @has_radio_for_messages_since(old self)
+  claim if old @accounts.ledger.now < deadline { @has_kept_deadline(old self, deadline) }
 
   task = @tasks.first(slot) else panic("a slot that's in line has a task")
   some(:compute(work)) = @jobs[task] else panic("a slot is only in line for the processor")
@@ -303,6 +306,8 @@ fn Scheduler.run(edit self, slot: Size, deadline: Millis) {
 // A task has just paid for a millisecond, and no other wants the processor. Returns how many more
 // turns it gets before anything else happens, and how long it is until the last of them starts.
 fn Scheduler.extra_turns(self, task: Size, work: Compute, deadline: Millis) -> (Int, Millis) {
+  claim if result.0 > 0 { result.0 <= result.1 < deadline - @accounts.ledger.now }
+
   account = @accounts.bills[task].account
   level = @accounts.level(account)
   quiet = @quiet_time(deadline) - 1
@@ -326,6 +331,7 @@ fn Scheduler.review(edit self, slot: Size) {
   }
 
   claim @has_served_since(old self) and @has_radio_for_messages_since(old self)
+  claim @is_same_moment(old self)
 
   while @tasks.first(slot) is some(task) {
     invariant @has_served_since(old self) and @has_radio_for_messages_since(old self)

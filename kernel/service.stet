@@ -131,3 +131,14 @@ pub spec fn Scheduler.is_same_moment(self, before: Scheduler) -> Bool {
 }
 
 pub spec fn Scheduler.has_events(self) -> Bool { @events.items().size > 0 }
+
+// Time hasn't gone backward, or moved on past the deadline.
+pub spec fn Scheduler.has_kept_deadline(self, before: Scheduler, deadline: Int) -> Bool {
+  before.accounts.ledger.now <= @accounts.ledger.now <= max(before.accounts.ledger.now, deadline)
+}
+
+// The caller has had every event. No task waits for a startup that's covered, and no emergency task
+// waits for the radio at all.
+pub spec fn Scheduler.is_caught_up(self) -> Bool {
+  not @has_events() and not @accounts.is_startup_covered() and not @accounts.is_waiting(:emergency)
+}
