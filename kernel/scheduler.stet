@@ -442,11 +442,21 @@ fn Scheduler.finish(edit self, task: Size) {
 
 fn Scheduler.drop_unaffordable(edit self, task: Size) {
   proved require @accounts.waiting_cost(task) is none
+  proved require @is_beyond_emergency_reserve(task)
   claim @ended_only(old self, task)
   claim @events.items() == (old @events).items() + [:unaffordable(TaskId { index: task })]
 
   @end_job(task)
   @events.push_back(:unaffordable(TaskId { index: task }))
+}
+
+// The emergency reserve can't pay for the rest of this task's job. A message only needs a startup
+// while the radio is asleep, and then only the part that the waiting ordinary tasks can't cover.
+spec fn Scheduler.is_beyond_emergency_reserve(self, task: Int) -> Bool {
+  some(some(job)) = @jobs.get(task) else return false
+  shortfall = max(@accounts.radio.startup_cost - @accounts.ledger.offers(), 0)
+  startup = if job is :send(_) and not @accounts.is_radio_awake() { shortfall } else { 0 }
+  full_cost(job) + startup > @accounts.emergency
 }
 
 fn Scheduler.end_job(edit self, task: Size) {
