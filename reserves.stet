@@ -108,6 +108,8 @@ pub fn Kernel.set_rate(edit self, id: TapId, rate: Power) fails RateError {
 
 // Taps are never visited as time passes. All that's kept of their flow is each reserve's net rate.
 fn Kernel.move_power(edit self, from: Source, to: ReserveId, change: Int) fails RateError {
+  claim @scheduler.has_served_since(old @scheduler)
+
   if change < -@net_rate(to) { fail :overdrawn(to) }
   match from {
     :battery => if change > Int.max_value() - @scheduler.accounts.ledger.total_rate() {

@@ -11,6 +11,7 @@ spec data Standing {
   is_emergency: Bool,
   emergency: Int,  // What's in the emergency reserve.
   starts: Int,     // How often the radio has started.
+  now: Int,
 }
 
 spec fn Scheduler.standing(self, task: Size) -> Standing {
@@ -24,6 +25,7 @@ spec fn Scheduler.standing(self, task: Size) -> Standing {
     is_emergency: @accounts.bills[task].account is :emergency,
     emergency: @accounts.emergency,
     starts: @accounts.starts.times,
+    now: @accounts.ledger.now,
   }
 }
 
@@ -37,6 +39,10 @@ spec fn full_cost(job: Job) -> Int {
     :compute(work) => work.power * work.time
     :send(cost) => cost
   }
+}
+
+spec fn time_needed(job: Job?) -> Int {
+  if job is some(:compute(work)) { work.time } else { 0 }
 }
 
 spec fn is_rest_of(rest: Job, job: Job) -> Bool {
@@ -59,6 +65,9 @@ spec fn Standing.follows(self, before: Standing, startup_cost: Int) -> Bool {
 
   // The emergency reserve pays nothing toward a job that it can't pay to finish.
   if @is_emergency and billed > 0 and cost > before.emergency { return false }
+
+  // A compute job gets no further than the time that has passed.
+  if reports.1 == 0 and time_needed(job) - time_needed(@job) > @now - before.now { return false }
 
   // A job that goes on is billed for just the part that's done.
   if @job is some(rest) {
@@ -95,6 +104,7 @@ pub spec fn Scheduler.has_served_since_change(
     and @accounts.radio == before.accounts.radio
     and @accounts.emergency <= before.accounts.emergency
     and @accounts.starts.times >= before.accounts.starts.times
+    and @accounts.ledger.now >= before.accounts.ledger.now
     and every task, bill in before.accounts.bills {
       earlier = before.standing(task)
       @accounts.bills[task].account == bill.account
