@@ -13,6 +13,19 @@ SPEC.md is a short brief. These are the choices that its owner is likeliest to w
   together in any millisecond that the battery can't feed them all.
 - **May an emergency task share a radio start with ordinary tasks?** Here it may. The ordinary tasks
   put in all that they can spare first, and the emergency reserve pays only what's still missing.
+- **May a job that can never be paid for go on saving?** Here it may, with no time limit. The drain
+  spares its reserve, so its tap can empty the battery with nothing spent, and every other ordinary
+  task then starves until it's canceled. The alternative is to refuse a job that needs more than the
+  battery has, or to limit how long a job may save.
+- **Should an emergency message wait for help with the startup?** Here it doesn't. It's dropped if
+  the startup can't be covered at that moment, even if ordinary tasks would have saved the rest a
+  millisecond later. Waiting would hold up the other emergency jobs, perhaps for good.
+- **Should the final upload be safe from other emergency jobs?** Here it isn't. They all share one
+  reserve and nothing is held back, so any of them can leave too little for it, or for a job that
+  has begun. The alternative is to set a job's whole cost aside when it's submitted.
+- **Should an id from another kernel be refused?** Here it isn't checked, so it may panic or name
+  the wrong thing. An ordinary task's id may even name an emergency task there, and spend that
+  reserve. To tell, each kernel would need a tag from its caller.
 
 ## Rules that must always hold
 1. No energy appears or vanishes. What was spent, plus what's in the battery and every reserve, is
@@ -32,20 +45,21 @@ SPEC.md is a short brief. These are the choices that its owner is likeliest to w
 ## Other rules
 - What a job saves past the drain is for that job alone. At its reserve's next payment, or when the
   job is canceled, the expired energy that's left goes back to the battery.
-- An ordinary job has no time limit. One that can never be paid for holds its reserve's energy, and
-  the tasks behind it, until it's canceled.
+- An ordinary job that can never be paid for holds up the tasks behind it until it's canceled.
 - A task offers the radio nothing until it can pay for its own message, so a large message doesn't
   hold up other reserves' small ones. A canceled task pays nothing toward the startup.
 - Sending takes no time, and doesn't keep the radio awake any longer.
-- A radio whose `awake_for` is 0 sends the messages that started it, and is asleep again at once.
+- A radio whose `awake_for` is 0 sends the messages that started it, and is asleep again at once. So
+  messages from one reserve each need a start of their own.
 - The radio starts inside `next_event` or `run_until`, so messages that are submitted together share
-  a startup. Their `finished` events come in no promised order.
+  a startup. Their `finished` events come in no promised order. Either call between two submits may
+  start the radio or drop an emergency message without the second, even if no time passes.
 - An emergency task gets no priority for the processor.
 - An emergency job comes up for a turn as soon as it's first among the emergency jobs. So one that's
   too big is reported then, even if ordinary tasks are ahead of it for the processor.
 - A millisecond on the processor is paid for as it starts, before that millisecond's energy flows in.
 - A compute job of 0 ms finishes at once, for nothing. A deadline in the past lets no time pass.
-- A tap can't join a reserve to itself. Longer loops are allowed.
+- A tap can't join a reserve to itself. Longer loops are allowed, but one that nothing feeds can't be
+  closed until it's fed again.
 - When the battery is flat, less than one millisecond of the taps' flow may be left in it.
-- Reserves, taps and tasks are never removed. An id from another kernel may panic, or name the wrong
-  thing.
+- Reserves, taps and tasks are never removed.

@@ -20,7 +20,8 @@ pub type Event =
   | finished(TaskId)
   | radio_started
   // An emergency task's job was dropped, since what's left can't pay to finish it. The emergency
-  // reserve never refills, so waiting would only hold up the other emergency tasks.
+  // reserve never refills. A message doesn't wait for ordinary tasks to save more toward the
+  // startup either, since that would hold up the other emergency tasks.
   | unaffordable(TaskId)
 
 // Work for the processor, which draws `power` in each millisecond that it runs.

@@ -1,5 +1,6 @@
 // In these tests the radio costs 300 to start, and stays awake for 20 ms.
-import ./helpers { compute, small_kernel, start }
+import reserves { Event }
+import ./helpers { compute, fed_reserve, small_kernel, start }
 
 test "tasks that pool their savings start the radio sooner than either would alone" {
   var alone = small_kernel()
@@ -65,4 +66,26 @@ test "an emergency message that can't be paid for wastes nothing, and doesn't bl
   kernel.submit(summary, :send(200))
   expect kernel.next_event(0) == :unaffordable(photos) and kernel.emergency() == 500
   expect kernel.run_until(0) == [:radio_started, :finished(summary)] and kernel.emergency() == 0
+}
+
+test "an emergency message doesn't wait for ordinary tasks to save the rest of a startup" {
+  (time, is_sent) = each((99, false), (100, true))
+  var kernel = small_kernel()
+  _ = start(edit kernel, 1, :send(0))
+  urgent = kernel.add_emergency_task()
+  kernel.run_until(time)
+  kernel.submit(urgent, :send(300))
+  outcome: Event = if is_sent { :finished(urgent) } else { :unaffordable(urgent) }
+  expect kernel.run_until(1000).has(outcome)
+}
+
+test "a run between two submits keeps them from sharing a startup, even if no time passes" {
+  is_apart = each(false, true)
+  var kernel = small_kernel()
+  (urgent, note) = (kernel.add_emergency_task(), kernel.add_task(fed_reserve(edit kernel, 1)))
+  kernel.run_until(100)
+  kernel.submit(urgent, :send(300))
+  if is_apart { expect kernel.run_until(100) == [:unaffordable(urgent)] }
+  kernel.submit(note, :send(0))
+  expect kernel.run_until(100).has(:finished(urgent)) == not is_apart
 }

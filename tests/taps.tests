@@ -60,3 +60,15 @@ test "the largest charge and rate don't overflow" {
   kernel.run_until(5000)
   expect kernel.level(a) == 0 and kernel.battery() == most - 500
 }
+
+test "a loop of taps can only be closed while it's fed" {
+  var kernel = small_kernel()
+  (a, b) = (kernel.add_reserve(), kernel.add_reserve())
+  inlet = kernel.add_tap(:battery, a, 10)
+  (there, back) = (kernel.add_tap(:reserve(a), b, 10), kernel.add_tap(:reserve(b), a, 10))
+  kernel.set_rate(inlet, 0)
+  expect kernel.set_rate(each(there, back), 0) fails :overdrawn(_)
+  kernel.set_rate(inlet, 10)
+  for tap in [back, there, inlet] { kernel.set_rate(tap, 0) }
+  expect kernel.net_rate(a) == 0 and kernel.net_rate(b) == 0
+}

@@ -137,3 +137,13 @@ test "a lone task ends up the same in one long run as in runs of a millisecond" 
   expect at_once.now() == stepped.now() and (event is none) == (stepped.job(task) is not none)
   expect at_once.level(id) == stepped.level(id) and at_once.battery() == stepped.battery()
 }
+
+test "a job that can never be paid for may hold the whole battery, until it's canceled" {
+  var kernel = small_kernel(drain_period: 10)
+  hoarder = start(edit kernel, 1, :send(20_000))
+  kernel.run_until(10_000)
+  starved = start(edit kernel, 1, compute(1, 1))
+  expect kernel.run_until(100_000) == [] and kernel.battery() == 0 and kernel.spent() == 0
+  kernel.cancel(hoarder)
+  expect kernel.battery() == 10_000 and kernel.run_until(100_002) == [:finished(starved)]
+}
