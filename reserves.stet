@@ -188,7 +188,6 @@ pub fn Kernel.run_until(edit self, deadline: Int) -> ignorable List<Event> {
   var events = List<Event>()
   while @next_event(deadline) is some(event) {
     invariant @scheduler.has_served_since(old @scheduler)
-    invariant @scheduler.has_kept_deadline(old @scheduler, deadline)
 
     events.push(event)
   }

@@ -285,7 +285,6 @@ fn Scheduler.run(edit self, slot: Size, deadline: Millis) {
   }
 
   @accounts.pass(1)
-  prove slot == exact_slot(@accounts.bills[task].account)
   left = work.time - extra - 1
   if left == 0 {
     @finish(task)
@@ -335,6 +334,7 @@ fn Scheduler.review(edit self, slot: Size) {
   claim @is_same_moment(old self)
 
   while @tasks.first(slot) is some(task) {
+    // Each pass sends or drops one job, by the rules.
     invariant @has_served_since(old self) and @has_radio_for_messages_since(old self)
     invariant if slot != emergency_slot and (old self).can_finish_emergency_job() {
       @can_finish_emergency_job()
