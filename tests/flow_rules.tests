@@ -1,15 +1,25 @@
 // Checks what flows into each reserve and what drains from it, in random runs and without the
 // model.
-import random
+import random { Rng }
 import reserves { ReserveId }
-import ./helpers { compute, fed_reserve }
+import ./helpers { fed_reserve }
 import ./world { Step, World, random_world }
 
-// Adds a reserve whose level says how long the taps have run, since its job keeps all that it gets.
-fn add_meter(edit run: World) -> ReserveId {
+// Makes random calls, and returns each step with how long the taps ran in it. That's read from the
+// level of an idle reserve whose tap brings 1.
+fn metered_steps(edit run: World, edit rng: Rng) -> List<(Step, Int)> {
   meter = fed_reserve(edit run.kernel, 1)
-  run.kernel.submit(run.kernel.add_task(meter), compute(Int.max_value(), 1))
-  meter
+  period = run.handheld.drain_period
+  var steps = List<(Step, Int)>(), this_period = 0, last_period = 0
+  for step in run.random_steps(edit rng) {
+    has_period_ended = step.after.now() / period > step.before.now() / period
+    flowed = step.after.level(meter) - this_period - if has_period_ended { 0 } else { last_period }
+    this_period += flowed
+    if has_period_ended { last_period = replace(edit this_period, 0) }
+    steps.push((step, flowed))
+  }
+
+  steps
 }
 
 fn net_rate(step: Step, id: ReserveId) -> Int {
@@ -20,9 +30,7 @@ fn net_rate(step: Step, id: ReserveId) -> Int {
 test "the taps run in just those milliseconds when the battery can feed them all" (seed: u32) {
   var rng = random.new(seed)
   var run = random_world(edit rng)
-  meter = add_meter(edit run)
-  for step in run.random_steps(edit rng) {
-    flowed = step.after.level(meter) - step.before.level(meter)
+  for (step, flowed) in metered_steps(edit run, edit rng) {
     demand = 1 + step.taps.filter(tap => tap.from == :battery).sum(tap => tap.rate)
     if step.call is not :wait(_) {
       expect flowed == 0
@@ -37,14 +45,13 @@ test "the taps run in just those milliseconds when the battery can feed them all
 test "a reserve keeps what's recent or saved for a job, and hoards nothing else" (seed: u32) {
   var rng = random.new(seed)
   var run = random_world(edit rng)
-  meter = add_meter(edit run)
-  steps = run.random_steps(edit rng)
+  steps = metered_steps(edit run, edit rng)
   period = run.handheld.drain_period
   for id in run.reserves {
     tasks = run.tasks_of(id)
     var this_period = 0, last_period = 0
-    for step in steps {
-      inflow = net_rate(step, id) * (step.after.level(meter) - step.before.level(meter))
+    for (step, flowed) in steps {
+      inflow = net_rate(step, id) * flowed
       this_period += inflow
       recent_before_drain = last_period + this_period
       if step.after.now() / period > step.before.now() / period {
