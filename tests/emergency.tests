@@ -1,13 +1,8 @@
 // What the emergency reserve pays for, on a handheld of a realistic size.
-import reserves { Energy, Handheld, Kernel, Radio, hour, joule, milliwatt, second }
-import ./helpers { compute, start }
+import reserves { hour, joule, milliwatt, second }
+import ./helpers { compute, field_kernel, start }
 
 const microjoule = 1000
-
-fn field_kernel(emergency: Energy = 60 * joule) -> Kernel {
-  radio = Radio { startup_cost: 9 * joule, awake_for: 20 * second }
-  Kernel.new(Handheld { charge: 36_000 * joule, emergency, radio })
-}
 
 test "an emergency job that's too big is dropped at once, so the final upload still goes" {
   var kernel = field_kernel()

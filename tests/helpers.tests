@@ -1,11 +1,18 @@
 import reserves {
   Compute, Energy, Handheld, Job, Kernel, Millis, Period, Power, Radio, ReserveId, TaskId,
 }
+import reserves { joule, second }
 
 // A kernel with 500 in its emergency reserve, and the given amount in its battery.
 pub fn small_kernel(battery: Energy = 10_000, drain_period: Period = 1000) -> Kernel {
   radio = Radio { startup_cost: 300, awake_for: 20 }
   Kernel.new(Handheld { charge: battery + 500, emergency: 500, radio, drain_period })
+}
+
+// A handheld of a realistic size.
+pub fn field_kernel(emergency: Energy = 60 * joule) -> Kernel {
+  radio = Radio { startup_cost: 9 * joule, awake_for: 20 * second }
+  Kernel.new(Handheld { charge: 36_000 * joule, emergency, radio })
 }
 
 pub fn fed_reserve(edit kernel: Kernel, rate: Power) -> ReserveId {
