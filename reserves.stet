@@ -63,6 +63,7 @@ type Tap { from: Source, to: ReserveId, rate: Power }
 
 pub type Kernel { scheduler: Scheduler, taps: List<Tap> = [] }
   claim @scheduler.can_finish_emergency_job()
+  claim @scheduler.saves_only_for_what_fits()
   claim every pub method {
     @charge() == (old self).charge() and @set_aside() == (old self).set_aside()
   }

@@ -111,6 +111,16 @@ pub spec fn Scheduler.can_finish_emergency_job(self) -> Bool {
   }
 }
 
+// No ordinary job that's first in its reserve needs more for its next payment than there is in the
+// battery and all the ordinary reserves together.
+pub spec fn Scheduler.saves_only_for_what_fits(self) -> Bool {
+  every task, job in @jobs {
+    if @accounts.bills[task].account is :reserve(id) and @tasks.head(id + 1) == task {
+      next_payment(job) <= @accounts.ledger.held()
+    }
+  }
+}
+
 // Whether any task that draws on this account has a job.
 pub spec fn Scheduler.has_job_for(self, account: Account) -> Bool {
   any task, job in @jobs { job is not none and @accounts.bills[task].account == account }

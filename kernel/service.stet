@@ -41,6 +41,14 @@ spec fn full_cost(job: Job) -> Int {
   }
 }
 
+spec fn next_payment(job: Job?) -> Int {
+  match job {
+    some(:compute(work)) => work.power
+    some(:send(cost)) => cost
+    none => 0
+  }
+}
+
 spec fn time_needed(job: Job?) -> Int {
   if job is some(:compute(work)) { work.time } else { 0 }
 }
