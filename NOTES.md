@@ -13,10 +13,6 @@ SPEC.md is a short brief. These are the choices that its owner is likeliest to w
   together in any millisecond that the battery can't feed them all.
 - **May an emergency task share a radio start with ordinary tasks?** Here it may. The ordinary tasks
   put in all that they can spare first, and the emergency reserve pays only what's still missing.
-- **May a job that can never be paid for go on saving?** Here it may, with no time limit. The drain
-  spares its reserve, so its tap can empty the battery with nothing spent, and every other ordinary
-  task then starves until it's canceled. The alternative is to refuse a job that needs more than the
-  battery has, or to limit how long a job may save.
 - **Should an emergency message wait for help with the startup?** Here it doesn't. It's dropped if
   the startup can't be covered at that moment, even if ordinary tasks would have saved the rest a
   millisecond later. Waiting would hold up the other emergency jobs, perhaps for good.
@@ -41,11 +37,17 @@ SPEC.md is a short brief. These are the choices that its owner is likeliest to w
 7. The emergency reserve never pays for a millisecond of a job that it can't pay to finish.
 8. An emergency compute job that the reserve can pay for in full is finished, unless I cancel it or
    another emergency job takes the energy.
+9. Once I've had every event, no ordinary job that's first in its reserve needs more for its next
+   payment than all the ordinary energy.
+10. An ordinary job is never dropped while the ordinary energy would cover its next payment.
 
 ## Other rules
 - What a job saves past the drain is for that job alone. At its reserve's next payment, or when the
-  job is canceled, the expired energy that's left goes back to the battery.
-- An ordinary job that can never be paid for holds up the tasks behind it until it's canceled.
+  job is canceled or dropped, the expired energy that's left goes back to the battery.
+- A task that shares a reserve goes to the back as its millisecond ends. So if that millisecond left
+  too little for its next one, it's only dropped when it comes first again.
+- When a payment leaves too little for another reserve's job, the messages that the payers' own
+  reserves send next at that moment are reported before the drop.
 - A task offers the radio nothing until it can pay for its own message, so a large message doesn't
   hold up other reserves' small ones. A canceled task pays nothing toward the startup.
 - Sending takes no time, and doesn't keep the radio awake any longer.

@@ -146,7 +146,9 @@ pub fn Kernel.add_emergency_task(edit self) -> TaskId {
   @scheduler.add_task(:emergency)
 }
 
-// Gives a task a job. It only starts once its reserve can pay, and pauses whenever it can't.
+// Gives a task a job. It only starts once its reserve can pay, and pauses whenever it can't. An
+// ordinary job is dropped, with an `unaffordable` event, if it's first in its reserve and its next
+// payment is more than the battery and all the ordinary reserves hold.
 pub fn Kernel.submit(edit self, task: TaskId, job: Job) fails Busy {
   claim fails == ((old self).job(task) is not none)
   claim if fails { identical(self, old self) }

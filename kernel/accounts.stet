@@ -135,6 +135,13 @@ pub fn Accounts.level(self, account: Account) -> Energy {
   if account is :reserve(id) { @ledger.level(id) } else { @emergency }
 }
 
+// What's in the battery and all the ordinary reserves.
+pub fn Accounts.ordinary_energy(self) -> Energy {
+  claim result == @ledger.held()
+
+  @charge - @spent - @emergency
+}
+
 pub fn Accounts.rate(self, account: Account) -> Power {
   if account is :reserve(id) { @ledger.rate(id) } else { 0 }
 }

@@ -4,10 +4,15 @@
 // An account with a job is in line for the processor, waiting for the radio, or short of energy. If
 // it's short, it has an alarm for when it'll have enough. Alarms go by the flow clock, so they stay
 // right when the battery runs dry and the taps pause.
+//
+// The ordinary energy only ever falls, so a first job whose price is above it can never be paid
+// for, and is dropped. That's looked into after every payment, by comparing it with the highest
+// price.
 part service
 
 import ./accounts { Account, Accounts }
 import ./alarms { Alarms }
+import ./prices { Prices }
 import ./queues { Queues }
 import ./units { Energy, Millis, Power }
 
@@ -19,9 +24,12 @@ TaskId is Equal
 pub type Event =
   | finished(TaskId)
   | radio_started
-  // An emergency task's job was dropped, since what's left can't pay to finish it. The emergency
-  // reserve never refills. A message doesn't wait for ordinary tasks to save more toward the
-  // startup either, since that would hold up the other emergency tasks.
+  // A job was dropped. If it's an ordinary one, its next payment is more than there is in the
+  // battery and all the ordinary reserves.
+  //
+  // If it's an emergency task's, what's left can't pay to finish it. The emergency reserve never
+  // refills. A message doesn't wait for ordinary tasks to save more toward the startup either,
+  // since that would hold up the other emergency tasks.
   | unaffordable(TaskId)
 
 // Work for the processor, which draws `power` in each millisecond that it runs.
@@ -59,6 +67,7 @@ pub type Scheduler {
   tasks: Queues = Queues.new(),  // There's a queue of tasks for each slot.
   line: Queues = Queues.new(),   // Its one queue has the slots that can pay for the processor.
   alarms: Alarms = Alarms.new(),
+  prices: Prices = Prices.new(),  // Each ordinary slot has the price of its first job.
   events: Deque<Event> = Deque(),
   // What `next_event` has returned.
   pub readonly delivered: ProofOnly<List<Event>> = proof_only([]),
@@ -159,6 +168,13 @@ spec fn exact_slot(account: Account) -> Int {
   if account is :reserve(id) { id + 1 } else { emergency_slot }
 }
 
+// The price of an ordinary slot's first job, or 0 if there's no such job.
+fn first_price(tasks: Queues, jobs: [Job?], slot: Size) -> Energy {
+  if slot == emergency_slot { return 0 }
+  task = tasks.first(slot) else return 0
+  (jobs[task] else panic("a task that's queued has a job")).price()
+}
+
 pub fn Scheduler.new(take accounts: Accounts) -> Scheduler {
   proved require accounts.bills.is_empty() and accounts.ledger.modes().is_empty()
   proved require accounts.starts.times == 0
@@ -178,6 +194,7 @@ fn Scheduler.add_slot(edit self) {
   @tasks.add_queue()
   @line.add_item()
   @alarms.add_owner()
+  @prices.add_owner()
 }
 
 pub fn Scheduler.add_task(edit self, account: Account) -> TaskId {
@@ -193,7 +210,7 @@ pub fn Scheduler.set_rate(edit self, id: Size, rate: Power) {
   slot = slot_of(:reserve(id))
   if @line.is_queued(slot) or @accounts.is_waiting(:reserve(id)) { return }
   @alarms.clear(slot)
-  @review(slot)
+  @serve(slot)
 }
 
 pub fn Scheduler.submit(edit self, task: TaskId, job: Job) fails Busy {
@@ -209,8 +226,9 @@ pub fn Scheduler.submit(edit self, task: TaskId, job: Job) fails Busy {
   @jobs[task.index] = job
   @tasks.push(slot, task.index)
   if @tasks.first(slot) == task.index {
+    @prices.set(slot, first_price(@tasks, @jobs, slot))
     @accounts.start_saving(account)
-    @review(slot)
+    @serve(slot)
   }
 }
 
@@ -220,19 +238,16 @@ pub fn Scheduler.cancel(edit self, task: TaskId) -> Bool {
   if @jobs[task.index] is none { return false }
   account = @accounts.bills[task.index].account
   slot = slot_of(account)
-  was_first = @tasks.first(slot) == task.index
-  @jobs[task.index] = none
-  @tasks.remove(slot, task.index)
-  if not was_first { return true }
+  if @tasks.first(slot) != task.index {
+    @end_job(task.index)
+    return true
+  }
 
   if @line.is_queued(slot) { @line.remove(0, slot) }
   if @accounts.is_waiting(account) { @accounts.stop_waiting(task.index) }
   @alarms.clear(slot)
-
-  // What was kept for this job mustn't pass to the next, or canceling would be a way to hoard.
-  @accounts.stop_saving(account)
-  if @tasks.first(slot) is not none { @accounts.start_saving(account) }
-  @review(slot)
+  @abandon(task.index)
+  @serve(slot)
   true
 }
 
@@ -260,7 +275,8 @@ pub fn Scheduler.next_event(edit self, deadline: Int) -> Event? {
       @accounts.pass(@quiet_time(deadline))
     }
 
-    while @alarms.take_due(@accounts.ledger.flowed()) is some(slot) { @review(slot) }
+    @drop_what_no_longer_fits()
+    while @alarms.take_due(@accounts.ledger.flowed()) is some(slot) { @serve(slot) }
   }
 
   event = try @events.pop_front()
@@ -300,7 +316,10 @@ fn Scheduler.run(edit self, slot: Size, deadline: Millis) {
     @finish(task)
   } else {
     @jobs[task] = :compute(Compute { ..work, time: left })
-    @tasks.rotate(slot)
+    if not @tasks.is_alone(task) {
+      @tasks.rotate(slot)
+      @prices.set(slot, first_price(@tasks, @jobs, slot))
+    }
   }
 
   // The bill has grown by just what the job has shrunk.
@@ -323,7 +342,8 @@ fn Scheduler.extra_turns(self, task: Size, work: Compute, deadline: Millis) -> (
   quiet = @quiet_time(deadline) - 1
   flowing = @accounts.ledger.flow_time(quiet)
   (span, rate) = if flowing > 0 { (flowing, @accounts.rate(account)) } else { (quiet, 0) }
-  most = min(span, work.time - 1)
+  var most = min(span, work.time - 1)
+  if account is :reserve(_) { most = @turns_until_drop(work.power, most) }
   if rate >= work.power { return (most, most) }
 
   income = level + rate * span
@@ -333,8 +353,33 @@ fn Scheduler.extra_turns(self, task: Size, work: Compute, deadline: Millis) -> (
   (turns, if missing > 0 { max(turns, missing.ceil_div(rate)) } else { turns })
 }
 
-// Finds what a slot has to wait for next, and sends any messages that needn't wait. The slot
-// mustn't be waiting for anything yet.
+// How many of these turns an ordinary task can take, up to the one that leaves too little for some
+// reserve's first job.
+fn Scheduler.turns_until_drop(self, power: Power, turns: Int) -> Int {
+  spare = @accounts.ordinary_energy() - @prices.highest()
+  if spare < 0 { return 0 }
+  if i128(power) * turns <= spare { turns } else { spare / power + 1 }
+}
+
+// Reviews a slot, and then drops the jobs that its messages have left too little for.
+fn Scheduler.serve(edit self, slot: Size) {
+  @review(slot)
+  @drop_what_no_longer_fits()
+}
+
+// Such a job is short of energy, so an alarm is all that it can be waiting for. The task behind it
+// may send a message, and leave too little for others in turn.
+fn Scheduler.drop_what_no_longer_fits(edit self) {
+  while @prices.highest() > @accounts.ordinary_energy() {
+    for slot in @prices.above(@accounts.ordinary_energy()) {
+      @alarms.clear(slot)
+      @review(slot)
+    }
+  }
+}
+
+// Finds what a slot has to wait for next. On the way, it drops any of its jobs that can't be paid
+// for, and sends any messages that needn't wait. The slot mustn't be waiting for anything yet.
 fn Scheduler.review(edit self, slot: Size) {
   claim if slot == emergency_slot or (old self).can_finish_emergency_job() {
     @can_finish_emergency_job()
@@ -352,7 +397,12 @@ fn Scheduler.review(edit self, slot: Size) {
 
     job = @jobs[task] else panic("a task that's queued has a job")
     account = @accounts.bills[task].account
-    if account is :emergency and job.cost_to_finish() > @accounts.emergency {
+    is_unaffordable = match account {
+      :emergency => job.cost_to_finish() > @accounts.emergency
+      :reserve(_) => job.price() > @accounts.ordinary_energy()
+    }
+
+    if is_unaffordable {
       @drop_unaffordable(task)
       continue
     }
@@ -453,21 +503,44 @@ fn Scheduler.finish(edit self, task: Size) {
 
 fn Scheduler.drop_unaffordable(edit self, task: Size) {
   proved require @accounts.waiting_cost(task) is none
-  proved require @is_beyond_emergency_reserve(task)
+  proved require @is_beyond_emergency_reserve(task) or @is_beyond_ordinary_energy(task)
   claim @ended_only(old self, task)
   claim @events.items() == (old @events).items() + [:unaffordable(TaskId { index: task })]
 
-  @end_job(task)
+  @abandon(task)
   @events.push_back(:unaffordable(TaskId { index: task }))
 }
 
-// The emergency reserve can't pay for the rest of this task's job. A message only needs a startup
+// This ordinary task is first in its reserve, and its next payment is more than the ordinary
+// energy.
+spec fn Scheduler.is_beyond_ordinary_energy(self, task: Int) -> Bool {
+  some(some(job)) = @jobs.get(task) else return false
+  some(:reserve(id)) = @accounts.bills.get(task)?.account else return false
+  @tasks.head(id + 1) == task and next_payment(job) > @accounts.ledger.held()
+}
+
+// The emergency reserve can't pay for the rest of its task's job. A message only needs a startup
 // while the radio is asleep, and then only the part that the waiting ordinary tasks can't cover.
 spec fn Scheduler.is_beyond_emergency_reserve(self, task: Int) -> Bool {
   some(some(job)) = @jobs.get(task) else return false
+  some(:emergency) = @accounts.bills.get(task)?.account else return false
   shortfall = max(@accounts.radio.startup_cost - @accounts.ledger.offers(), 0)
   startup = if job is :send(_) and not @accounts.is_radio_awake() { shortfall } else { 0 }
   full_cost(job) + startup > @accounts.emergency
+}
+
+// Ends a job that's first in its queue, and won't be finished. What was kept for it mustn't pass to
+// the next, or a job that's canceled or dropped would be a way to hoard.
+fn Scheduler.abandon(edit self, task: Size) {
+  proved require @accounts.waiting_cost(task) is none
+  claim @ended_only(old self, task)
+
+  account = @accounts.bills[task].account
+  @end_job(task)
+  if @tasks.first(slot_of(account)) is not none {
+    @accounts.stop_saving(account)
+    @accounts.start_saving(account)
+  }
 }
 
 fn Scheduler.end_job(edit self, task: Size) {
@@ -475,9 +548,11 @@ fn Scheduler.end_job(edit self, task: Size) {
   claim @ended_only(old self, task)
 
   account = @accounts.bills[task].account
+  slot = slot_of(account)
   @jobs[task] = none
-  @tasks.remove(slot_of(account), task)
-  if @tasks.first(slot_of(account)) is none { @accounts.stop_saving(account) }
+  @tasks.remove(slot, task)
+  @prices.set(slot, first_price(@tasks, @jobs, slot))
+  if @tasks.first(slot) is none { @accounts.stop_saving(account) }
 }
 
 // This task's job has ended, and no other job or queue has changed.

@@ -10,6 +10,7 @@ spec data Standing {
   drops: Int,     // How many `unaffordable` events it has had.
   is_emergency: Bool,
   emergency: Int,  // What's in the emergency reserve.
+  ordinary: Int,   // What's in the battery and all the other reserves.
   starts: Int,     // How often the radio has started.
   now: Int,
 }
@@ -24,6 +25,7 @@ spec fn Scheduler.standing(self, task: Size) -> Standing {
     drops: @count_events(:unaffordable(TaskId { index: task })),
     is_emergency: @accounts.bills[task].account is :emergency,
     emergency: @accounts.emergency,
+    ordinary: @accounts.ledger.held(),
     starts: @accounts.starts.times,
     now: @accounts.ledger.now,
   }
@@ -89,11 +91,10 @@ spec fn Standing.follows(self, before: Standing, startup_cost: Int) -> Bool {
     return billed == cost or (@starts > before.starts and cost <= billed <= cost + startup)
   }
 
-  // Otherwise it was reported as unaffordable, and the emergency reserve really can't pay for it.
-  reports == (0, 1)
-    and @is_emergency
-    and cost + startup - billed > @emergency
-    and (job is :compute(_) or billed == 0)
+  // Otherwise it was reported as unaffordable, and it really can't be paid for.
+  if reports != (0, 1) or (job is :send(_) and billed > 0) { return false }
+  if @is_emergency { return cost + startup - billed > @emergency }
+  next_payment(job) > @ordinary and billed + next_payment(job) <= cost
 }
 
 // Every task has been served by that rule since an earlier moment.
@@ -111,6 +112,7 @@ pub spec fn Scheduler.has_served_since_change(
   before.accounts.bills.size == before.jobs.size <= @jobs.size == @accounts.bills.size
     and @accounts.radio == before.accounts.radio
     and @accounts.emergency <= before.accounts.emergency
+    and @accounts.ledger.held() <= before.accounts.ledger.held()
     and @accounts.starts.times >= before.accounts.starts.times
     and @accounts.ledger.now >= before.accounts.ledger.now
     and every task, bill in before.accounts.bills {

@@ -58,6 +58,7 @@ pub fn Model.submit(edit self, task: Int, job: Job) -> Bool {
     @tasks[task].job = job
     @reserves[id].queue.push(task)
     @consider(id)
+    @judge_all()
   }
 
   true
@@ -74,6 +75,7 @@ pub fn Model.cancel(edit self, task: Int) -> Bool {
 
   @drop_job(task)
   @consider(id)
+  @judge_all()
   true
 }
 
@@ -84,7 +86,7 @@ pub fn Model.next_event(edit self, deadline: Int) -> Event? {
       @start_radio()
     } else if @waiting.has(0) {
       @stop_waiting(0)
-      @give_up_emergency_job()
+      @give_up(0)
     } else if @now < deadline {
       @tick()
     } else {
@@ -133,6 +135,7 @@ fn Model.start_radio(edit self) {
   @events.push(:radio_started)
   for id in senders { @finish(@reserves[id].queue[0]) }
   for id in senders { @consider(id) }
+  @judge_all()
 }
 
 fn Model.tick(edit self) {
@@ -154,7 +157,29 @@ fn Model.tick(edit self) {
     @consider(id)
   }
 
-  for id in 0..@reserves.size { @consider(id) }
+  @judge_all()
+  for id in 0..@reserves.size {
+    @consider(id)
+    @judge_all()
+  }
+}
+
+// Drops every first job that needs too much. The kernel doesn't promise this order either.
+fn Model.judge_all(edit self) {
+  loop {
+    hopeless = List.filled_by(@reserves.size, id => id).filter(id => @needs_too_much(id))
+    if hopeless.is_empty() { return }
+    for id in hopeless { @give_up(id) }
+  }
+}
+
+// Whether it's an ordinary reserve whose first job's next payment is more than the ordinary energy.
+fn Model.needs_too_much(self, id: Int) -> Bool {
+  if id == 0 { return false }
+  task = @reserves[id].queue.first() else return false
+  var energy = @battery
+  for other in 1..@reserves.size { energy += @level(other) }
+  @tasks[task].job is some(:compute(payment, _) | :send(payment)) and payment > energy
 }
 
 fn Model.flow(edit self) {
@@ -174,9 +199,10 @@ fn Model.flow(edit self) {
 fn Model.consider(edit self, id: Int) {
   task = @reserves[id].queue.first() else return @drain(id)
   if id == 0 and @tasks[task].job is some(job) and @level(0) < cost_to_finish(job) {
-    return @give_up_emergency_job()
+    return @give_up(0)
   }
 
+  if @needs_too_much(id) { return @give_up(id) }
   if @tasks[task].job is some(:compute(power, _)) and @level(id) >= power { @line.push_unique(id) }
   if @tasks[task].job is some(:send(cost)) and @level(id) >= cost {
     if @now >= @awake_until { return @waiting.push_unique(id) }
@@ -214,11 +240,12 @@ fn Model.drain(edit self, id: Int) {
   }
 }
 
-fn Model.give_up_emergency_job(edit self) {
-  task = @reserves[0].queue[0]
+fn Model.give_up(edit self, id: Int) {
+  task = @reserves[id].queue[0]
+  @drain(id)
   @drop_job(task)
   @events.push(:unaffordable(task))
-  @consider(0)
+  @consider(id)
 }
 
 fn Model.finish(edit self, task: Int) {

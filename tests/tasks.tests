@@ -113,8 +113,19 @@ test "a task that has the processor to itself doesn't take a step for each milli
 test "waiting until the end of time takes only a few steps" {
   var kernel = small_kernel(each(0, 15, 10_000), each(1, 7, Int.max_value()))
   _ = fed_reserve(edit kernel, 3)
-  _ = start(edit kernel, each(0, 2), each(compute(Int.max_value(), 1), :send(Int.max_value())))
+  task = start(edit kernel, each(0, 2), each(compute(Int.max_value(), 1), :send(Int.max_value())))
+  expect kernel.next_event(Int.max_value()) == :unaffordable(task) and kernel.now() == 0
   expect kernel.next_event(Int.max_value()) is none and kernel.now() == Int.max_value()
+}
+
+test "so it does beside a job that saves for all of that time" {
+  // The taps pause with a little left in the battery, so the job never has quite enough.
+  battery = each(1, 15, 10_000)
+  var kernel = small_kernel(battery, each(1, 7, Int.max_value()))
+  _ = fed_reserve(edit kernel, 3)
+  task = start(edit kernel, each(0, 2), each(compute(battery, 1), :send(battery)))
+  expect kernel.next_event(Int.max_value()) is none and kernel.now() == Int.max_value()
+  expect kernel.job(task) is not none
 }
 
 test "nor does a lone task that has to pause between its turns" {
@@ -138,9 +149,9 @@ test "a lone task ends up the same in one long run as in runs of a millisecond" 
   expect at_once.level(id) == stepped.level(id) and at_once.battery() == stepped.battery()
 }
 
-test "a job that can never be paid for may hold the whole battery, until it's canceled" {
+test "a message that fits, but not with a startup, may hold the whole battery until it's canceled" {
   var kernel = small_kernel(drain_period: 10)
-  hoarder = start(edit kernel, 1, :send(20_000))
+  hoarder = start(edit kernel, 1, :send(10_000))
   kernel.run_until(10_000)
   starved = start(edit kernel, 1, compute(1, 1))
   expect kernel.run_until(100_000) == [] and kernel.battery() == 0 and kernel.spent() == 0
