@@ -51,3 +51,15 @@ test "nor when other tasks compute, send, wait or are canceled" {
 
   expect finished == rounds
 }
+
+test "nor when jobs are dropped, and neither are the jobs that still fit" {
+  battery = 1000 * crowd
+  var (kernel, _) = crowded_kernel(battery)
+
+  // Each of these stops fitting a millisecond after the one before.
+  doomed = List.filled_by(rounds, round => start(edit kernel, 0, :send(battery - round)))
+  _ = start(edit kernel, 1, compute(1, 2 * rounds))
+  for round, task in doomed {
+    expect kernel.next_event(2 * rounds) == :unaffordable(task) and kernel.now() == round + 2
+  }
+}
