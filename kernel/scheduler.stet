@@ -342,12 +342,13 @@ fn Scheduler.extra_turns(self, task: Size, work: Compute, deadline: Millis) -> (
   quiet = @quiet_time(deadline) - 1
   flowing = @accounts.ledger.flow_time(quiet)
   (span, rate) = if flowing > 0 { (flowing, @accounts.rate(account)) } else { (quiet, 0) }
+  income = level + rate * span
+  if income < work.power { return (0, 0) }
+
   var most = min(span, work.time - 1)
   if account is :reserve(_) { most = @turns_until_drop(work.power, most) }
   if rate >= work.power { return (most, most) }
 
-  income = level + rate * span
-  if income < work.power { return (0, 0) }
   turns = min(most, income / work.power)
   missing = turns * work.power - level
   (turns, if missing > 0 { max(turns, missing.ceil_div(rate)) } else { turns })
@@ -369,7 +370,7 @@ fn Scheduler.serve(edit self, slot: Size) {
 
 // Such a job is short of energy, so an alarm is all that it can be waiting for. The task behind it
 // may send a message, and leave too little for others in turn.
-fn Scheduler.drop_what_no_longer_fits(edit self) {
+inline fn Scheduler.drop_what_no_longer_fits(edit self) {
   while @prices.highest() > @accounts.ordinary_energy() {
     for slot in @prices.above(@accounts.ordinary_energy()) {
       @alarms.clear(slot)
