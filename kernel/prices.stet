@@ -10,13 +10,22 @@ const unset = -1
 type Entry { price: Energy, owner: Size }
 
 pub type Prices { heap: List<Entry> = [], positions: List<Int> = [] }
+  claim is_ordered(@heap) and is_indexed(@heap, @positions, -1, -1)
 
 pub fn Prices.new() -> Prices { Prices {} }
 
 // Owners are numbered from 0, in the order that they were added. Each starts with a price of 0.
-pub fn Prices.add_owner(edit self) { @positions.push(unset) }
+pub fn Prices.add_owner(edit self) {
+  claim every owner: Int { @of(owner) == (old self).of(owner) }
 
-pub fn Prices.highest(self) -> Energy { @heap.first()?.price else 0 }
+  @positions.push(unset)
+}
+
+pub fn Prices.highest(self) -> Energy {
+  claim every owner: Int { @of(owner) <= result } by { first_is_highest(@heap) }
+
+  @heap.first()?.price else 0
+}
 
 // The owners whose price is more than the limit, in the order that they were added.
 pub fn Prices.above(self, limit: Energy) -> List<Size> {
@@ -33,37 +42,98 @@ pub fn Prices.above(self, limit: Energy) -> List<Size> {
 }
 
 pub fn Prices.set(edit self, owner: Size, price: Energy) {
+  claim @of(owner) == price
+  claim every other: Int { other == owner or @of(other) == (old self).of(other) }
+
   at = @positions[owner]
   if price > 0 {
     if at == unset { @heap.push(Entry { price: 0, owner }) }
-    @fill(if at == unset { @heap.size - 1 } else { at }, Entry { price, owner })
+    hole = if at == unset { @heap.size - 1 } else { at }
+    fill(edit @heap, edit @positions, hole, Entry { price, owner })
   } else if at != unset {
     @positions[owner] = unset
     last = @heap.pop() else panic("a price that's set is in the heap")
-    if at < @heap.size { @fill(at, last) }
+    if at < @heap.size { fill(edit @heap, edit @positions, at, last) }
   }
 }
 
 // Puts an entry in place of the one at a position, and then as far up or down as it belongs.
-fn Prices.fill(edit self, from: Size, entry: Entry) {
+fn fill(edit heap: [Entry], edit positions: [Int], from: Size, entry: Entry) {
+  proved require from < heap.size and is_ordered(heap)
+  proved require is_indexed(heap, positions, from, entry.owner)
+  claim is_ordered(heap) and is_indexed(heap, positions, -1, -1)
+  claim price_of(heap, positions, entry.owner) == entry.price
+  claim every other: Int {
+    other == entry.owner
+      or price_of(heap, positions, other) == price_of(old heap, old positions, other)
+  }
+
   var hole = from
-  while hole > 0 and entry.price > @heap[(hole - 1) / 2].price {
-    @place(hole, @heap[(hole - 1) / 2])
+  while hole > 0 and entry.price > heap[(hole - 1) / 2].price {
+    invariant hole < heap.size
+      and is_ordered(heap)
+      and is_indexed(heap, positions, hole, entry.owner)
+    invariant every other: Int {
+      other == entry.owner
+        or price_of(heap, positions, other) == price_of(old heap, old positions, other)
+    }
+
+    place(edit heap, edit positions, hole, heap[(hole - 1) / 2])
     hole = (hole - 1) / 2
   }
 
-  while 2 * hole + 1 < @heap.size {
+  while 2 * hole + 1 < heap.size {
+    invariant hole < heap.size
+      and is_ordered(heap)
+      and is_indexed(heap, positions, hole, entry.owner)
+    invariant hole == 0 or entry.price <= heap[(hole - 1) / 2].price
+    invariant every other: Int {
+      other == entry.owner
+        or price_of(heap, positions, other) == price_of(old heap, old positions, other)
+    }
+
     var child = 2 * hole + 1
-    if child + 1 < @heap.size and @heap[child + 1].price > @heap[child].price { child += 1 }
-    if @heap[child].price <= entry.price { break }
-    @place(hole, @heap[child])
+    if child + 1 < heap.size and heap[child + 1].price > heap[child].price { child += 1 }
+    if heap[child].price <= entry.price { break }
+    place(edit heap, edit positions, hole, heap[child])
     hole = child
   }
 
-  @place(hole, entry)
+  place(edit heap, edit positions, hole, entry)
 }
 
-fn Prices.place(edit self, position: Size, entry: Entry) {
-  @heap[position] = entry
-  @positions[entry.owner] = position
+fn place(edit heap: [Entry], edit positions: [Int], position: Size, entry: Entry) {
+  heap[position] = entry
+  positions[entry.owner] = position
+}
+
+// Claims are written in terms of these definitions, which are never compiled.
+
+pub spec fn Prices.of(self, owner: Int) -> Int { price_of(@heap, @positions, owner) }
+
+spec fn price_of(heap: [Entry], positions: [Int], owner: Int) -> Int {
+  at = positions.get(owner) else return 0
+  heap.get(at)?.price else 0
+}
+
+spec fn is_ordered(heap: [Entry]) -> Bool {
+  every at in 1..heap.size { heap[at].price <= heap[(at - 1) / 2].price }
+}
+
+// The entries and the positions lead to each other, apart from a hole in the heap and the owner
+// whose entry is on its way there.
+spec fn is_indexed(heap: [Entry], positions: [Int], hole: Int, moving: Int) -> Bool {
+  (every at, entry in heap {
+    at == hole or (entry.owner != moving and positions.get(entry.owner) == at)
+  })
+    and every owner, at in positions {
+      owner == moving or at == unset or (at != hole and heap.get(at)?.owner == owner)
+    }
+}
+
+proof fn first_is_highest(heap: [Entry]) {
+  require is_ordered(heap)
+  claim every entry in heap { entry.price <= heap[0].price }
+
+  if heap.size > 1 { first_is_highest(heap[..heap.size - 1]) }
 }
