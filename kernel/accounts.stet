@@ -166,6 +166,7 @@ pub fn Accounts.spend(edit self, task: Size, amount: Energy) {
   claim @bills[task].spent == old @bills[task].spent + amount
   claim every other, bill in old @bills { other == task or @bills[other] == bill }
   claim @emergency == old @emergency - if @bills[task].account is :emergency { amount } else { 0 }
+  claim @ledger.held() <= (old @ledger).held()
   claim @ledger.pool() == (old @ledger).pool() and @ledger.modes() == (old @ledger).modes()
   claim match @bills[task].account {
     :reserve(id) => @ledger.changed_only(old @ledger, id)
@@ -195,6 +196,9 @@ pub fn Accounts.start_waiting(edit self, task: Size, cost: Energy) {
   require not @is_waiting(@bills[task].account), cost <= @level(@bills[task].account)
   proved require not @is_radio_awake()
   claim @waiting_cost(task) == cost and @others_wait_as_in(old self, task)
+  claim every id, mode in @ledger.modes() {
+    @bills[task].account == :reserve(id) or (old @ledger).modes().get(id) == mode
+  }
 
   if @bills[task].account is :reserve(id) {
     @ledger.join_pool(id, cost)
@@ -240,6 +244,7 @@ pub fn Accounts.start_radio(edit self) -> List<Size> {
 
   // The startup is paid for in full, and only once.
   claim @spent == old @spent + @radio.startup_cost + (old self).message_costs()
+  claim @ledger.held() <= (old @ledger).held()
   claim @starts.times == old @starts.times + 1 and @radio_started_at == @ledger.now
 
   claim if old @emergency_waiter is some(waiter) { result.last() == waiter.task }

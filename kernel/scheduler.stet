@@ -81,6 +81,9 @@ pub type Scheduler {
       @tasks.is_in(exact_slot(@accounts.bills[task].account), task)
     }
   }
+  claim every job in @jobs {
+    if job is some(:compute(work)) { work.time > 0 }
+  }
   claim @line.queue_count() <= 1
   // Only a reserve with a job keeps its expired energy.
   claim every id, mode in @accounts.ledger.modes() {
@@ -102,10 +105,19 @@ pub type Scheduler {
         and @accounts.waiting_cost(task) is not none
     }
   }
+  // No first job is missing from the prices.
+  claim every task, job in @jobs {
+    if @accounts.bills[task].account is :reserve(id) and @tasks.head(id + 1) == task {
+      next_payment(job) <= @prices.of(id + 1)
+    }
+  }
   // Each `radio_started` event stands for one start, and each start has one.
   claim @count_events(:radio_started) == @accounts.starts.times
   claim every pub method {
     if (old self).can_finish_emergency_job() { @can_finish_emergency_job() }
+  }
+  claim every pub method {
+    if (old self).saves_only_for_what_fits() { @saves_only_for_what_fits() }
   }
   claim every pub method except [submit, cancel] { @has_served_since(old self) }
   claim every pub method { @has_radio_for_messages_since(old self) }
@@ -260,6 +272,7 @@ pub fn Scheduler.next_event(edit self, deadline: Int) -> Event? {
   while @events.is_empty() {
     invariant @can_finish_emergency_job() and @has_served_since(old self)
     invariant @has_radio_for_messages_since(old self) and @has_kept_deadline(old self, deadline)
+    invariant if (old self).saves_only_for_what_fits() { @saves_only_for_what_fits() }
     invariant if (old self).has_events() { @has_events() and @is_same_moment(old self) }
 
     if @accounts.can_start_radio() {
@@ -271,17 +284,42 @@ pub fn Scheduler.next_event(edit self, deadline: Int) -> Event? {
     } else if @line.first(0) is some(slot) {
       @run(slot, deadline)
     } else {
-      @accounts.skip_repeats(deadline - @accounts.ledger.now)
-      @accounts.pass(@quiet_time(deadline))
+      @rest(deadline)
     }
 
-    @drop_what_no_longer_fits()
-    while @alarms.take_due(@accounts.ledger.flowed()) is some(slot) { @serve(slot) }
+    @wake()
   }
 
   event = try @events.pop_front()
   @delivered = proof_only(@delivered + [event])
   event
+}
+
+// Lets time pass while no task wants the processor, for as long as nothing can happen.
+fn Scheduler.rest(edit self, deadline: Millis) {
+  claim if (old self).can_finish_emergency_job() { @can_finish_emergency_job() }
+  claim @has_served_since(old self) and @has_radio_for_messages_since(old self)
+  claim if old @accounts.ledger.now < deadline { @has_kept_deadline(old self, deadline) }
+
+  @accounts.skip_repeats(deadline - @accounts.ledger.now)
+  @accounts.pass(@quiet_time(deadline))
+}
+
+// Turns to the slots that were short of energy, and now either have enough or never will.
+inline fn Scheduler.wake(edit self) {
+  proved require @can_finish_emergency_job()
+  claim @can_finish_emergency_job() and @saves_only_for_what_fits()
+  claim @has_served_since(old self) and @has_radio_for_messages_since(old self)
+  claim @is_same_moment(old self)
+
+  @drop_what_no_longer_fits()
+  while @alarms.take_due(@accounts.ledger.flowed()) is some(slot) {
+    invariant @can_finish_emergency_job() and @saves_only_for_what_fits()
+    invariant @has_served_since(old self) and @has_radio_for_messages_since(old self)
+    invariant @is_same_moment(old self)
+
+    @serve(slot)
+  }
 }
 
 // Gives the processor to a slot's first task for a millisecond. If no other task wants it, this
@@ -324,6 +362,9 @@ fn Scheduler.run(edit self, slot: Size, deadline: Millis) {
 
   // The bill has grown by just what the job has shrunk.
   prove extra >= 0 and left >= 0
+  prove @accounts.ledger.now > old @accounts.ledger.now + extra
+  prove time_needed(@jobs[task]) == left
+  prove @accounts.ledger.held() <= (old @accounts.ledger).held()
   prove @accounts.bills[task].spent - old @accounts.bills[task].spent
     == work.power * work.time - work.power * left
   prove @standing(task).follows((old self).standing(task), @accounts.radio.startup_cost)
@@ -364,6 +405,14 @@ fn Scheduler.turns_until_drop(self, power: Power, turns: Int) -> Int {
 
 // Reviews a slot, and then drops the jobs that its messages have left too little for.
 fn Scheduler.serve(edit self, slot: Size) {
+  claim @saves_only_for_what_fits()
+  claim if slot == emergency_slot or (old self).can_finish_emergency_job() {
+    @can_finish_emergency_job()
+  }
+
+  claim @has_served_since(old self) and @has_radio_for_messages_since(old self)
+  claim @is_same_moment(old self)
+
   @review(slot)
   @drop_what_no_longer_fits()
 }
@@ -371,8 +420,19 @@ fn Scheduler.serve(edit self, slot: Size) {
 // Such a job is short of energy, so an alarm is all that it can be waiting for. The task behind it
 // may send a message, and leave too little for others in turn.
 inline fn Scheduler.drop_what_no_longer_fits(edit self) {
+  claim @saves_only_for_what_fits()
+  claim if (old self).can_finish_emergency_job() { @can_finish_emergency_job() }
+  claim @has_served_since(old self) and @has_radio_for_messages_since(old self)
+  claim @is_same_moment(old self)
+
   while @prices.highest() > @accounts.ordinary_energy() {
+    invariant if (old self).can_finish_emergency_job() { @can_finish_emergency_job() }
+    invariant @has_served_since(old self) and @has_radio_for_messages_since(old self)
+
     for slot in @prices.above(@accounts.ordinary_energy()) {
+      invariant if (old self).can_finish_emergency_job() { @can_finish_emergency_job() }
+      invariant @has_served_since(old self) and @has_radio_for_messages_since(old self)
+
       @alarms.clear(slot)
       @review(slot)
     }
@@ -404,6 +464,7 @@ fn Scheduler.review(edit self, slot: Size) {
     }
 
     if is_unaffordable {
+      proof if account is :reserve(id) { @accounts.ledger.holds_what_is_kept(id) }
       @drop_unaffordable(task)
       continue
     }
@@ -507,7 +568,9 @@ fn Scheduler.drop_unaffordable(edit self, task: Size) {
   proved require @is_beyond_emergency_reserve(task) or @is_beyond_ordinary_energy(task)
   claim @ended_only(old self, task)
   claim @events.items() == (old @events).items() + [:unaffordable(TaskId { index: task })]
+  claim @has_served_since(old self)
 
+  prove if @jobs[task] is some(job) { next_payment(job) <= full_cost(job) }
   @abandon(task)
   @events.push_back(:unaffordable(TaskId { index: task }))
 }
@@ -556,10 +619,11 @@ fn Scheduler.end_job(edit self, task: Size) {
   if @tasks.first(slot) is none { @accounts.stop_saving(account) }
 }
 
-// This task's job has ended, and no other job or queue has changed.
+// This task's job has ended for nothing more, and no other job or queue has changed.
 spec fn Scheduler.ended_only(self, before: Scheduler, task: Int) -> Bool {
   0 <= task < before.jobs.size
     and before.jobs[task] is not none
     and @jobs == before.jobs.with_item_at(task, none)
+    and @accounts.ledger.held() == before.accounts.ledger.held()
     and @tasks.changed_only(before.tasks, exact_slot(before.accounts.bills[task].account))
 }
