@@ -458,18 +458,17 @@ fn Scheduler.review(edit self, slot: Size) {
 
     job = @jobs[task] else panic("a task that's queued has a job")
     account = @accounts.bills[task].account
+    missing = job.price() - @accounts.level(account)
     is_unaffordable = match account {
       :emergency => job.cost_to_finish() > @accounts.emergency
-      :reserve(_) => job.price() > @accounts.ordinary_energy()
+      :reserve(_) => missing > 0 and job.price() > @accounts.ordinary_energy()
     }
 
     if is_unaffordable {
-      proof if account is :reserve(id) { @accounts.ledger.holds_what_is_kept(id) }
       @drop_unaffordable(task)
       continue
     }
 
-    missing = job.price() - @accounts.level(account)
     if missing > 0 {
       if @reading_after(missing, @accounts.rate(account)) is some(due) { @alarms.set(slot, due) }
       return

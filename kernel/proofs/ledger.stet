@@ -94,11 +94,3 @@ spec fn steady_inflows(inflows: [Inflow], reserves: [Reserve], clock: FlowClock)
 pub proof fn Ledger.pool_is_all_offers(self) {
   claim @pool() == range_list(0, @levels().size).sum(id => @offer(id))
 }
-
-// A reserve that waits for the radio already holds what it keeps back.
-pub proof fn Ledger.holds_what_is_kept(self, id: Size) {
-  claim if @modes().get(id) is some(:pooled(kept)) { kept <= @held() }
-
-  prove every level in @levels() { level >= 0 }
-  prove if @levels().get(id) is some(level) { level <= @levels().sum() }
-}
