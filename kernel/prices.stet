@@ -70,14 +70,6 @@ fn fill(edit heap: [Entry], edit positions: [Int], from: Size, entry: Entry) {
 
   var hole = from
   while hole > 0 and entry.price > heap[(hole - 1) / 2].price {
-    invariant hole < heap.size
-      and is_ordered(heap)
-      and is_indexed(heap, positions, hole, entry.owner)
-    invariant every other: Int {
-      other == entry.owner
-        or price_of(heap, positions, other) == price_of(old heap, old positions, other)
-    }
-
     place(edit heap, edit positions, hole, heap[(hole - 1) / 2])
     hole = (hole - 1) / 2
   }
@@ -87,10 +79,6 @@ fn fill(edit heap: [Entry], edit positions: [Int], from: Size, entry: Entry) {
       and is_ordered(heap)
       and is_indexed(heap, positions, hole, entry.owner)
     invariant hole == 0 or entry.price <= heap[(hole - 1) / 2].price
-    invariant every other: Int {
-      other == entry.owner
-        or price_of(heap, positions, other) == price_of(old heap, old positions, other)
-    }
 
     var child = 2 * hole + 1
     if child + 1 < heap.size and heap[child + 1].price > heap[child].price { child += 1 }

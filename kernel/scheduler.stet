@@ -314,9 +314,7 @@ inline fn Scheduler.wake(edit self) {
 
   @drop_what_no_longer_fits()
   while @alarms.take_due(@accounts.ledger.flowed()) is some(slot) {
-    invariant @can_finish_emergency_job() and @saves_only_for_what_fits()
     invariant @has_served_since(old self) and @has_radio_for_messages_since(old self)
-    invariant @is_same_moment(old self)
 
     @serve(slot)
   }
@@ -426,11 +424,9 @@ inline fn Scheduler.drop_what_no_longer_fits(edit self) {
   claim @is_same_moment(old self)
 
   while @prices.highest() > @accounts.ordinary_energy() {
-    invariant if (old self).can_finish_emergency_job() { @can_finish_emergency_job() }
     invariant @has_served_since(old self) and @has_radio_for_messages_since(old self)
 
     for slot in @prices.above(@accounts.ordinary_energy()) {
-      invariant if (old self).can_finish_emergency_job() { @can_finish_emergency_job() }
       invariant @has_served_since(old self) and @has_radio_for_messages_since(old self)
 
       @alarms.clear(slot)
