@@ -113,8 +113,11 @@ fn Pair.expect_same(self) {
   expect @kernel.spent() + held == @handheld.charge
 }
 
-fn random_job(edit rng: Rng, unit: Int) -> model.Job {
-  price = unit * rng.below([4, 60][rng.below(2)])
+// Some jobs only just fit in the ordinary energy, so that a few payments leave too little for them.
+fn Pair.random_job(self, edit rng: Rng) -> model.Job {
+  amount = @unit * rng.below([4, 60][rng.below(2)])
+  ordinary = @kernel.battery() + @reserves.sum(id => @kernel.level(id))
+  price = if rng.below(6) == 0 { max(ordinary - amount, 0) } else { amount }
   if rng.below(2) == 0 { return :send(price) }
   :compute(price, rng.below([4, 50][rng.below(2)]))
 }
@@ -130,7 +133,7 @@ fn Pair.take_random_step(edit self, edit rng: Rng) {
       @add_tap(model.Tap { from, to: reserve, rate: @unit * rng.below(5) })
     }
     3 | 4 => @set_rate(rng.below(@taps.size), @unit * rng.below(6))
-    5..=10 => @submit(task, random_job(edit rng, @unit))
+    5..=10 => @submit(task, @random_job(edit rng))
     11 | 12 => expect @kernel.cancel(@tasks[task]) == @model.cancel(task)
     13..=18 => _ = @next_event(@model.now + rng.below(20) - 2)
     else => {

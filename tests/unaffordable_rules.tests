@@ -1,11 +1,7 @@
 // Checks which ordinary jobs are dropped and when, in random runs and without the model.
 import random
-import reserves { Job, Kernel, TaskId }
-import ./world { Step, World, random_world }
-
-fn ordinary_energy(run: World, kernel: Kernel) -> Int {
-  kernel.battery() + run.reserves.sum(id => kernel.level(id))
-}
+import reserves { Job, TaskId }
+import ./world { Step, random_world }
 
 fn next_payment(job: Job?) -> Int {
   match job else panic("the task has a job") {
@@ -44,7 +40,7 @@ test "a job that's first in its reserve is dropped just when the ordinary energy
     var queue = List<TaskId>()
     for step in steps {
       follow(edit queue, tasks, step)
-      energy = ordinary_energy(run, step.after)
+      energy = run.ordinary_energy(step.after)
       if queue.first() is some(task) { expect next_payment(step.after.job(task)) <= energy }
       for task in tasks {
         expect (step.after.job(task) is not none) == queue.has(task)

@@ -49,10 +49,16 @@ pub fn World.add_task(edit self, reserve: ReserveId?) {
   @tasks.push(Task { id, reserve })
 }
 
-// It only gives a job to a task that has none.
+pub fn World.ordinary_energy(self, kernel: Kernel) -> Int {
+  kernel.battery() + @reserves.sum(id => kernel.level(id))
+}
+
+// It only gives a job to a task that has none. Some jobs only just fit in the ordinary energy, so
+// that a few payments leave too little for them.
 pub fn World.random_call(self, edit rng: Rng, longest_wait: Int) -> Call {
   task = @tasks[rng.below(@tasks.size)].id
-  price = rng.below([4, 60][rng.below(2)])
+  amount = rng.below([4, 60][rng.below(2)])
+  price = if rng.below(6) == 0 { max(@ordinary_energy(@kernel) - amount, 0) } else { amount }
   match rng.below(10) {
     0 => :set_rate(rng.below(@taps.size), rng.below(6))
     1 => :cancel(task)
@@ -122,6 +128,6 @@ pub fn Step.turns(self, task: TaskId) -> Int {
   if @after.job(task) is some(:compute(left)) { return work.time - left.time }
   if @events.has(:finished(task)) { return work.time }
 
-  // An emergency job that had a turn may have been dropped just afterward.
+  // A job that had a turn may have been dropped just afterward.
   if @billed(task) > 0 and @events.has(:unaffordable(task)) { 1 } else { 0 }
 }
