@@ -1,27 +1,7 @@
 # Notes
 
 ## Open questions
-SPEC.md is a short brief. These are the choices that its owner is likeliest to want another way.
-
-- **May a tap draw on a reserve's savings?** Here it may not. A reserve can pass on only the power
-  that flows into it, and a rate that would break that is refused. In return, only the battery can
-  run dry under a tap, and lazy settling gives exactly what settling every millisecond would.
-- **How does unused energy drain back?** Here it expires. What arrives in one drain period goes back
-  to the battery at the end of the next. A half-life would round differently in every reserve, so
-  the battery's level couldn't be known without visiting them all.
-- **Who is served when the battery is nearly empty?** Here nobody is favored. All the taps pause
-  together in any millisecond that the battery can't feed them all.
-- **May an emergency task share a radio start with ordinary tasks?** Here it may. The ordinary tasks
-  put in all that they can spare first, and the emergency reserve pays only what's still missing.
-- **Should an emergency message wait for help with the startup?** Here it doesn't. It's dropped if
-  the startup can't be covered at that moment, even if ordinary tasks would have saved the rest a
-  millisecond later. Waiting would hold up the other emergency jobs, perhaps for good.
-- **Should the final upload be safe from other emergency jobs?** Here it isn't. They all share one
-  reserve and nothing is held back, so any of them can leave too little for it, or for a job that
-  has begun. The alternative is to set a job's whole cost aside when it's submitted.
-- **Should an id from another kernel be refused?** Here it isn't checked, so it may panic or name
-  the wrong thing. An ordinary task's id may even name an emergency task there, and spend that
-  reserve. To tell, each kernel would need a tag from its caller.
+There are none.
 
 ## Rules that must always hold
 1. No energy appears or vanishes. What was spent, plus what's in the battery and every reserve, is
@@ -56,6 +36,9 @@ SPEC.md is a short brief. These are the choices that its owner is likeliest to w
 - The radio starts inside `next_event` or `run_until`, so messages that are submitted together share
   a startup. Their `finished` events come in no promised order. Either call between two submits may
   start the radio or drop an emergency message without the second, even if no time passes.
+- An emergency message doesn't wait for help with the startup. It's dropped if the startup can't be
+  covered at that moment, even if ordinary tasks would have saved the rest a millisecond later.
+- Nothing is held back for the final upload. Any emergency job can leave too little for it.
 - An emergency task gets no priority for the processor.
 - An emergency job comes up for a turn as soon as it's first among the emergency jobs. So one that's
   too big is reported then, even if ordinary tasks are ahead of it for the processor.

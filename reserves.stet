@@ -37,7 +37,8 @@ pub data Handheld {
   drain_period: Period = 10 * minute,
 } where emergency <= charge
 
-// An id means something only to the kernel that returned it.
+// An id means something only to the kernel that returned it. That isn't checked: another kernel may
+// panic, or take it for one of its own.
 pub type ReserveId { index: Size }
 pub type TapId { index: Size }
 
