@@ -13,13 +13,21 @@ There are none.
 4. A task runs only while its own reserve can pay, and no reserve goes below zero.
 5. A reserve with no job can't hoard. It holds at most what came in during this drain period and the
    last.
-6. An idle reserve costs no work, and when or how often I look at it makes no difference.
+6. An idle reserve costs no work, and when or how often I look at it makes no difference. One with a
+   floor costs none until it's cut off, and none afterward.
 7. The emergency reserve never pays for a millisecond of a job that it can't pay to finish.
 8. An emergency compute job that the reserve can pay for in full is finished, unless I cancel it or
    another emergency job takes the energy.
 9. Once I've had every event, no ordinary job that's first in its reserve needs more for its next
-   payment than all the ordinary energy.
-10. An ordinary job is never dropped while the ordinary energy would cover its next payment.
+   payment, plus that reserve's floor, than all the ordinary energy.
+10. An ordinary job is never dropped while the ordinary energy would cover its next payment and its
+    floor, unless it's a waiting message whose floor a radio start would break, and no waiting
+    reserve has a higher one.
+11. No payment by a task, alone or in a radio start, leaves the ordinary energy below its own
+    reserve's floor.
+12. Once I've had every event, a reserve whose floor is above the ordinary energy holds nothing, and
+    has no job. It's reported once each time that it becomes cut off.
+13. While no floor is set, floors make no difference to any answer.
 
 ## Other rules
 - What a job saves past the drain is for that job alone. At its reserve's next payment, or when the
@@ -27,7 +35,15 @@ There are none.
 - A task that shares a reserve goes to the back as its millisecond ends. So if that millisecond left
   too little for its next one, it's only dropped when it comes first again.
 - When a payment leaves too little for another reserve's job, the messages that the payers' own
-  reserves send next at that moment are reported before the drop.
+  reserves send next at that moment are reported before the drop. The same goes for a cut-off.
+- When a floor holds up the radio, the start is judged again before I get the `unaffordable` events.
+  So submitting a dropped message again can't hold up a start that the others cover.
+- The message behind one that's dropped for a start counts as waiting when that's judged again, if
+  its reserve can pay for it.
+- An emergency message gets no help with the startup from a message that's dropped for its floor. If
+  it can't cover the startup with those that are left, it's dropped too.
+- A cut-off is still reported if I restore the reserve before I've had the event. Changing the floor
+  of a reserve that stays cut off brings no new event.
 - A task offers the radio nothing until it can pay for its own message, so a large message doesn't
   hold up other reserves' small ones. A canceled task pays nothing toward the startup.
 - Sending takes no time, and doesn't keep the radio awake any longer.
@@ -43,7 +59,8 @@ There are none.
 - An emergency job comes up for a turn as soon as it's first among the emergency jobs. So one that's
   too big is reported then, even if ordinary tasks are ahead of it for the processor.
 - A millisecond on the processor is paid for as it starts, before that millisecond's energy flows in.
-- A compute job of 0 ms finishes at once, for nothing. A deadline in the past lets no time pass.
+- A compute job of 0 ms finishes at once, for nothing, even in a reserve that's cut off.
+- A deadline in the past lets no time pass.
 - A tap can't join a reserve to itself. Longer loops are allowed, but one that nothing feeds can't be
   closed until it's fed again.
 - When the battery is flat, less than one millisecond of the taps' flow may be left in it.
