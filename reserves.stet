@@ -114,7 +114,7 @@ fn Kernel.move_power(edit self, from: Source, to: ReserveId, change: Int) fails 
 
   if change < -@net_rate(to) { fail :overdrawn(to) }
   match from {
-    :battery => if change > Int.max_value() - @scheduler.accounts.ledger.total_rate() {
+    :battery => if change > Int.max_value() - @scheduler.accounts.ledger.total_net_rate() {
       fail :too_fast
     }
     :reserve(source) => if change > @net_rate(source) { fail :overdrawn(source) }
@@ -215,7 +215,9 @@ pub fn Kernel.level(self, id: ReserveId) -> Energy {
 }
 
 // The rates of the taps into a reserve, less the rates of those out of it.
-pub fn Kernel.net_rate(self, id: ReserveId) -> Power { @scheduler.accounts.ledger.rate(id.index) }
+pub fn Kernel.net_rate(self, id: ReserveId) -> Power {
+  @scheduler.accounts.ledger.net_rate(id.index)
+}
 
 // The energy that all the tasks have spent.
 pub fn Kernel.spent(self) -> Energy { @scheduler.accounts.spent }

@@ -32,6 +32,9 @@ pub type Ledger {
   clock: FlowClock = FlowClock {},
   totals: Totals = Totals {},
   reserves: List<Reserve> = [],
+  // The net rate of each reserve that's cut off. Its own rate is 0 until it's restored.
+  withheld: List<Power?> = [],
+  total_withheld: Power = 0,
   // There's one for each reserve. Unlike the levels, they're added up whenever time passes.
   inflows: ProofOnly<List<Inflow>> = proof_only([]),
   withdrawals: ProofOnly<List<Total>> = proof_only([]),
@@ -120,6 +123,7 @@ pub fn Ledger.add_reserve(edit self) -> Size {
   claim @modes() == (old self).modes() + [:idle]
 
   @reserves.push(Reserve.empty(@clock))
+  @withheld.push(none)
   @inflows = proof_only(@inflows + [Inflow {}])
   @withdrawals = proof_only(@withdrawals + [Total {}])
   @reserves.size - 1
@@ -131,10 +135,15 @@ pub fn Ledger.level(self, id: Size) -> Energy {
   @reserves[id].level_at(@clock)
 }
 
-// The power that flows into a reserve, less what flows out of it.
+// How fast a reserve fills while the taps run.
 pub fn Ledger.rate(self, id: Size) -> Power { @reserves[id].rate }
 
-pub fn Ledger.total_rate(self) -> Power { @totals.rate }
+// The rates of the taps into a reserve, less those of the taps out of it, even if it's cut off.
+pub fn Ledger.net_rate(self, id: Size) -> Power { @withheld[id] else @rate(id) }
+
+pub fn Ledger.total_net_rate(self) -> Power { @totals.rate + @total_withheld }
+
+pub fn Ledger.is_cut_off(self, id: Size) -> Bool { @withheld[id] is not none }
 
 // What the pooled reserves offer toward the radio's startup, and how fast that grows.
 pub fn Ledger.pool(self) -> Energy { @totals.pool }
@@ -151,11 +160,40 @@ pub fn Ledger.flow_time(self, time: Millis) -> Millis {
   if i128(@totals.rate) * time <= @battery { time } else { @battery / @totals.rate }
 }
 
+// Sets a reserve's net rate.
 pub fn Ledger.set_rate(edit self, id: Size, rate: Power) {
   claim @held() == (old self).held()
 
+  if @withheld[id] is some(earlier) {
+    @total_withheld += rate - earlier
+    @withheld[id] = rate
+    return
+  }
+
   before = @reserves[id].settled(@clock)
   @replace(id, before, Reserve { ..before, rate })
+}
+
+// Returns all that a reserve holds to the battery, and leaves its power there from now on.
+pub fn Ledger.cut_off(edit self, id: Size) {
+  require not @is_pooled(id), not @is_cut_off(id)
+  claim @held() == (old self).held()
+
+  before = @reserves[id].settled(@clock)
+  @battery += before.fresh + before.stale + before.expired
+  @replace(id, before, Reserve { ..before, rate: 0, fresh: 0, stale: 0, expired: 0 })
+  @withheld[id] = before.rate
+  @total_withheld += before.rate
+}
+
+// Lets a reserve fill again, if it was cut off.
+pub fn Ledger.restore(edit self, id: Size) {
+  claim @held() == (old self).held()
+
+  rate = @withheld[id] else return
+  @withheld[id] = none
+  @total_withheld -= rate
+  @set_rate(id, rate)
 }
 
 // Has a reserve keep its expired energy for a job, until the next withdrawal.

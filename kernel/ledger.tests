@@ -94,6 +94,33 @@ test "a withdrawal uses expired energy first, and returns what it doesn't use" {
   expect ledger.level(0) == level and ledger.battery == battery
 }
 
+test "a reserve that's cut off gives back all that it holds, and fills from empty once it's restored" {
+  var ledger = ledger_with_savings()
+  ledger.pass(5)
+  ledger.cut_off(0)
+  ledger.pass(5)
+  expect ledger.is_cut_off(0) and ledger.level(0) == 0 and ledger.battery == 1000
+
+  ledger.restore(0)
+  ledger.pass(3)
+  expect not ledger.is_cut_off(0) and ledger.level(0) == 6 and ledger.battery == 994
+}
+
+test "its net rate can still be read and set, but doesn't pause the taps" {
+  var ledger = Ledger.new(25, 1000)
+  slow = ledger.add_fed(1)
+  fast = ledger.add_fed(9)
+  ledger.cut_off(fast)
+  ledger.set_rate(fast, 100)
+  ledger.pass(20)
+  expect ledger.level(slow) == 20 and ledger.level(fast) == 0
+  expect ledger.net_rate(fast) == 100 and ledger.total_net_rate() == 101
+
+  ledger.restore(fast)
+  ledger.pass(20)
+  expect ledger.level(slow) == 20 and ledger.total_net_rate() == 101
+}
+
 test "the pool is what its reserves hold beyond what they keep" {
   var ledger = ledger_with_savings()
   other = ledger.add_fed(1)
