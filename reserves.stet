@@ -130,6 +130,12 @@ fn Kernel.add_power(edit self, id: ReserveId, change: Int) {
   @scheduler.set_rate(id.index, @net_rate(id) + change)
 }
 
+// Sets the ordinary energy that a reserve's tasks must leave for others, which starts at 0. It may
+// be any amount, and takes effect at once.
+pub fn Kernel.set_floor(edit self, id: ReserveId, floor: Energy) {
+  @scheduler.set_floor(id.index, floor)
+}
+
 // Adds a task that draws on a reserve. Tasks that share a reserve take turns, and while the one
 // whose turn it is has to wait, so do the others.
 pub fn Kernel.add_task(edit self, id: ReserveId) -> TaskId {
@@ -149,7 +155,7 @@ pub fn Kernel.add_emergency_task(edit self) -> TaskId {
 
 // Gives a task a job. It only starts once its reserve can pay, and pauses whenever it can't. An
 // ordinary job is dropped, with an `unaffordable` event, if it's first in its reserve and its next
-// payment is more than the battery and all the ordinary reserves hold.
+// payment plus that reserve's floor is more than the ordinary energy.
 pub fn Kernel.submit(edit self, task: TaskId, job: Job) fails Busy {
   claim fails == ((old self).job(task) is not none)
   claim if fails { identical(self, old self) }
@@ -207,6 +213,11 @@ pub fn Kernel.battery(self) -> Energy { @scheduler.accounts.ledger.battery }
 
 // What's left in the emergency reserve.
 pub fn Kernel.emergency(self) -> Energy { @scheduler.accounts.emergency }
+
+// What's in the battery and all the reserves, without the emergency reserve.
+pub fn Kernel.ordinary_energy(self) -> Energy { @scheduler.accounts.ordinary_energy() }
+
+pub fn Kernel.floor(self, id: ReserveId) -> Energy { @scheduler.accounts.floors[id.index] }
 
 pub fn Kernel.level(self, id: ReserveId) -> Energy {
   claim result == @levels()[id.index]

@@ -28,6 +28,8 @@ pub type Accounts {
   pub readonly emergency: Energy,
   pub readonly spent: Energy = 0,
   pub readonly bills: List<Bill> = [],  // There's one for each task.
+  // For each reserve, the ordinary energy that its tasks must leave for others.
+  pub readonly floors: List<Energy> = [],
   pub readonly radio: Radio,
   pub readonly radio_started_at: Millis? = none,
   pub readonly starts: ProofOnly<Count> = proof_only(Count {}),  // Each of them was paid for.
@@ -122,7 +124,10 @@ pub fn Accounts.new(
   Accounts { charge, set_aside, ledger, emergency: set_aside, radio }
 }
 
-pub fn Accounts.add_reserve(edit self) -> Size { @ledger.add_reserve() }
+pub fn Accounts.add_reserve(edit self) -> Size {
+  @floors.push(0)
+  @ledger.add_reserve()
+}
 
 // Tasks are numbered from 0, in the order that they were added.
 pub fn Accounts.add_task(edit self, account: Account) -> Size {
@@ -141,6 +146,12 @@ pub fn Accounts.ordinary_energy(self) -> Energy {
 
   @charge - @spent - @emergency
 }
+
+// The most that a reserve's tasks could spend and still leave its floor. It's negative if the
+// ordinary energy is already below that.
+pub fn Accounts.headroom(self, id: Size) -> Int { @ordinary_energy() - @floors[id] }
+
+pub fn Accounts.set_floor(edit self, id: Size, floor: Energy) { @floors[id] = floor }
 
 pub fn Accounts.rate(self, account: Account) -> Power {
   if account is :reserve(id) { @ledger.rate(id) } else { 0 }

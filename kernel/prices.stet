@@ -3,11 +3,13 @@
 //
 // It's a binary heap, like Alarms. But it leaves ties in any order, so that the entries of many
 // owners with the same price can come and go without moving the others.
-import ./units { Energy }
+
+// It has room for the sum of two energies.
+pub type Price = u64
 
 const unset = -1
 
-type Entry { price: Energy, owner: Size }
+type Entry { price: Price, owner: Size }
 
 pub type Prices { heap: List<Entry> = [], positions: List<Int> = [] }
   claim is_ordered(@heap) and is_indexed(@heap, @positions, -1, -1)
@@ -21,14 +23,14 @@ pub fn Prices.add_owner(edit self) {
   @positions.push(unset)
 }
 
-pub fn Prices.highest(self) -> Energy {
+pub fn Prices.highest(self) -> Price {
   claim every owner: Int { @of(owner) <= result } by { first_is_highest(@heap) }
 
   @heap.first()?.price else 0
 }
 
 // The owners whose price is more than the limit, in the order that they were added.
-pub fn Prices.above(self, limit: Energy) -> List<Size> {
+pub fn Prices.above(self, limit: Int) -> List<Size> {
   var owners = List<Size>(), pending: List<Int> = [0]
   while pending.pop() is some(at) {
     if @heap.get(at) is some(entry) and entry.price > limit {
@@ -41,7 +43,7 @@ pub fn Prices.above(self, limit: Energy) -> List<Size> {
   owners
 }
 
-pub fn Prices.set(edit self, owner: Size, price: Energy) {
+pub fn Prices.set(edit self, owner: Size, price: Price) {
   claim @of(owner) == price
   claim every other: Int { other == owner or @of(other) == (old self).of(other) }
 

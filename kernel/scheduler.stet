@@ -5,14 +5,14 @@
 // it's short, it has an alarm for when it'll have enough. Alarms go by the flow clock, so they stay
 // right when the battery runs dry and the taps pause.
 //
-// The ordinary energy only ever falls, so a first job whose price is above it can never be paid
-// for, and is dropped. That's looked into after every payment, by comparing it with the highest
-// price.
+// The ordinary energy only ever falls, so a first job whose price and floor add up to more can't be
+// paid for, and is dropped. That's looked into after every payment, by comparing the ordinary
+// energy with the highest such threshold.
 part service
 
 import ./accounts { Account, Accounts }
 import ./alarms { Alarms }
-import ./prices { Prices }
+import ./prices { Price, Prices }
 import ./queues { Queues }
 import ./units { Energy, Millis, Power }
 
@@ -24,8 +24,8 @@ TaskId is Equal
 pub type Event =
   | finished(TaskId)
   | radio_started
-  // A job was dropped. If it's an ordinary one, its next payment is more than there is in the
-  // battery and all the ordinary reserves.
+  // A job was dropped. If it's an ordinary one, its next payment and its reserve's floor are more
+  // than there is in the battery and all the ordinary reserves.
   //
   // If it's an emergency task's, what's left can't pay to finish it. The emergency reserve never
   // refills. A message doesn't wait for ordinary tasks to save more toward the startup either,
@@ -67,7 +67,7 @@ pub type Scheduler {
   tasks: Queues = Queues.new(),  // There's a queue of tasks for each slot.
   line: Queues = Queues.new(),   // Its one queue has the slots that can pay for the processor.
   alarms: Alarms = Alarms.new(),
-  prices: Prices = Prices.new(),  // Each ordinary slot has the price of its first job.
+  prices: Prices = Prices.new(),  // Each slot has its threshold.
   events: Deque<Event> = Deque(),
   // What `next_event` has returned.
   pub readonly delivered: ProofOnly<List<Event>> = proof_only([]),
@@ -180,11 +180,12 @@ spec fn exact_slot(account: Account) -> Int {
   if account is :reserve(id) { id + 1 } else { emergency_slot }
 }
 
-// The price of an ordinary slot's first job, or 0 if there's no such job.
-fn first_price(tasks: Queues, jobs: [Job?], slot: Size) -> Energy {
+// The least ordinary energy at which a slot can stay as it is. With less, it loses its first job.
+fn threshold(accounts: Accounts, tasks: Queues, jobs: [Job?], slot: Size) -> Price {
   if slot == emergency_slot { return 0 }
   task = tasks.first(slot) else return 0
-  (jobs[task] else panic("a task that's queued has a job")).price()
+  job = jobs[task] else panic("a task that's queued has a job")
+  Price(accounts.floors[slot - 1]) + Price(job.price())
 }
 
 pub fn Scheduler.new(take accounts: Accounts) -> Scheduler {
@@ -225,6 +226,13 @@ pub fn Scheduler.set_rate(edit self, id: Size, rate: Power) {
   @serve(slot)
 }
 
+pub fn Scheduler.set_floor(edit self, id: Size, floor: Energy) {
+  slot = slot_of(:reserve(id))
+  @accounts.set_floor(id, floor)
+  @prices.set(slot, threshold(@accounts, @tasks, @jobs, slot))
+  @drop_what_no_longer_fits()
+}
+
 pub fn Scheduler.submit(edit self, task: TaskId, job: Job) fails Busy {
   claim if succeeds { @has_served_since_change(old self, task.index, job) }
   claim if fails { identical(self, old self) }
@@ -238,7 +246,7 @@ pub fn Scheduler.submit(edit self, task: TaskId, job: Job) fails Busy {
   @jobs[task.index] = job
   @tasks.push(slot, task.index)
   if @tasks.first(slot) == task.index {
-    @prices.set(slot, first_price(@tasks, @jobs, slot))
+    @prices.set(slot, threshold(@accounts, @tasks, @jobs, slot))
     @accounts.start_saving(account)
     @serve(slot)
   }
@@ -255,12 +263,18 @@ pub fn Scheduler.cancel(edit self, task: TaskId) -> Bool {
     return true
   }
 
-  if @line.is_queued(slot) { @line.remove(0, slot) }
-  if @accounts.is_waiting(account) { @accounts.stop_waiting(task.index) }
-  @alarms.clear(slot)
+  @interrupt(slot)
   @abandon(task.index)
   @serve(slot)
   true
+}
+
+// Has a slot stop waiting, whether for the processor, the radio or energy.
+fn Scheduler.interrupt(edit self, slot: Size) {
+  task = @tasks.first(slot) else return
+  if @line.is_queued(slot) { @line.remove(0, slot) }
+  if @accounts.is_waiting(@accounts.bills[task].account) { @accounts.stop_waiting(task) }
+  @alarms.clear(slot)
 }
 
 pub fn Scheduler.next_event(edit self, deadline: Int) -> Event? {
@@ -354,7 +368,7 @@ fn Scheduler.run(edit self, slot: Size, deadline: Millis) {
     @jobs[task] = :compute(Compute { ..work, time: left })
     if not @tasks.is_alone(task) {
       @tasks.rotate(slot)
-      @prices.set(slot, first_price(@tasks, @jobs, slot))
+      @prices.set(slot, threshold(@accounts, @tasks, @jobs, slot))
     }
   }
 
@@ -396,8 +410,8 @@ fn Scheduler.extra_turns(self, task: Size, work: Compute, deadline: Millis) -> (
 // How many of these turns an ordinary task can take, up to the one that leaves too little for some
 // reserve's first job.
 fn Scheduler.turns_until_drop(self, power: Power, turns: Int) -> Int {
-  spare = @accounts.ordinary_energy() - @prices.highest()
-  if spare < 0 { return 0 }
+  if @prices.highest() > @accounts.ordinary_energy() { return 0 }
+  spare = @accounts.ordinary_energy() - Int(@prices.highest())
   if i128(power) * turns <= spare { turns } else { spare / power + 1 }
 }
 
@@ -415,8 +429,7 @@ fn Scheduler.serve(edit self, slot: Size) {
   @drop_what_no_longer_fits()
 }
 
-// Such a job is short of energy, so an alarm is all that it can be waiting for. The task behind it
-// may send a message, and leave too little for others in turn.
+// The task behind a dropped job may send a message, and leave too little for others in turn.
 inline fn Scheduler.drop_what_no_longer_fits(edit self) {
   claim @saves_only_for_what_fits()
   claim if (old self).can_finish_emergency_job() { @can_finish_emergency_job() }
@@ -429,7 +442,7 @@ inline fn Scheduler.drop_what_no_longer_fits(edit self) {
     for slot in @prices.above(@accounts.ordinary_energy()) {
       invariant @has_served_since(old self) and @has_radio_for_messages_since(old self)
 
-      @alarms.clear(slot)
+      @interrupt(slot)
       @review(slot)
     }
   }
@@ -454,10 +467,9 @@ fn Scheduler.review(edit self, slot: Size) {
 
     job = @jobs[task] else panic("a task that's queued has a job")
     account = @accounts.bills[task].account
-    missing = job.price() - @accounts.level(account)
     is_unaffordable = match account {
       :emergency => job.cost_to_finish() > @accounts.emergency
-      :reserve(_) => missing > 0 and job.price() > @accounts.ordinary_energy()
+      :reserve(id) => job.price() > @accounts.headroom(id)
     }
 
     if is_unaffordable {
@@ -465,6 +477,7 @@ fn Scheduler.review(edit self, slot: Size) {
       continue
     }
 
+    missing = job.price() - @accounts.level(account)
     if missing > 0 {
       if @reading_after(missing, @accounts.rate(account)) is some(due) { @alarms.set(slot, due) }
       return
@@ -610,7 +623,7 @@ fn Scheduler.end_job(edit self, task: Size) {
   slot = slot_of(account)
   @jobs[task] = none
   @tasks.remove(slot, task)
-  @prices.set(slot, first_price(@tasks, @jobs, slot))
+  @prices.set(slot, threshold(@accounts, @tasks, @jobs, slot))
   if @tasks.first(slot) is none { @accounts.stop_saving(account) }
 }
 

@@ -10,6 +10,7 @@ type Pair {
   model: Model,
   handheld: Handheld,
   unit: Int,  // Every energy and power that they're given is a multiple of this.
+  has_floors: Bool,
   reserves: List<ReserveId> = [],
   taps: List<TapId> = [],
   tasks: List<TaskId> = [],
@@ -17,7 +18,7 @@ type Pair {
 
 // Amounts are a few units, so that batteries run dry, periods end and alarms tie all the time. A
 // huge unit is the largest at which the charge and the startup cost still fit in an Int.
-fn random_pair(edit rng: Rng, is_huge: Bool) -> Pair {
+fn random_pair(edit rng: Rng, is_huge: Bool, has_floors: Bool) -> Pair {
   battery_units = rng.below([50, 1000, 100_000][rng.below(3)])
   emergency_units = rng.below(300)
   unit = if is_huge { Int.max_value() / max(battery_units + emergency_units, 200) } else { 1 }
@@ -37,6 +38,7 @@ fn random_pair(edit rng: Rng, is_huge: Bool) -> Pair {
     },
     handheld,
     unit,
+    has_floors,
   }
 }
 
@@ -71,6 +73,11 @@ fn Pair.set_rate(edit self, tap: Int, rate: Int) {
   expect is_set == @model.set_taps(taps)
 }
 
+fn Pair.set_floor(edit self, reserve: Int, floor: Int) {
+  @kernel.set_floor(@reserves[reserve - 1], floor)
+  @model.set_floor(reserve, floor)
+}
+
 fn Pair.submit(edit self, task: Int, job: model.Job) {
   var is_accepted = true
   @kernel.submit(@tasks[task], real_job(job)) catch _ { is_accepted = false }
@@ -103,7 +110,12 @@ fn Pair.expect_same(self) {
   expect @kernel.now() == @model.now and @kernel.battery() == @model.battery
   expect @kernel.emergency() == @model.level(0) and @kernel.pooled() == @model.pooled()
   expect @kernel.is_radio_awake() == (@model.now < @model.awake_until)
-  for i, id in @reserves { expect @kernel.level(id) == @model.level(i + 1) }
+  expect @kernel.ordinary_energy() == @model.ordinary_energy()
+  for i, id in @reserves {
+    expect @kernel.level(id) == @model.level(i + 1)
+    expect @kernel.floor(id) == @model.reserves[i + 1].floor
+  }
+
   for i, task in @tasks {
     expect @kernel.spent_by(task) == @model.tasks[i].spent
     expect @kernel.job(task) == @model.tasks[i].job.map(job => real_job(job))
@@ -122,9 +134,20 @@ fn Pair.random_job(self, edit rng: Rng) -> model.Job {
   :compute(price, rng.below([4, 50][rng.below(2)]))
 }
 
+// Most floors are a little below the ordinary energy, and some tie with another reserve's.
+fn Pair.random_floor(self, edit rng: Rng) -> Int {
+  match rng.below(8) {
+    0 => 0
+    1 => [@handheld.charge, Int.max_value()][rng.below(2)]
+    2 | 3 => @model.reserves[1 + rng.below(@reserves.size)].floor
+    else => max(@model.ordinary_energy() - @unit * rng.below([4, 60, 200][rng.below(3)]), 0)
+  }
+}
+
 fn Pair.take_random_step(edit self, edit rng: Rng) {
   reserve = 1 + rng.below(@reserves.size)
   task = rng.below(@tasks.size)
+  if @has_floors and rng.below(8) == 0 { return @set_floor(reserve, @random_floor(edit rng)) }
   match rng.below(20) {
     0 => if @reserves.size < 6 { @add_reserve() }
     1 => @add_task(rng.below(@reserves.size + 1))
@@ -143,9 +166,9 @@ fn Pair.take_random_step(edit self, edit rng: Rng) {
   }
 }
 
-fn compare_random_run(seed: u32, is_huge: Bool) {
+fn compare_random_run(seed: u32, is_huge: Bool, has_floors: Bool = false) {
   var rng = random.new(seed)
-  var pair = random_pair(edit rng, is_huge)
+  var pair = random_pair(edit rng, is_huge, has_floors)
   for reserve in 1..=1 + rng.below(4) {
     pair.add_reserve()
     pair.add_tap(model.Tap { from: none, to: reserve, rate: pair.unit * rng.below(5) })
@@ -164,4 +187,10 @@ test "the kernel does just what the plain model does" (seed: u32) {
 
 test "it still does with a charge that only just fits in an Int" (seed: u32) {
   compare_random_run(seed, is_huge: true)
+}
+
+test "and with floors" (seed: u32) { compare_random_run(seed, is_huge: false, has_floors: true) }
+
+test "and with floors and payments that add up to more than an Int can hold" (seed: u32) {
+  compare_random_run(seed, is_huge: true, has_floors: true)
 }

@@ -1,5 +1,5 @@
 import reserves {
-  Compute, Energy, Handheld, Job, Kernel, Millis, Period, Power, Radio, ReserveId, TaskId,
+  Compute, Energy, Event, Handheld, Job, Kernel, Millis, Period, Power, Radio, ReserveId, TaskId,
 }
 import reserves { joule, second }
 
@@ -29,3 +29,10 @@ pub fn start(edit kernel: Kernel, rate: Power, job: Job) -> TaskId {
 }
 
 pub fn compute(power: Power, time: Millis) -> Job { :compute(Compute { power, time }) }
+
+// The events up to the deadline, each with its time.
+pub fn timeline(edit kernel: Kernel, deadline: Int) -> List<(Int, Event)> {
+  var events = List<(Int, Event)>()
+  while kernel.next_event(deadline) is some(event) { events.push((kernel.now(), event)) }
+  events
+}

@@ -5,7 +5,7 @@
 data Lot { period: Int, amount: Int }
 
 // The oldest lot comes first, and so does the task whose turn it is.
-pub data Reserve { lots: List<Lot> = [], queue: List<Int> = [] }
+pub data Reserve { lots: List<Lot> = [], queue: List<Int> = [], floor: Int = 0 }
 
 // A tap that's from none is from the battery.
 pub data Tap { from: Int?, to: Int, rate: Int }
@@ -49,6 +49,11 @@ pub fn Model.set_taps(edit self, taps: [Tap]) -> Bool {
   true
 }
 
+pub fn Model.set_floor(edit self, id: Int, floor: Int) {
+  @reserves[id].floor = floor
+  @judge_all()
+}
+
 pub fn Model.submit(edit self, task: Int, job: Job) -> Bool {
   if @tasks[task].job is not none { return false }
   id = @tasks[task].reserve
@@ -85,7 +90,6 @@ pub fn Model.next_event(edit self, deadline: Int) -> Event? {
     if not @waiting.is_empty() and @pooled() >= @startup_cost {
       @start_radio()
     } else if @waiting.has(0) {
-      @stop_waiting(0)
       @give_up(0)
     } else if @now < deadline {
       @tick()
@@ -173,13 +177,19 @@ fn Model.judge_all(edit self) {
   }
 }
 
-// Whether it's an ordinary reserve whose first job's next payment is more than the ordinary energy.
+pub fn Model.ordinary_energy(self) -> Int {
+  var energy = @battery
+  for id in 1..@reserves.size { energy += @level(id) }
+  energy
+}
+
+// Whether it's an ordinary reserve whose first job's next payment, plus its floor, is more than the
+// ordinary energy.
 fn Model.needs_too_much(self, id: Int) -> Bool {
   if id == 0 { return false }
   task = @reserves[id].queue.first() else return false
-  var energy = @battery
-  for other in 1..@reserves.size { energy += @level(other) }
-  @tasks[task].job is some(:compute(payment, _) | :send(payment)) and payment > energy
+  @tasks[task].job is some(:compute(payment, _) | :send(payment))
+    and i128(payment) + @reserves[id].floor > @ordinary_energy()
 }
 
 fn Model.flow(edit self) {
@@ -242,6 +252,8 @@ fn Model.drain(edit self, id: Int) {
 
 fn Model.give_up(edit self, id: Int) {
   task = @reserves[id].queue[0]
+  @line.retain(other => other != id)
+  @stop_waiting(id)
   @drain(id)
   @drop_job(task)
   @events.push(:unaffordable(task))

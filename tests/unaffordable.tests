@@ -1,15 +1,8 @@
 // When an ordinary job is dropped, on a handheld of a realistic size.
-import reserves { Event, Kernel, hour, joule, milliwatt, second }
-import ./helpers { compute, fed_reserve, field_kernel, start }
+import reserves { hour, joule, milliwatt, second }
+import ./helpers { compute, fed_reserve, field_kernel, start, timeline }
 
 const day = 24 * hour
-
-// The events up to the deadline, each with its time.
-fn timeline(edit kernel: Kernel, deadline: Int) -> List<(Int, Event)> {
-  var events = List<(Int, Event)>()
-  while kernel.next_event(deadline) is some(event) { events.push((kernel.now(), event)) }
-  events
-}
 
 test "a message that can never be paid for is dropped at once, and doesn't empty the battery" {
   var kernel = field_kernel()
