@@ -39,10 +39,9 @@ pub data Handheld {
 
 // An id means something only to the kernel that returned it. That isn't checked: another kernel may
 // panic, or take it for one of its own.
-pub type ReserveId { index: Size }
+pub type ReserveId = scheduler.ReserveId
 pub type TapId { index: Size }
 
-ReserveId is Equal
 TapId is Equal
 
 // Where a tap takes its energy from. No tap can reach the emergency reserve.
@@ -90,7 +89,7 @@ pub fn Kernel.new(handheld: Handheld) -> Kernel {
 }
 
 // Adds an empty reserve.
-pub fn Kernel.add_reserve(edit self) -> ReserveId { ReserveId { index: @scheduler.add_reserve() } }
+pub fn Kernel.add_reserve(edit self) -> ReserveId { @scheduler.add_reserve() }
 
 // Adds a tap, which starts to run at once. A failure changes nothing.
 pub fn Kernel.add_tap(edit self, from: Source, to: ReserveId, rate: Power) -> TapId
@@ -132,6 +131,9 @@ fn Kernel.add_power(edit self, id: ReserveId, change: Int) {
 
 // Sets the ordinary energy that a reserve's tasks must leave for others, which starts at 0. It may
 // be any amount, and takes effect at once.
+//
+// While the ordinary energy is below its floor, the reserve is cut off: it holds nothing, and the
+// power that it would keep stays in the battery. Each time that begins, there's a `cut_off` event.
 pub fn Kernel.set_floor(edit self, id: ReserveId, floor: Energy) {
   @scheduler.set_floor(id.index, floor)
 }
@@ -219,13 +221,18 @@ pub fn Kernel.ordinary_energy(self) -> Energy { @scheduler.accounts.ordinary_ene
 
 pub fn Kernel.floor(self, id: ReserveId) -> Energy { @scheduler.accounts.floors[id.index] }
 
+// Whether the ordinary energy is below a reserve's floor.
+pub fn Kernel.is_cut_off(self, id: ReserveId) -> Bool {
+  @scheduler.accounts.ledger.is_cut_off(id.index)
+}
+
 pub fn Kernel.level(self, id: ReserveId) -> Energy {
   claim result == @levels()[id.index]
 
   @scheduler.accounts.ledger.level(id.index)
 }
 
-// The rates of the taps into a reserve, less the rates of those out of it.
+// The rates of the taps into a reserve, less the rates of those out of it, even if it's cut off.
 pub fn Kernel.net_rate(self, id: ReserveId) -> Power {
   @scheduler.accounts.ledger.net_rate(id.index)
 }

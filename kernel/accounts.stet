@@ -151,7 +151,13 @@ pub fn Accounts.ordinary_energy(self) -> Energy {
 // ordinary energy is already below that.
 pub fn Accounts.headroom(self, id: Size) -> Int { @ordinary_energy() - @floors[id] }
 
-pub fn Accounts.set_floor(edit self, id: Size, floor: Energy) { @floors[id] = floor }
+// Restores the reserve too, unless the ordinary energy is below its new floor.
+pub fn Accounts.set_floor(edit self, id: Size, floor: Energy) {
+  @floors[id] = floor
+  if @headroom(id) >= 0 { @ledger.restore(id) }
+}
+
+pub fn Accounts.cut_off(edit self, id: Size) { @ledger.cut_off(id) }
 
 pub fn Accounts.rate(self, account: Account) -> Power {
   if account is :reserve(id) { @ledger.rate(id) } else { 0 }

@@ -6,8 +6,8 @@
 // right when the battery runs dry and the taps pause.
 //
 // The ordinary energy only ever falls, so a first job whose price and floor add up to more can't be
-// paid for, and is dropped. That's looked into after every payment, by comparing the ordinary
-// energy with the highest such threshold.
+// paid for, and is dropped. A reserve whose floor alone is more is cut off. Both are looked into
+// after every payment, by comparing the ordinary energy with the highest such threshold.
 part service
 
 import ./accounts { Account, Accounts }
@@ -18,8 +18,10 @@ import ./units { Energy, Millis, Power }
 
 // An id means something only to the kernel that returned it.
 pub type TaskId { pub readonly index: Size }
+pub type ReserveId { pub readonly index: Size }
 
 TaskId is Equal
+ReserveId is Equal
 
 pub type Event =
   | finished(TaskId)
@@ -31,6 +33,8 @@ pub type Event =
   // refills. A message doesn't wait for ordinary tasks to save more toward the startup either,
   // since that would hold up the other emergency tasks.
   | unaffordable(TaskId)
+  // The ordinary energy is now below this reserve's floor.
+  | cut_off(ReserveId)
 
 // Work for the processor, which draws `power` in each millisecond that it runs.
 pub data Compute { power: Power, time: Millis }
@@ -180,12 +184,13 @@ spec fn exact_slot(account: Account) -> Int {
   if account is :reserve(id) { id + 1 } else { emergency_slot }
 }
 
-// The least ordinary energy at which a slot can stay as it is. With less, it loses its first job.
+// The least ordinary energy at which a slot can stay as it is. With less, it loses its first job,
+// or is cut off if it has none.
 fn threshold(accounts: Accounts, tasks: Queues, jobs: [Job?], slot: Size) -> Price {
   if slot == emergency_slot { return 0 }
-  task = tasks.first(slot) else return 0
-  job = jobs[task] else panic("a task that's queued has a job")
-  Price(accounts.floors[slot - 1]) + Price(job.price())
+  floor = Price(accounts.floors[slot - 1])
+  task = tasks.first(slot) else return if accounts.ledger.is_cut_off(slot - 1) { 0 } else { floor }
+  floor + Price((jobs[task] else panic("a task that's queued has a job")).price())
 }
 
 pub fn Scheduler.new(take accounts: Accounts) -> Scheduler {
@@ -198,9 +203,9 @@ pub fn Scheduler.new(take accounts: Accounts) -> Scheduler {
   scheduler
 }
 
-pub fn Scheduler.add_reserve(edit self) -> Size {
+pub fn Scheduler.add_reserve(edit self) -> ReserveId {
   @add_slot()
-  @accounts.add_reserve()
+  ReserveId { index: @accounts.add_reserve() }
 }
 
 fn Scheduler.add_slot(edit self) {
@@ -230,7 +235,7 @@ pub fn Scheduler.set_floor(edit self, id: Size, floor: Energy) {
   slot = slot_of(:reserve(id))
   @accounts.set_floor(id, floor)
   @prices.set(slot, threshold(@accounts, @tasks, @jobs, slot))
-  @drop_what_no_longer_fits()
+  @enforce_thresholds()
 }
 
 pub fn Scheduler.submit(edit self, task: TaskId, job: Job) fails Busy {
@@ -326,7 +331,7 @@ inline fn Scheduler.wake(edit self) {
   claim @has_served_since(old self) and @has_radio_for_messages_since(old self)
   claim @is_same_moment(old self)
 
-  @drop_what_no_longer_fits()
+  @enforce_thresholds()
   while @alarms.take_due(@accounts.ledger.flowed()) is some(slot) {
     invariant @has_served_since(old self) and @has_radio_for_messages_since(old self)
 
@@ -408,14 +413,14 @@ fn Scheduler.extra_turns(self, task: Size, work: Compute, deadline: Millis) -> (
 }
 
 // How many of these turns an ordinary task can take, up to the one that leaves too little for some
-// reserve's first job.
+// reserve's floor or first job.
 fn Scheduler.turns_until_drop(self, power: Power, turns: Int) -> Int {
   if @prices.highest() > @accounts.ordinary_energy() { return 0 }
   spare = @accounts.ordinary_energy() - Int(@prices.highest())
   if i128(power) * turns <= spare { turns } else { spare / power + 1 }
 }
 
-// Reviews a slot, and then drops the jobs that its messages have left too little for.
+// Reviews a slot, and then deals with any others that its messages have left too little for.
 fn Scheduler.serve(edit self, slot: Size) {
   claim @saves_only_for_what_fits()
   claim if slot == emergency_slot or (old self).can_finish_emergency_job() {
@@ -426,11 +431,12 @@ fn Scheduler.serve(edit self, slot: Size) {
   claim @is_same_moment(old self)
 
   @review(slot)
-  @drop_what_no_longer_fits()
+  @enforce_thresholds()
 }
 
-// The task behind a dropped job may send a message, and leave too little for others in turn.
-inline fn Scheduler.drop_what_no_longer_fits(edit self) {
+// Drops jobs and cuts off reserves until the ordinary energy meets every threshold. The task behind
+// a dropped job may send a message, and leave too little for others in turn.
+inline fn Scheduler.enforce_thresholds(edit self) {
   claim @saves_only_for_what_fits()
   claim if (old self).can_finish_emergency_job() { @can_finish_emergency_job() }
   claim @has_served_since(old self) and @has_radio_for_messages_since(old self)
@@ -444,8 +450,16 @@ inline fn Scheduler.drop_what_no_longer_fits(edit self) {
 
       @interrupt(slot)
       @review(slot)
+      @cut_off_if_below_floor(slot - 1)
     }
   }
+}
+
+fn Scheduler.cut_off_if_below_floor(edit self, id: Size) {
+  if @accounts.headroom(id) >= 0 or @accounts.ledger.is_cut_off(id) { return }
+  @accounts.cut_off(id)
+  @prices.set(slot_of(:reserve(id)), 0)
+  @events.push_back(:cut_off(ReserveId { index: id }))
 }
 
 // Finds what a slot has to wait for next. On the way, it drops any of its jobs that can't be paid

@@ -96,6 +96,7 @@ fn Pair.real_event(self, event: model.Event) -> Event {
     :finished(task) => :finished(@tasks[task])
     :unaffordable(task) => :unaffordable(@tasks[task])
     :radio_started => :radio_started
+    :cut_off(id) => :cut_off(@reserves[id - 1])
   }
 }
 
@@ -114,6 +115,7 @@ fn Pair.expect_same(self) {
   for i, id in @reserves {
     expect @kernel.level(id) == @model.level(i + 1)
     expect @kernel.floor(id) == @model.reserves[i + 1].floor
+    expect @kernel.is_cut_off(id) == (@model.ordinary_energy() < @kernel.floor(id))
   }
 
   for i, task in @tasks {

@@ -50,6 +50,7 @@ fn Run.run_until(edit self, deadline: Int) {
         expect final_bill - @kernel.spent_by(task) > @kernel.emergency()
       }
       :radio_started => {}
+      :cut_off(_) => panic("no reserve here has a floor")
     }
   }
 }

@@ -5,14 +5,19 @@
 data Lot { period: Int, amount: Int }
 
 // The oldest lot comes first, and so does the task whose turn it is.
-pub data Reserve { lots: List<Lot> = [], queue: List<Int> = [], floor: Int = 0 }
+pub data Reserve {
+  lots: List<Lot> = [],
+  queue: List<Int> = [],
+  floor: Int = 0,
+  is_cut_off: Bool = false,
+}
 
 // A tap that's from none is from the battery.
 pub data Tap { from: Int?, to: Int, rate: Int }
 
 pub type Job = compute(Int, Int) | send(Int)
 pub data Task { reserve: Int, job: Job? = none, spent: Int = 0 }
-pub type Event = finished(Int) | radio_started | unaffordable(Int)
+pub type Event = finished(Int) | radio_started | unaffordable(Int) | cut_off(Int)
 
 pub data Model {
   battery: Int,
@@ -51,6 +56,7 @@ pub fn Model.set_taps(edit self, taps: [Tap]) -> Bool {
 
 pub fn Model.set_floor(edit self, id: Int, floor: Int) {
   @reserves[id].floor = floor
+  if floor <= @ordinary_energy() { @reserves[id].is_cut_off = false }
   @judge_all()
 }
 
@@ -168,13 +174,30 @@ fn Model.tick(edit self) {
   }
 }
 
-// Drops every first job that needs too much. The kernel doesn't promise this order either.
+// Drops every first job that needs too much, and cuts off every reserve whose floor is too high.
+// The kernel doesn't promise this order either.
 fn Model.judge_all(edit self) {
   loop {
-    hopeless = List.filled_by(@reserves.size, id => id).filter(id => @needs_too_much(id))
+    hopeless = List
+      .filled_by(@reserves.size, id => id)
+      .filter(id => @needs_too_much(id) or @is_due_for_cut_off(id))
     if hopeless.is_empty() { return }
-    for id in hopeless { @give_up(id) }
+    for id in hopeless {
+      if @needs_too_much(id) { @give_up(id) }
+      if @is_due_for_cut_off(id) { @cut_off(id) }
+    }
   }
+}
+
+fn Model.is_due_for_cut_off(self, id: Int) -> Bool {
+  not @reserves[id].is_cut_off and @ordinary_energy() < @reserves[id].floor
+}
+
+fn Model.cut_off(edit self, id: Int) {
+  @battery += @level(id)
+  @reserves[id].lots = []
+  @reserves[id].is_cut_off = true
+  @events.push(:cut_off(id))
 }
 
 pub fn Model.ordinary_energy(self) -> Int {
@@ -193,11 +216,16 @@ fn Model.needs_too_much(self, id: Int) -> Bool {
 }
 
 fn Model.flow(edit self) {
-  demand = @taps.sum(tap => if tap.from is none { tap.rate } else { 0 })
+  var demand = @taps.sum(tap => if tap.from is none { tap.rate } else { 0 })
+  for id, reserve in @reserves {
+    if reserve.is_cut_off { demand -= net_rate(@taps, id) }
+  }
+
   if demand > @battery { return }
   @battery -= demand
   period = @now / @drain_period
   for id in 1..@reserves.size {
+    if @reserves[id].is_cut_off { continue }
     amount = net_rate(@taps, id)
     edit lots = @reserves[id].lots
     if lots.last()?.period != period { lots.push(Lot { period, amount: 0 }) }
