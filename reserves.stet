@@ -157,7 +157,8 @@ pub fn Kernel.add_emergency_task(edit self) -> TaskId {
 
 // Gives a task a job. It only starts once its reserve can pay, and pauses whenever it can't. An
 // ordinary job is dropped, with an `unaffordable` event, if it's first in its reserve and its next
-// payment plus that reserve's floor is more than the ordinary energy.
+// payment plus that reserve's floor is more than the ordinary energy. So is a message that waits
+// for the radio, if the start would leave less than that floor, and no waiting reserve's is higher.
 pub fn Kernel.submit(edit self, task: TaskId, job: Job) fails Busy {
   claim fails == ((old self).job(task) is not none)
   claim if fails { identical(self, old self) }

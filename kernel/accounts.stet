@@ -3,6 +3,7 @@
 //
 // The scheduler can only spend through this module, so what holds here holds whatever it does.
 import ./ledger { Ledger }
+import ./prices { Price, Prices }
 import ./units { Energy, Millis, Period, Power }
 
 // Where a task's energy comes from. It's fixed when the task is added.
@@ -35,6 +36,8 @@ pub type Accounts {
   pub readonly starts: ProofOnly<Count> = proof_only(Count {}),  // Each of them was paid for.
   waiters: List<Waiter> = [],  // These are the ordinary ones.
   seats: List<Size> = [],  // Where each task is in `waiters`, if it's there.
+  waiting_costs: Energy = 0,  // What the messages of `waiters` add up to.
+  waiting_floors: Prices = Prices.new(),  // Each reserve has its floor here while it waits.
   emergency_waiter: Waiter? = none,
 }
   claim @spent + @emergency + @ledger.held() == @charge
@@ -126,6 +129,7 @@ pub fn Accounts.new(
 
 pub fn Accounts.add_reserve(edit self) -> Size {
   @floors.push(0)
+  @waiting_floors.add_owner()
   @ledger.add_reserve()
 }
 
@@ -154,6 +158,7 @@ pub fn Accounts.headroom(self, id: Size) -> Int { @ordinary_energy() - @floors[i
 // Restores the reserve too, unless the ordinary energy is below its new floor.
 pub fn Accounts.set_floor(edit self, id: Size, floor: Energy) {
   @floors[id] = floor
+  if @ledger.is_pooled(id) { @waiting_floors.set(id, Price(floor)) }
   if @headroom(id) >= 0 { @ledger.restore(id) }
 }
 
@@ -221,6 +226,8 @@ pub fn Accounts.start_waiting(edit self, task: Size, cost: Energy) {
     @ledger.join_pool(id, cost)
     @seats[task] = @waiters.size
     @waiters.push(Waiter { task, cost })
+    @waiting_costs += cost
+    @waiting_floors.set(id, Price(@floors[id]))
   } else {
     @emergency_waiter = Waiter { task, cost }
   }
@@ -233,7 +240,8 @@ pub fn Accounts.stop_waiting(edit self, task: Size) {
   if @bills[task].account is :reserve(id) {
     @ledger.leave_pool(id)
     seat = @seats[task]
-    _ = @waiters.swap_remove(seat)
+    @waiting_costs -= @waiters.swap_remove(seat).cost
+    @waiting_floors.set(id, 0)
     if @waiters.get(seat) is some(moved) { @seats[moved.task] = seat }
   } else {
     @emergency_waiter = none
@@ -249,6 +257,18 @@ pub fn Accounts.can_start_radio(self) -> Bool {
   claim result == @is_startup_covered()
 
   (not @waiters.is_empty() or @emergency_waiter is not none) and @pooled() >= @radio.startup_cost
+}
+
+// Whether starting now, and sending all the waiting messages, would leave the ordinary energy below
+// the floor of a reserve that waits.
+pub fn Accounts.would_start_break_a_floor(self) -> Bool {
+  left = @ordinary_energy() - @waiting_costs - min(@radio.startup_cost, @ledger.pool())
+  left < @waiting_floors.highest()
+}
+
+// The waiting reserves that have the highest floor, which has to be more than 0.
+pub fn Accounts.waiting_with_highest_floor(self) -> List<Size> {
+  @waiting_floors.above(Int(@waiting_floors.highest() - 1))
 }
 
 // Starts the radio, and charges each waiting task for its message and its share of the startup.
@@ -307,6 +327,8 @@ pub fn Accounts.start_radio(edit self) -> List<Size> {
       == old @spent + @radio.startup_cost + (old self).message_costs()
 
     :reserve(id) = @bills[waiter.task].account else panic("only ordinary tasks are in `waiters`")
+    @waiting_costs -= waiter.cost
+    @waiting_floors.set(id, 0)
     pool = @ledger.pool()
     share = share_of(owed, @ledger.leave_pool(id), pool)
     @spend(waiter.task, waiter.cost + share)

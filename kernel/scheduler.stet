@@ -27,7 +27,8 @@ pub type Event =
   | finished(TaskId)
   | radio_started
   // A job was dropped. If it's an ordinary one, its next payment and its reserve's floor are more
-  // than there is in the battery and all the ordinary reserves.
+  // than there is in the battery and all the ordinary reserves. Or else it's a message, and
+  // starting the radio would have left less than that floor.
   //
   // If it's an emergency task's, what's left can't pay to finish it. The emergency reserve never
   // refills. A message doesn't wait for ordinary tasks to save more toward the startup either,
@@ -295,9 +296,9 @@ pub fn Scheduler.next_event(edit self, deadline: Int) -> Event? {
     invariant if (old self).has_events() { @has_events() and @is_same_moment(old self) }
 
     if @accounts.can_start_radio() {
-      @start_radio()
+      @judge_start()
     } else if @accounts.is_waiting(:emergency) {
-      @drop_emergency_message()
+      @drop_waiting_message(emergency_slot)
     } else if @accounts.ledger.now >= deadline {
       return none
     } else if @line.first(0) is some(slot) {
@@ -504,6 +505,18 @@ fn Scheduler.review(edit self, slot: Size) {
   }
 }
 
+// Starts the radio once that leaves every waiting reserve's floor, if the startup is still covered
+// without the messages that have to be dropped. The caller doesn't get a turn in between, or it
+// could hold up the start forever by submitting those again.
+fn Scheduler.judge_start(edit self) {
+  while @accounts.can_start_radio() {
+    if not @accounts.would_start_break_a_floor() { return @start_radio() }
+    for id in @accounts.waiting_with_highest_floor() {
+      @drop_waiting_message(slot_of(:reserve(id)))
+    }
+  }
+}
+
 fn Scheduler.start_radio(edit self) {
   proved require @accounts.is_startup_covered()
   proved require @can_finish_emergency_job()
@@ -541,12 +554,14 @@ spec fn Scheduler.has_emergency_task(self, tasks: [Size]) -> Bool {
   }
 }
 
-fn Scheduler.drop_emergency_message(edit self) {
-  proved require @accounts.is_waiting(:emergency) and not @accounts.is_startup_covered()
+fn Scheduler.drop_waiting_message(edit self, slot: Size) {
+  proved require if slot == emergency_slot {
+    @accounts.is_waiting(:emergency) and not @accounts.is_startup_covered()
+  }
+
   claim @can_finish_emergency_job()
   claim @has_served_since(old self) and @has_radio_for_messages_since(old self)
 
-  slot = slot_of(:emergency)
   task = @tasks.first(slot) else panic("an account that waits for the radio has a task")
   @accounts.stop_waiting(task)
   @drop_unaffordable(task)

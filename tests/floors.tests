@@ -133,3 +133,104 @@ test "a cut-off is reported once each time that it begins, even if it's over by 
   for floor in [35_940, 35_941, 35_940] { kernel.set_floor(a.reserve, floor * joule) }
   expect not kernel.is_cut_off(a.reserve) and kernel.run_until(day) == [:cut_off(a.reserve)]
 }
+
+test "the radio starts if that leaves just the floor of a reserve that waits" {
+  var kernel = field_kernel()
+  a = add_app(edit kernel, 100 * milliwatt, floor: 35_929 * joule)
+  kernel.submit(a.task, :send(joule))
+  b = start(edit kernel, 100 * milliwatt, :send(joule))
+  expect timeline(edit kernel, day)
+    == [(55_000, :radio_started), (55_000, :finished(a.task)), (55_000, :finished(b))]
+}
+
+test "if it would leave less, that reserve's message is dropped, and the others go on saving" {
+  var kernel = field_kernel()
+  a = add_app(edit kernel, 100 * milliwatt, floor: 35_930 * joule)
+  kernel.submit(a.task, :send(joule))
+  b = start(edit kernel, 100 * milliwatt, :send(joule))
+  expect timeline(edit kernel, day)
+    == [(55_000, :unaffordable(a.task)), (100_000, :radio_started), (100_000, :finished(b))]
+  expect kernel.spent_by(a.task) == 0 and kernel.spent_by(b) == 10 * joule
+  expect not kernel.is_cut_off(a.reserve)
+}
+
+// An app for each floor, in joules. Each has saved 10 J, and has just submitted a 1 J message.
+fn senders(edit kernel: Kernel, floors: [Int]) -> List<App> {
+  apps = floors.map(floor => add_app(edit kernel, 100 * milliwatt, floor * joule))
+  kernel.run_until(100_000)
+  for app in apps { kernel.submit(app.task, :send(joule)) }
+  apps
+}
+
+test "the highest floor goes first, and then the start is judged again" {
+  var kernel = field_kernel()
+  [a, b, c] = senders(edit kernel, [35_930, 35_929, 0]) else panic("there are three")
+  events = kernel.run_until(100_000)
+  expect events[..2] == [:unaffordable(a.task), :radio_started]
+  expect [b, c].all(app => events[2..4].has(:finished(app.task)))  // These have no promised order.
+  expect events[4..] == [:cut_off(a.reserve)]
+  expect [a, b, c].map(app => kernel.spent_by(app.task))
+    == [0, 5500 * millijoule, 5500 * millijoule]
+}
+
+test "messages with the same floor are dropped together, though one could have stayed" {
+  var kernel = field_kernel()
+  floor = each(35_929, 35_930)
+  [a, b, c] = senders(edit kernel, [floor, floor, 0]) else panic("there are three")
+  expect kernel.run_until(100_000)
+    == [:unaffordable(a.task), :unaffordable(b.task), :radio_started, :finished(c.task)]
+  expect kernel.spent_by(c.task) == 10 * joule
+  expect [a, b, c].all(app => not kernel.is_cut_off(app.reserve))
+}
+
+test "a start goes by the floors that the waiting reserves have now" {
+  var kernel = field_kernel()
+  [a, b] = senders(edit kernel, [35_935, 0]) else panic("there are two")
+  kernel.set_floor(a.reserve, 0)
+  kernel.set_floor(b.reserve, 35_930 * joule)
+  expect kernel.run_until(100_000) == [:unaffordable(b.task), :radio_started, :finished(a.task)]
+}
+
+test "submitting a dropped message again doesn't hold up the start" {
+  var kernel = field_kernel()
+  [a, b] = senders(edit kernel, [35_930, 0]) else panic("there are two")
+  expect kernel.next_event(day) == :unaffordable(a.task)
+  kernel.submit(a.task, :send(joule))
+  expect kernel.run_until(100_000) == [:radio_started, :finished(b.task), :unaffordable(a.task)]
+}
+
+test "the message behind a dropped one is judged with those that still wait" {
+  var kernel = field_kernel()
+  [a, b] = senders(edit kernel, [35_930, 0]) else panic("there are two")
+  next = kernel.add_task(a.reserve)
+  kernel.submit(next, :send(0))
+  expect kernel.run_until(100_000)
+    == [:unaffordable(a.task), :radio_started, :finished(b.task), :finished(next)]
+}
+
+test "an upload pays the whole startup, or is dropped, if its helper has to leave a floor" {
+  var kernel = field_kernel()
+  [a] = senders(edit kernel, [35_935]) else panic("there's one")
+  upload = kernel.add_emergency_task()
+  if each(true, false) {
+    kernel.submit(upload, :send(51 * joule))
+    expect kernel.run_until(100_000) == [:unaffordable(a.task), :radio_started, :finished(upload)]
+    expect kernel.emergency() == 0
+  } else {
+    kernel.submit(upload, :send(52 * joule))
+    expect kernel.run_until(100_000) == [:unaffordable(a.task), :unaffordable(upload)]
+  }
+
+  expect kernel.ordinary_energy() == 35_940 * joule
+}
+
+test "what the emergency reserve pays toward a start doesn't count against a floor" {
+  var kernel = field_kernel()
+  a = add_app(edit kernel, 100 * milliwatt, floor: 35_937 * joule)
+  kernel.submit(a.task, :send(joule))
+  kernel.run_until(30 * second)
+  upload = kernel.add_emergency_task()
+  kernel.submit(upload, :send(45 * joule))
+  expect kernel.run_until(30 * second) == [:radio_started, :finished(a.task), :finished(upload)]
+  expect kernel.ordinary_energy() == 35_937 * joule
+}

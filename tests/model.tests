@@ -93,8 +93,8 @@ pub fn Model.cancel(edit self, task: Int) -> Bool {
 pub fn Model.next_event(edit self, deadline: Int) -> Event? {
   loop {
     if not @events.is_empty() { return @events.remove(0) }
-    if not @waiting.is_empty() and @pooled() >= @startup_cost {
-      @start_radio()
+    if @is_startup_covered() {
+      @judge_start()
     } else if @waiting.has(0) {
       @give_up(0)
     } else if @now < deadline {
@@ -122,9 +122,21 @@ fn Model.stop_waiting(edit self, id: Int) {
   @waiting = ordinary + @waiting.filter(other => other == 0 and id != 0)
 }
 
-fn Model.start_radio(edit self) {
+fn Model.is_startup_covered(self) -> Bool { not @waiting.is_empty() and @pooled() >= @startup_cost }
+
+// Tries the start on a copy, to see what it would leave.
+fn Model.judge_start(edit self) {
+  var trial = copy self
+  trial.pay_for_start()
+  if @waiting.all(id => trial.ordinary_energy() >= @reserves[id].floor) { return @start_radio() }
+
+  highest = @waiting.map(id => @reserves[id].floor).max()
+  for id in @waiting.filter(id => @reserves[id].floor == highest).sorted() { @give_up(id) }
+  if @is_startup_covered() { @judge_start() }
+}
+
+fn Model.pay_for_start(edit self) {
   ordinary = @waiting.filter(id => id != 0)
-  senders = ordinary + @waiting.filter(id => id == 0)
   var owed = @startup_cost, pool = ordinary.sum(id => @offer(id))
   for id in reverse ordinary {
     offer = @offer(id)
@@ -139,7 +151,11 @@ fn Model.start_radio(edit self) {
   } else {
     expect owed == 0
   }
+}
 
+fn Model.start_radio(edit self) {
+  senders = @waiting.filter(id => id != 0) + @waiting.filter(id => id == 0)
+  @pay_for_start()
   @waiting = []
   @awake_until = @now + @awake_for
   @events.push(:radio_started)
