@@ -29,9 +29,10 @@ fn net_rate(step: Step, id: ReserveId) -> Int {
 
 test "the taps run in just those milliseconds when the battery can feed them all" (seed: u32) {
   var rng = random.new(seed)
-  var run = random_world(edit rng)
+  var run = random_world(edit rng, has_floors: each(false, true))
   for (step, flowed) in metered_steps(edit run, edit rng) {
-    demand = 1 + step.taps.filter(tap => tap.from == :battery).sum(tap => tap.rate)
+    withheld = run.reserves.filter(id => step.before.is_cut_off(id)).sum(id => net_rate(step, id))
+    demand = 1 + step.taps.filter(tap => tap.from == :battery).sum(tap => tap.rate) - withheld
     if step.call is not :wait(_) {
       expect flowed == 0
     } else if step.before.battery() >= demand {
@@ -44,13 +45,21 @@ test "the taps run in just those milliseconds when the battery can feed them all
 
 test "a reserve keeps what's recent or saved for a job, and hoards nothing else" (seed: u32) {
   var rng = random.new(seed)
-  var run = random_world(edit rng)
+  var run = random_world(edit rng, has_floors: each(false, true))
   steps = metered_steps(edit run, edit rng)
   period = run.handheld.drain_period
   for id in run.reserves {
     tasks = run.tasks_of(id)
     var this_period = 0, last_period = 0
     for (step, flowed) in steps {
+      expect step.after.net_rate(id) == net_rate(step, id)
+      if step.after.is_cut_off(id) {
+        expect step.after.level(id) == 0
+        this_period = 0
+        last_period = 0
+        continue
+      }
+
       inflow = net_rate(step, id) * flowed
       this_period += inflow
       recent_before_drain = last_period + this_period

@@ -21,7 +21,10 @@ fn expect_same(alone: World, watched: World) {
   expect left.now() == right.now() and left.is_radio_awake() == right.is_radio_awake()
   expect left.battery() == right.battery() and left.emergency() == right.emergency()
   expect left.pooled() == right.pooled()
-  for id in alone.reserves { expect left.level(id) == right.level(id) }
+  for id in alone.reserves {
+    expect left.level(id) == right.level(id) and left.is_cut_off(id) == right.is_cut_off(id)
+  }
+
   for task in alone.tasks {
     expect left.spent_by(task.id) == right.spent_by(task.id)
     expect left.job(task.id) == right.job(task.id)
@@ -30,7 +33,7 @@ fn expect_same(alone: World, watched: World) {
 
 test "a kernel that's left alone ends up as one that's settled in every millisecond" (seed: u32) {
   var rng = random.new(seed)
-  var alone = random_world(edit rng)
+  var alone = random_world(edit rng, has_floors: each(false, true))
   var watched = copy alone
   for _ in 0..80 {
     call = alone.random_call(edit rng, longest_wait: 200)
@@ -52,12 +55,12 @@ fn any_size(edit rng: Rng, limit: Int = Int.max_value()) -> Int {
   if rng.below(4) == 0 { limit - part } else { part - rng.below(part / 2 + 1) }
 }
 
-fn vast_world(edit rng: Rng) -> World {
+fn vast_world(edit rng: Rng, has_floors: Bool) -> World {
   charge = Int.max_value() - any_size(edit rng)
   radio = Radio { startup_cost: any_size(edit rng), awake_for: any_size(edit rng) }
   drain_period = max(any_size(edit rng), 1)
   handheld = Handheld { charge, emergency: any_size(edit rng, charge), radio, drain_period }
-  var vast = World { handheld, kernel: Kernel.new(handheld) }
+  var vast = World { handheld, kernel: Kernel.new(handheld), has_floors }
 
   // Some of them begin near the end of time.
   vast.kernel.run_until(any_size(edit rng))
@@ -75,6 +78,11 @@ fn vast_world(edit rng: Rng) -> World {
 // The kernel takes a step for each drain period, and for each turn of tasks that compete. So a wait
 // lasts 20 periods at most, and only one task is given long jobs.
 fn vast_call(edit rng: Rng, vast: World, tireless: Int) -> Call {
+  if vast.has_floors and rng.below(8) == 0 {
+    limit = [vast.kernel.ordinary_energy(), Int.max_value()][rng.below(2)]
+    return :set_floor(vast.reserves[rng.below(vast.reserves.size)], any_size(edit rng, limit))
+  }
+
   at = [tireless, rng.below(vast.tasks.size)][rng.below(2)]
   task = vast.tasks[at].id
   periods = vast.handheld.drain_period.checked_mul(20) else Int.max_value()
@@ -92,8 +100,9 @@ fn vast_call(edit rng: Rng, vast: World, tireless: Int) -> Call {
 
 test "nor does a stop matter when times and amounts go up to the largest Int" (seed: u32) {
   var rng = random.new(seed)
+  has_floors = each(false, true)
   for _ in 0..20 {
-    var alone = vast_world(edit rng)
+    var alone = vast_world(edit rng, has_floors)
     var watched = copy alone
     tireless = rng.below(alone.tasks.size)
     for _ in 0..80 {

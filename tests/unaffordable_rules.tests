@@ -1,14 +1,7 @@
 // Checks which ordinary jobs are dropped and when, in random runs and without the model.
 import random
-import reserves { Job, TaskId }
-import ./world { Step, random_world }
-
-fn next_payment(job: Job?) -> Int {
-  match job else panic("the task has a job") {
-    :compute(work) => work.power
-    :send(cost) => cost
-  }
-}
+import reserves { TaskId }
+import ./world { Step, next_payment, random_world }
 
 // Follows the order in which one reserve's tasks come first. Only the first is served or dropped.
 fn follow(edit queue: List<TaskId>, tasks: [TaskId], step: Step) {

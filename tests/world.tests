@@ -12,21 +12,27 @@ pub data Task { id: TaskId, reserve: ReserveId? }
 pub data World {
   handheld: Handheld,
   kernel: Kernel,
+  has_floors: Bool = false,
   reserves: List<ReserveId> = [],
   taps: List<Tap> = [],
   tasks: List<Task> = [],
 }
 
-pub type Call = set_rate(Int, Int) | submit(TaskId, Job) | cancel(TaskId) | wait(Int)
+pub type Call =
+  | set_rate(Int, Int)
+  | set_floor(ReserveId, Int)
+  | submit(TaskId, Job)
+  | cancel(TaskId)
+  | wait(Int)
 
 // The numbers are small, so that batteries run dry, periods end and alarms tie all the time.
-pub fn random_world(edit rng: Rng) -> World {
+pub fn random_world(edit rng: Rng, has_floors: Bool = false) -> World {
   battery = rng.below([50, 1000, 100_000][rng.below(3)])
   emergency = rng.below(300)
   drain_period = 1 + rng.below([3, 40][rng.below(2)])
   radio = Radio { startup_cost: rng.below([3, 200][rng.below(2)]), awake_for: rng.below(10) }
   handheld = Handheld { charge: battery + emergency, emergency, radio, drain_period }
-  var world = World { handheld, kernel: Kernel.new(handheld) }
+  var world = World { handheld, kernel: Kernel.new(handheld), has_floors }
   for _ in 0..=rng.below(4) {
     id = world.kernel.add_reserve()
     world.reserves.push(id)
@@ -53,9 +59,23 @@ pub fn World.ordinary_energy(self, kernel: Kernel) -> Int {
   kernel.battery() + @reserves.sum(id => kernel.level(id))
 }
 
+// Most floors are a little below the ordinary energy, and some tie with another reserve's.
+fn World.random_floor(self, edit rng: Rng) -> Int {
+  match rng.below(8) {
+    0 => 0
+    1 => @ordinary_energy(@kernel) + 1
+    2 | 3 => @kernel.floor(@reserves[rng.below(@reserves.size)])
+    else => max(@ordinary_energy(@kernel) - rng.below([4, 60, 200][rng.below(3)]), 0)
+  }
+}
+
 // It only gives a job to a task that has none. Some jobs only just fit in the ordinary energy, so
 // that a few payments leave too little for them.
 pub fn World.random_call(self, edit rng: Rng, longest_wait: Int) -> Call {
+  if @has_floors and rng.below(8) == 0 {
+    return :set_floor(@reserves[rng.below(@reserves.size)], @random_floor(edit rng))
+  }
+
   task = @tasks[rng.below(@tasks.size)].id
   amount = rng.below([4, 60][rng.below(2)])
   price = if rng.below(6) == 0 { max(@ordinary_energy(@kernel) - amount, 0) } else { amount }
@@ -73,6 +93,7 @@ pub fn World.apply(edit self, call: Call) -> List<(Int, Event)> {
   var deadline = @kernel.now(), events = List<(Int, Event)>()
   match call {
     :set_rate(tap, rate) => @set_rate(tap, rate)
+    :set_floor(id, floor) => @kernel.set_floor(id, floor)
     :submit(task, job) => @kernel.submit(task, job)
     :cancel(task) => _ = @kernel.cancel(task)
     :wait(time) => deadline += time
@@ -120,6 +141,13 @@ pub fn Step.billed(self, task: TaskId) -> Int { @after.spent_by(task) - @before.
 // The job that a task had as the step began, or was given by it.
 pub fn Step.job(self, task: TaskId) -> Job? {
   if @call is :submit(given, job) and given == task { job } else { @before.job(task) }
+}
+
+pub fn next_payment(job: Job?) -> Int {
+  match job else panic("the task has a job") {
+    :compute(work) => work.power
+    :send(cost) => cost
+  }
 }
 
 // How many milliseconds of its compute job a task has been through.
