@@ -1,6 +1,6 @@
 // An idle reserve costs no work. Each test here takes many thousands of steps beside a crowd of
 // idle reserves, so a kernel that visited them at any of those steps would run out of time.
-import reserves { Energy, Kernel, ReserveId }
+import reserves { Energy, Event, Handheld, Kernel, Radio, ReserveId }
 import ./helpers { compute, fed_reserve, small_kernel, start }
 
 const crowd = 1_000_000
@@ -62,4 +62,39 @@ test "nor when jobs are dropped, and neither are the jobs that still fit" {
   for round, task in doomed {
     expect kernel.next_event(2 * rounds) == :unaffordable(task) and kernel.now() == round + 2
   }
+}
+
+test "nor are those with a floor, before they're cut off or afterward" {
+  battery = 1000 * crowd
+  var kernel = small_kernel(battery, period)
+
+  // A third are cut off already, and a third never will be. The rest go one in each millisecond.
+  warnings = List.filled_by(crowd / 3, at => {
+    for floor in [battery + 1, 1 + at] { kernel.set_floor(fed_reserve(edit kernel, 1), floor) }
+    id = fed_reserve(edit kernel, 1)
+    kernel.set_floor(id, battery - at)
+    id
+  })
+
+  expect kernel.run_until(0).size == crowd / 3
+  _ = start(edit kernel, 1, compute(1, 2 * rounds))
+  for round, id in warnings[..rounds] {
+    expect kernel.next_event(2 * rounds) == :cut_off(id) and kernel.now() == round + 2
+  }
+}
+
+test "a floor that holds up the radio is found without visiting the others that wait" {
+  radio = Radio { startup_cost: crowd, awake_for: 0 }
+  var kernel = Kernel.new(Handheld { charge: 10 * crowd, emergency: 0, radio })
+  doomed = List.filled_by(rounds, round => {
+    id = kernel.add_reserve()
+    kernel.set_floor(id, 10 * crowd - round)
+    task = kernel.add_task(id)
+    kernel.submit(task, :send(0))
+    task
+  })
+
+  sender = start(edit kernel, crowd, :send(0))
+  expect kernel.run_until(1)[..rounds + 2]
+    == doomed.map(task => Event.unaffordable(task)) + [:radio_started, :finished(sender)]
 }
