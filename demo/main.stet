@@ -1,6 +1,6 @@
 // Four days of mapping on one charge. The map view has a bug and redraws without end, which runs
 // the battery flat. It can't go faster than its tap allows, though, and the final upload still gets
-// out.
+// out. Then come the same four days with a floor on the map, which keeps the other apps going.
 import reserves { Compute, Energy, Handheld, Job, Kernel, Radio, ReserveId, Source, TaskId }
 import reserves { Power, hour, joule, millijoule, milliwatt, minute, second }
 
@@ -13,11 +13,12 @@ fn add_reserve(edit kernel: Kernel, from: Source, rate: Power) -> ReserveId {
   reserve
 }
 
-fn add_apps(edit kernel: Kernel) -> List<App> {
+fn add_apps(edit kernel: Kernel, map_floor: Energy) -> List<App> {
   survey = add_reserve(edit kernel, :battery, 60 * milliwatt)
   reports = add_reserve(edit kernel, :battery, 8 * milliwatt)
   map = add_reserve(edit kernel, :battery, 110 * milliwatt)
   tiles = add_reserve(edit kernel, :reserve(map), 10 * milliwatt)  // The map shares its power.
+  kernel.set_floor(map, map_floor)
 
   take_photos = Compute { power: 400 * milliwatt, time: 30 * second }
   redraw = Compute { power: 900 * milliwatt, time: 10 * minute }
@@ -37,7 +38,14 @@ fn run_for_half_a_day(edit kernel: Kernel, apps: [App]) -> Int {
       if kernel.job(app.task) is none { kernel.submit(app.task, app.job) }
     }
 
-    starts += kernel.run_until(kernel.now() + 10 * minute).count(event => event is :radio_started)
+    deadline = kernel.now() + 10 * minute
+    while kernel.next_event(deadline) is some(event) {
+      match event {
+        :radio_started => starts += 1
+        :cut_off(_) => Console.print("The map was cut off after {kernel.now() / hour} hours.")
+        :finished(_) | :unaffordable(_) => {}
+      }
+    }
   }
 
   starts
@@ -49,10 +57,10 @@ fn print_row(cells: [Text]) {
 
 fn joules(energy: Energy) -> Text { "{energy / joule} J" }
 
-fn main() {
+fn show_four_days(map_floor: Energy) {
   radio = Radio { startup_cost: 9500 * millijoule, awake_for: 20 * second }
   var kernel = Kernel.new(Handheld { charge: 36_000 * joule, emergency: 60 * joule, radio })
-  apps = add_apps(edit kernel)
+  apps = add_apps(edit kernel, map_floor)
 
   Console.print("What's left, what each app has spent, and radio starts in each half day:")
   print_row(["hour", "battery", "emergency"] + apps.map(app => app.name) + ["starts"])
@@ -69,4 +77,10 @@ fn main() {
   } else {
     Console.print("The final upload couldn't be sent.")
   }
+}
+
+fn main() {
+  show_four_days(map_floor: 0)
+  Console.print("\nThe same four days, with a 6000 J floor on the map.")
+  show_four_days(map_floor: 6000 * joule)
 }
