@@ -63,13 +63,14 @@ type Tap { from: Source, to: ReserveId, rate: Power }
 
 pub type Kernel { scheduler: Scheduler, taps: List<Tap> = [] }
   claim @scheduler.can_finish_emergency_job()
-  claim @scheduler.saves_only_for_what_fits()
+  claim @scheduler.meets_every_threshold()
   claim every pub method {
     @charge() == (old self).charge() and @set_aside() == (old self).set_aside()
   }
   claim every pub method {
     @radio() == (old self).radio() and @drain_period() == (old self).drain_period()
   }
+  claim every pub method except [set_floor, add_reserve] { @floors() == (old self).floors() }
   // A task is billed only for its own job, and in full. Each job that ends is reported once.
   claim every pub method except [submit, cancel] { @scheduler.has_served_since(old @scheduler) }
   // A message goes only while the radio is on. `run_until` may go on until it's asleep again.
@@ -89,7 +90,11 @@ pub fn Kernel.new(handheld: Handheld) -> Kernel {
 }
 
 // Adds an empty reserve.
-pub fn Kernel.add_reserve(edit self) -> ReserveId { @scheduler.add_reserve() }
+pub fn Kernel.add_reserve(edit self) -> ReserveId {
+  claim @floors() == (old self).floors() + [0]
+
+  @scheduler.add_reserve()
+}
 
 // Adds a tap, which starts to run at once. A failure changes nothing.
 pub fn Kernel.add_tap(edit self, from: Source, to: ReserveId, rate: Power) -> TapId
@@ -135,6 +140,8 @@ fn Kernel.add_power(edit self, id: ReserveId, change: Int) {
 // While the ordinary energy is below its floor, the reserve is cut off: it holds nothing, and the
 // power that it would keep stays in the battery. Each time that begins, there's a `cut_off` event.
 pub fn Kernel.set_floor(edit self, id: ReserveId, floor: Energy) {
+  claim @floors() == (old self).floors().with_item_at(id.index, floor)
+
   @scheduler.set_floor(id.index, floor)
 }
 
@@ -218,7 +225,11 @@ pub fn Kernel.battery(self) -> Energy { @scheduler.accounts.ledger.battery }
 pub fn Kernel.emergency(self) -> Energy { @scheduler.accounts.emergency }
 
 // What's in the battery and all the reserves, without the emergency reserve.
-pub fn Kernel.ordinary_energy(self) -> Energy { @scheduler.accounts.ordinary_energy() }
+pub fn Kernel.ordinary_energy(self) -> Energy {
+  claim result == @battery() + @levels().sum()
+
+  @scheduler.accounts.ordinary_energy()
+}
 
 pub fn Kernel.floor(self, id: ReserveId) -> Energy { @scheduler.accounts.floors[id.index] }
 
@@ -305,6 +316,8 @@ pub spec fn Kernel.radio(self) -> Radio { @scheduler.accounts.radio }
 pub spec fn Kernel.drain_period(self) -> Int { @scheduler.accounts.ledger.drain_period }
 
 pub spec fn Kernel.levels(self) -> [Int] { @scheduler.accounts.ledger.levels() }
+
+pub spec fn Kernel.floors(self) -> [Energy] { @scheduler.accounts.floors }
 
 pub spec fn Kernel.is_emergency_task(self, task: TaskId) -> Bool {
   @scheduler.accounts.bills.get(task.index) is some(bill) and bill.account is :emergency

@@ -47,7 +47,16 @@ pub type Accounts {
     == @set_aside
   // All that was withdrawn from a reserve was billed to its own tasks, and nothing else was.
   claim every id: Size { @ledger.withdrawn(id) == billed_to(@bills, id) }
+  claim @floors.size == @ledger.modes().size
+  claim every id, floor in @floors {
+    if @ledger.is_withheld(id) { @ledger.held() < floor }
+  }
   claim @waiters.size == @ledger.pooled_count()
+  claim @waiting_costs == @waiters.sum(waiter => waiter.cost)
+  claim every id: Int {
+    @waiting_floors.of(id)
+      == if @ledger.modes().get(id) is some(:pooled(_)) { @floors[id] } else { 0 }
+  }
   claim if @emergency_waiter is some(waiter) {
     waiter.task < @bills.size
       and @bills[waiter.task].account is :emergency
@@ -95,6 +104,22 @@ spec fn Accounts.offers(self) -> Int {
 
 pub spec fn Accounts.is_startup_covered(self) -> Bool {
   (@waiters.size > 0 or @emergency_waiter is not none) and @offers() >= @radio.startup_cost
+}
+
+// The emergency reserve has none.
+pub spec fn Accounts.floor_of(self, account: Account) -> Int {
+  if account is :reserve(id) { @floors.get(id) else 0 } else { 0 }
+}
+
+// The ordinary energy, less the waiting ordinary messages and their part of a startup.
+spec fn Accounts.left_after_start(self) -> Int {
+  @ledger.held() - @waiters.sum(waiter => waiter.cost) - min(@radio.startup_cost, @ledger.offers())
+}
+
+pub spec fn Accounts.can_start_within_floors(self) -> Bool {
+  every waiter in @waiters {
+    @floor_of(@bills[waiter.task].account) <= @left_after_start()
+  }
 }
 
 // The cost of the message that a task waits to send, or none if it isn't waiting.
@@ -157,12 +182,16 @@ pub fn Accounts.headroom(self, id: Size) -> Int { @ordinary_energy() - @floors[i
 
 // Restores the reserve too, unless the ordinary energy is below its new floor.
 pub fn Accounts.set_floor(edit self, id: Size, floor: Energy) {
+  if floor <= @ordinary_energy() { @ledger.restore(id) }
   @floors[id] = floor
   if @ledger.is_pooled(id) { @waiting_floors.set(id, Price(floor)) }
-  if @headroom(id) >= 0 { @ledger.restore(id) }
 }
 
-pub fn Accounts.cut_off(edit self, id: Size) { @ledger.cut_off(id) }
+pub fn Accounts.cut_off(edit self, id: Size) {
+  proved require @ledger.held() < @floor_of(:reserve(id))
+
+  @ledger.cut_off(id)
+}
 
 pub fn Accounts.rate(self, account: Account) -> Power {
   if account is :reserve(id) { @ledger.rate(id) } else { 0 }
@@ -182,9 +211,15 @@ pub fn Accounts.pass(edit self, time: Millis) { @ledger.pass(time) }
 
 pub fn Accounts.skip_repeats(edit self, time: Millis) { @ledger.skip_repeats(time) }
 
-// Spends energy from a task's own account, which has to hold that much.
+// Spends energy from a task's own account, which has to hold that much. Every payment is made here,
+// and none leaves the ordinary energy below its own reserve's floor.
 pub fn Accounts.spend(edit self, task: Size, amount: Energy) {
   require not @is_waiting(@bills[task].account)
+  proved require if @bills.get(task)?.account is some(:reserve(id))
+      and @floors.get(id) is some(floor) {
+    floor <= @ledger.held() - amount
+  }
+
   claim @bills[task].spent == old @bills[task].spent + amount
   claim every other, bill in old @bills { other == task or @bills[other] == bill }
   claim @emergency == old @emergency - if @bills[task].account is :emergency { amount } else { 0 }
@@ -262,12 +297,22 @@ pub fn Accounts.can_start_radio(self) -> Bool {
 // Whether starting now, and sending all the waiting messages, would leave the ordinary energy below
 // the floor of a reserve that waits.
 pub fn Accounts.would_start_break_a_floor(self) -> Bool {
+  claim result or @can_start_within_floors()
+
   left = @ordinary_energy() - @waiting_costs - min(@radio.startup_cost, @ledger.pool())
   left < @waiting_floors.highest()
 }
 
-// The waiting reserves that have the highest floor, which has to be more than 0.
+// The waiting reserves that have the highest floor.
 pub fn Accounts.waiting_with_highest_floor(self) -> List<Size> {
+  proved require @would_start_break_a_floor()
+  claim every id in result { @floor_of(:reserve(id)) > max(@left_after_start(), 0) }
+  claim every id in result {
+    every waiter in @waiters {
+      @floor_of(@bills[waiter.task].account) <= @floor_of(:reserve(id))
+    }
+  }
+
   @waiting_floors.above(Int(@waiting_floors.highest() - 1))
 }
 
@@ -277,7 +322,10 @@ pub fn Accounts.waiting_with_highest_floor(self) -> List<Size> {
 // Ordinary tasks share the startup in proportion to what they offer. The emergency reserve only
 // pays what they can't.
 pub fn Accounts.start_radio(edit self) -> List<Size> {
-  proved require @is_startup_covered()
+  proved require @is_startup_covered() and @can_start_within_floors()
+
+  // Together, the senders leave the floor of each of them.
+  claim every waiter in old @waiters { @floor_of(@bills[waiter.task].account) <= @ledger.held() }
 
   // The startup is paid for in full, and only once.
   claim @spent == old @spent + @radio.startup_cost + (old self).message_costs()
@@ -314,6 +362,7 @@ pub fn Accounts.start_radio(edit self) -> List<Size> {
   while @waiters.pop() is some(waiter) {
     invariant 0 <= owed <= @ledger.pool() and owed <= @radio.startup_cost
     invariant @waiters.is_prefix_of(old @waiters)
+    invariant @ledger.held() - owed - @waiting_costs == (old self).left_after_start()
     invariant every task, bill in old @bills {
       billed = @bills[task].spent - bill.spent
       if (old self).waiting_cost(task) is some(cost) and @waiting_cost(task) is none {

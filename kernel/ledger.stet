@@ -48,7 +48,11 @@ pub type Ledger {
   claim @totals.pool == offer_sum(@reserves, @clock)
   // A period ends at each multiple of the drain period.
   claim @left_in_period == @drain_period - @now % @drain_period
-  claim @inflows.size == @withdrawals.size == @reserves.size
+  claim @inflows.size == @withdrawals.size == @withheld.size == @reserves.size
+  // A reserve that's cut off holds nothing, and gets nothing.
+  claim every id, reserve in @reserves {
+    @withheld[id] is none or (reserve.is_unused() and reserve.expired == 0)
+  }
   claim every id, reserve in @reserves {
     reserve.exact_level(@clock) + @withdrawals[id].amount <= @inflows[id].in_all
   }
@@ -61,6 +65,9 @@ pub type Ledger {
   }
   claim every pub method except [add_reserve, start_saving, stop_saving, join_pool, leave_pool] {
     @modes() == (old self).modes()
+  }
+  claim every pub method except [cut_off, restore] {
+    every id: Int { @is_withheld(id) == (old self).is_withheld(id) }
   }
 
 pub spec fn Ledger.levels(self) -> [Int] { @reserves.map(reserve => reserve.exact_level(@clock)) }
@@ -75,6 +82,8 @@ pub spec fn Ledger.total_inflow(self, id: Int) -> Int { @inflows.get(id)?.in_all
 pub spec fn Ledger.withdrawn(self, id: Int) -> Int { @withdrawals.get(id)?.amount else 0 }
 
 pub spec fn Ledger.modes(self) -> [Mode] { @reserves.map(reserve => reserve.mode) }
+
+pub spec fn Ledger.is_withheld(self, id: Int) -> Bool { @withheld.get(id) is some(some(_)) }
 
 pub spec fn Ledger.pooled_count(self) -> Int {
   @reserves.count(reserve => reserve.mode is :pooled(_))
@@ -261,6 +270,7 @@ fn Ledger.replace(edit self, id: Size, before: Reserve, after: Reserve) {
   proved require after.is_settled(@clock) and after.is_valid(@clock)
   proved require after.fresh <= before.fresh and after.stale <= before.stale
   proved require after.expired <= before.expired
+  proved require after.rate == 0 or not @is_withheld(id)
 
   @totals.remove(before)
   @totals.add(after)

@@ -31,6 +31,8 @@ pub fn Prices.highest(self) -> Price {
 
 // The owners whose price is more than the limit, in the order that they were added.
 pub fn Prices.above(self, limit: Int) -> List<Size> {
+  claim every owner in result { @of(owner) > limit }
+
   var owners = List<Size>(), pending: List<Int> = [0]
   while pending.pop() is some(at) {
     if @heap.get(at) is some(entry) and entry.price > limit {

@@ -110,11 +110,14 @@ pub type Scheduler {
         and @accounts.waiting_cost(task) is not none
     }
   }
-  // No first job is missing from the prices.
+  // No first job is missing from the prices, and nor is the floor of a reserve that isn't cut off.
   claim every task, job in @jobs {
     if @accounts.bills[task].account is :reserve(id) and @tasks.head(id + 1) == task {
-      next_payment(job) <= @prices.of(id + 1)
+      next_payment(job) + @accounts.floor_of(:reserve(id)) <= @prices.of(id + 1)
     }
+  }
+  claim every id, floor in @accounts.floors {
+    @accounts.ledger.is_withheld(id) or floor <= @prices.of(id + 1)
   }
   // Each `radio_started` event stands for one start, and each start has one.
   claim @count_events(:radio_started) == @accounts.starts.times
@@ -122,7 +125,7 @@ pub type Scheduler {
     if (old self).can_finish_emergency_job() { @can_finish_emergency_job() }
   }
   claim every pub method {
-    if (old self).saves_only_for_what_fits() { @saves_only_for_what_fits() }
+    if (old self).meets_every_threshold() { @meets_every_threshold() }
   }
   claim every pub method except [submit, cancel] { @has_served_since(old self) }
   claim every pub method { @has_radio_for_messages_since(old self) }
@@ -137,14 +140,17 @@ pub spec fn Scheduler.can_finish_emergency_job(self) -> Bool {
   }
 }
 
-// No ordinary job that's first in its reserve needs more for its next payment than there is in the
-// battery and all the ordinary reserves together.
-pub spec fn Scheduler.saves_only_for_what_fits(self) -> Bool {
-  every task, job in @jobs {
+// The ordinary energy covers the next payment of each job that's first in its reserve, together
+// with that reserve's floor. It also covers the floor of each reserve that isn't cut off.
+pub spec fn Scheduler.meets_every_threshold(self) -> Bool {
+  (every task, job in @jobs {
     if @accounts.bills[task].account is :reserve(id) and @tasks.head(id + 1) == task {
-      next_payment(job) <= @accounts.ledger.held()
+      next_payment(job) + @accounts.floor_of(:reserve(id)) <= @accounts.ledger.held()
     }
-  }
+  })
+    and every id, floor in @accounts.floors {
+      @accounts.ledger.is_withheld(id) or floor <= @accounts.ledger.held()
+    }
 }
 
 // Whether any task that draws on this account has a job.
@@ -233,6 +239,8 @@ pub fn Scheduler.set_rate(edit self, id: Size, rate: Power) {
 }
 
 pub fn Scheduler.set_floor(edit self, id: Size, floor: Energy) {
+  claim @accounts.floors == (old @accounts.floors).with_item_at(id, floor)
+
   slot = slot_of(:reserve(id))
   @accounts.set_floor(id, floor)
   @prices.set(slot, threshold(@accounts, @tasks, @jobs, slot))
@@ -277,6 +285,10 @@ pub fn Scheduler.cancel(edit self, task: TaskId) -> Bool {
 
 // Has a slot stop waiting, whether for the processor, the radio or energy.
 fn Scheduler.interrupt(edit self, slot: Size) {
+  claim if @tasks.head(slot) is some(task) { @accounts.waiting_cost(task) is none }
+  claim @accounts.ledger.held() == (old @accounts.ledger).held()
+  claim @has_served_since(old self) and @is_same_moment(old self)
+
   task = @tasks.first(slot) else return
   if @line.is_queued(slot) { @line.remove(0, slot) }
   if @accounts.is_waiting(@accounts.bills[task].account) { @accounts.stop_waiting(task) }
@@ -284,7 +296,7 @@ fn Scheduler.interrupt(edit self, slot: Size) {
 }
 
 pub fn Scheduler.next_event(edit self, deadline: Int) -> Event? {
-  proved require @can_finish_emergency_job()
+  proved require @can_finish_emergency_job() and @meets_every_threshold()
   claim if (old self).has_events() { @is_same_moment(old self) }
   claim @has_kept_deadline(old self, deadline)
   claim if result is none { @accounts.ledger.now >= deadline and @is_caught_up() }
@@ -292,13 +304,13 @@ pub fn Scheduler.next_event(edit self, deadline: Int) -> Event? {
   while @events.is_empty() {
     invariant @can_finish_emergency_job() and @has_served_since(old self)
     invariant @has_radio_for_messages_since(old self) and @has_kept_deadline(old self, deadline)
-    invariant if (old self).saves_only_for_what_fits() { @saves_only_for_what_fits() }
+    invariant @meets_every_threshold()
     invariant if (old self).has_events() { @has_events() and @is_same_moment(old self) }
 
     if @accounts.can_start_radio() {
       @judge_start()
     } else if @accounts.is_waiting(:emergency) {
-      @drop_waiting_message(emergency_slot)
+      @drop_waiting_message(:emergency)
     } else if @accounts.ledger.now >= deadline {
       return none
     } else if @line.first(0) is some(slot) {
@@ -328,7 +340,7 @@ fn Scheduler.rest(edit self, deadline: Millis) {
 // Turns to the slots that were short of energy, and now either have enough or never will.
 inline fn Scheduler.wake(edit self) {
   proved require @can_finish_emergency_job()
-  claim @can_finish_emergency_job() and @saves_only_for_what_fits()
+  claim @can_finish_emergency_job() and @meets_every_threshold()
   claim @has_served_since(old self) and @has_radio_for_messages_since(old self)
   claim @is_same_moment(old self)
 
@@ -343,7 +355,7 @@ inline fn Scheduler.wake(edit self) {
 // Gives the processor to a slot's first task for a millisecond. If no other task wants it, this
 // takes all the turns that the task would get in a row.
 fn Scheduler.run(edit self, slot: Size, deadline: Millis) {
-  proved require @can_finish_emergency_job()
+  proved require @can_finish_emergency_job() and @meets_every_threshold()
   claim @can_finish_emergency_job()
   claim @has_served_since(old self) and @has_radio_for_messages_since(old self)
   claim if old @accounts.ledger.now < deadline { @has_kept_deadline(old self, deadline) }
@@ -396,6 +408,11 @@ fn Scheduler.run(edit self, slot: Size, deadline: Millis) {
 fn Scheduler.extra_turns(self, task: Size, work: Compute, deadline: Millis) -> (Int, Millis) {
   claim if result.0 > 0 { result.0 <= result.1 < deadline - @accounts.ledger.now }
 
+  // Each of them starts with enough for every threshold.
+  claim if result.0 > 0 and @accounts.bills[task].account is :reserve(id) {
+    work.power * (result.0 - 1) + @prices.of(id + 1) <= @accounts.ledger.held()
+  }
+
   account = @accounts.bills[task].account
   level = @accounts.level(account)
   quiet = @quiet_time(deadline) - 1
@@ -416,6 +433,11 @@ fn Scheduler.extra_turns(self, task: Size, work: Compute, deadline: Millis) -> (
 // How many of these turns an ordinary task can take, up to the one that leaves too little for some
 // reserve's floor or first job.
 fn Scheduler.turns_until_drop(self, power: Power, turns: Int) -> Int {
+  claim result <= max(turns, 0)
+  claim if result > 0 {
+    power * (result - 1) + @prices.highest() <= @accounts.ledger.held()
+  }
+
   if @prices.highest() > @accounts.ordinary_energy() { return 0 }
   spare = @accounts.ordinary_energy() - Int(@prices.highest())
   if i128(power) * turns <= spare { turns } else { spare / power + 1 }
@@ -423,7 +445,7 @@ fn Scheduler.turns_until_drop(self, power: Power, turns: Int) -> Int {
 
 // Reviews a slot, and then deals with any others that its messages have left too little for.
 fn Scheduler.serve(edit self, slot: Size) {
-  claim @saves_only_for_what_fits()
+  claim @meets_every_threshold()
   claim if slot == emergency_slot or (old self).can_finish_emergency_job() {
     @can_finish_emergency_job()
   }
@@ -438,7 +460,7 @@ fn Scheduler.serve(edit self, slot: Size) {
 // Drops jobs and cuts off reserves until the ordinary energy meets every threshold. The task behind
 // a dropped job may send a message, and leave too little for others in turn.
 inline fn Scheduler.enforce_thresholds(edit self) {
-  claim @saves_only_for_what_fits()
+  claim @meets_every_threshold()
   claim if (old self).can_finish_emergency_job() { @can_finish_emergency_job() }
   claim @has_served_since(old self) and @has_radio_for_messages_since(old self)
   claim @is_same_moment(old self)
@@ -449,7 +471,6 @@ inline fn Scheduler.enforce_thresholds(edit self) {
     for slot in @prices.above(@accounts.ordinary_energy()) {
       invariant @has_served_since(old self) and @has_radio_for_messages_since(old self)
 
-      @interrupt(slot)
       @review(slot)
       @cut_off_if_below_floor(slot - 1)
     }
@@ -457,14 +478,20 @@ inline fn Scheduler.enforce_thresholds(edit self) {
 }
 
 fn Scheduler.cut_off_if_below_floor(edit self, id: Size) {
+  claim if (old self).can_finish_emergency_job() { @can_finish_emergency_job() }
+  claim @has_served_since(old self) and @has_radio_for_messages_since(old self)
+  claim @is_same_moment(old self)
+
   if @accounts.headroom(id) >= 0 or @accounts.ledger.is_cut_off(id) { return }
   @accounts.cut_off(id)
-  @prices.set(slot_of(:reserve(id)), 0)
+  slot = slot_of(:reserve(id))
+  @prices.set(slot, threshold(@accounts, @tasks, @jobs, slot))
   @events.push_back(:cut_off(ReserveId { index: id }))
 }
 
 // Finds what a slot has to wait for next. On the way, it drops any of its jobs that can't be paid
-// for, and sends any messages that needn't wait. The slot mustn't be waiting for anything yet.
+// for, and sends any messages that needn't wait. The slot mustn't be waiting for anything yet,
+// unless its first job is one to drop.
 fn Scheduler.review(edit self, slot: Size) {
   claim if slot == emergency_slot or (old self).can_finish_emergency_job() {
     @can_finish_emergency_job()
@@ -488,6 +515,7 @@ fn Scheduler.review(edit self, slot: Size) {
     }
 
     if is_unaffordable {
+      @interrupt(slot)
       @drop_unaffordable(task)
       continue
     }
@@ -509,19 +537,29 @@ fn Scheduler.review(edit self, slot: Size) {
 // without the messages that have to be dropped. The caller doesn't get a turn in between, or it
 // could hold up the start forever by submitting those again.
 fn Scheduler.judge_start(edit self) {
+  proved require @can_finish_emergency_job()
+  claim @can_finish_emergency_job()
+  claim @has_served_since(old self) and @has_radio_for_messages_since(old self)
+
   while @accounts.can_start_radio() {
+    invariant @can_finish_emergency_job()
+    invariant @has_served_since(old self) and @has_radio_for_messages_since(old self)
+
     if not @accounts.would_start_break_a_floor() { return @start_radio() }
     for id in @accounts.waiting_with_highest_floor() {
-      @drop_waiting_message(slot_of(:reserve(id)))
+      invariant @can_finish_emergency_job()
+      invariant @has_served_since(old self) and @has_radio_for_messages_since(old self)
+
+      @drop_waiting_message(:reserve(id))
     }
   }
 }
 
 fn Scheduler.start_radio(edit self) {
-  proved require @accounts.is_startup_covered()
+  proved require @accounts.is_startup_covered() and @accounts.can_start_within_floors()
   proved require @can_finish_emergency_job()
   claim @can_finish_emergency_job()
-  claim @has_served_since(old self) and @has_radio_for_messages_since(old self)
+  claim @has_served_since(old self) and @is_radio_on()
 
   @events.push_back(:radio_started)
   senders = @accounts.start_radio()
@@ -554,14 +592,18 @@ spec fn Scheduler.has_emergency_task(self, tasks: [Size]) -> Bool {
   }
 }
 
-fn Scheduler.drop_waiting_message(edit self, slot: Size) {
-  proved require if slot == emergency_slot {
-    @accounts.is_waiting(:emergency) and not @accounts.is_startup_covered()
+fn Scheduler.drop_waiting_message(edit self, account: Account) {
+  require @accounts.is_waiting(account)
+  proved require @can_finish_emergency_job()
+  proved require match account {
+    :emergency => not @accounts.is_startup_covered()
+    :reserve(_) => @accounts.floor_of(account) > 0
   }
 
   claim @can_finish_emergency_job()
   claim @has_served_since(old self) and @has_radio_for_messages_since(old self)
 
+  slot = slot_of(account)
   task = @tasks.first(slot) else panic("an account that waits for the radio has a task")
   @accounts.stop_waiting(task)
   @drop_unaffordable(task)
@@ -612,12 +654,14 @@ fn Scheduler.drop_unaffordable(edit self, task: Size) {
   @events.push_back(:unaffordable(TaskId { index: task }))
 }
 
-// This ordinary task is first in its reserve, and its next payment is more than the ordinary
-// energy.
+// This ordinary task is first in its reserve, and its next payment plus that reserve's floor is
+// more than the ordinary energy. If there is a floor, a message may need a startup too.
 spec fn Scheduler.is_beyond_ordinary_energy(self, task: Int) -> Bool {
   some(some(job)) = @jobs.get(task) else return false
   some(:reserve(id)) = @accounts.bills.get(task)?.account else return false
-  @tasks.head(id + 1) == task and next_payment(job) > @accounts.ledger.held()
+  floor = @accounts.floor_of(:reserve(id))
+  @tasks.head(id + 1) == task
+    and (next_payment(job) + floor > @accounts.ledger.held() or (job is :send(_) and floor > 0))
 }
 
 // The emergency reserve can't pay for the rest of its task's job. A message only needs a startup

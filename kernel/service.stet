@@ -9,6 +9,7 @@ spec data Standing {
   finishes: Int,  // How many `finished` events it has had.
   drops: Int,     // How many `unaffordable` events it has had.
   is_emergency: Bool,
+  floor: Int,
   emergency: Int,  // What's in the emergency reserve.
   ordinary: Int,   // What's in the battery and all the other reserves.
   starts: Int,     // How often the radio has started.
@@ -24,6 +25,7 @@ spec fn Scheduler.standing(self, task: Size) -> Standing {
     finishes: @count_events(:finished(TaskId { index: task })),
     drops: @count_events(:unaffordable(TaskId { index: task })),
     is_emergency: @accounts.bills[task].account is :emergency,
+    floor: @accounts.floor_of(@accounts.bills[task].account),
     emergency: @accounts.emergency,
     ordinary: @accounts.ledger.held(),
     starts: @accounts.starts.times,
@@ -91,10 +93,12 @@ spec fn Standing.follows(self, before: Standing, startup_cost: Int) -> Bool {
     return billed == cost or (@starts > before.starts and cost <= billed <= cost + startup)
   }
 
-  // Otherwise it was reported as unaffordable, and it really can't be paid for.
+  // Otherwise it was reported as unaffordable, and it really can't be paid for. But a message whose
+  // reserve has a floor may also have been dropped for a start.
   if reports != (0, 1) or (job is :send(_) and billed > 0) { return false }
   if @is_emergency { return cost + startup - billed > @emergency }
-  next_payment(job) > @ordinary and billed + next_payment(job) <= cost
+  (next_payment(job) + @floor > @ordinary or (job is :send(_) and @floor > 0))
+    and billed + next_payment(job) <= cost
 }
 
 // Every task has been served by that rule since an earlier moment.
