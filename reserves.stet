@@ -293,6 +293,15 @@ pub proof fn no_reserve_hoards(kernel: Kernel, id: ReserveId) {
   }
 }
 
+// A reserve is cut off just while its floor is above the ordinary energy. It then holds nothing,
+// and has no job.
+pub proof fn nothing_is_left_below_a_floor(kernel: Kernel, id: ReserveId) {
+  claim if kernel.levels().get(id.index) is some(level) {
+    kernel.is_cut_off(id) == (kernel.floor(id) > kernel.ordinary_energy())
+      and if kernel.is_cut_off(id) { level == 0 and not kernel.has_job_for(id) }
+  }
+}
+
 // What counts toward the radio's startup is what the waiting tasks hold beyond their own messages.
 pub proof fn only_spare_energy_is_pooled(kernel: Kernel) {
   claim kernel.pooled() == kernel.spare_energy()

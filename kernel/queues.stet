@@ -8,12 +8,17 @@ type Links { previous: u32, next: u32 }
 
 const unlinked = Links { previous: nothing, next: nothing }
 
+// An item gets a later ticket than any other each time that it goes to the back of a queue.
+spec data Ticket { number: Int = 0 }
+
 pub type Queues {
   firsts: List<u32> = [],
   links: List<Links> = [],
   pub readonly homes: ProofOnly<List<Size?>> = proof_only([]),  // The queue that each item is in.
+  tickets: ProofOnly<List<Ticket>> = proof_only([]),
+  next_ticket: ProofOnly<Ticket> = proof_only(Ticket {}),
 }
-  claim @homes.size == @links.size <= nothing
+  claim @homes.size == @links.size <= nothing and @tickets.size == @links.size
   claim every queue, first in @firsts { first == nothing or @is_in(queue, first) }
   claim every item, links in @links {
     if @homes[item] is some(queue) {
@@ -24,6 +29,23 @@ pub type Queues {
         and @links[links.previous].next == item
     } else {
       links == unlinked
+    }
+  }
+  // A queue's items are all in one ring, in the order of their tickets. So it has a first item for
+  // as long as it has any.
+  claim every item, home in @homes {
+    if home is some(queue) {
+      @head(queue) is some(first) and @ticket(first) <= @ticket(item) < @next_ticket.number
+    }
+  }
+  claim every item, home in @homes {
+    every other, other_home in @homes {
+      if home is not none and other_home == home and other != item {
+        @ticket(item) != @ticket(other)
+          and if @ticket(item) < @ticket(other) {
+            @ticket(item) < @ticket(@links[item].next) <= @ticket(other)
+          }
+      }
     }
   }
 
@@ -37,6 +59,7 @@ pub fn Queues.add_item(edit self) {
 
   @links.push(unlinked)
   @homes = proof_only(@homes + [none])
+  @tickets = proof_only(@tickets + [Ticket {}])
 }
 
 pub fn Queues.first(self, queue: Size) -> Size? {
@@ -55,6 +78,8 @@ pub fn Queues.push(edit self, queue: Size, item: Size) {
 
   first = @firsts[queue]
   @homes = proof_only(@homes.with_item_at(item, queue))
+  @tickets = proof_only(@tickets.with_item_at(item, @next_ticket))
+  @next_ticket = proof_only(Ticket { number: @next_ticket.number + 1 })
   if first == nothing {
     @firsts[queue] = u32(item)
     @links[item] = Links { previous: u32(item), next: u32(item) }
@@ -88,12 +113,17 @@ pub fn Queues.remove(edit self, queue: Size, item: Size) {
 pub fn Queues.rotate(edit self, queue: Size) {
   claim @head(queue) is not none and @changed_only(old self, queue)
 
-  @firsts[queue] = @links[@firsts[queue]].next
+  first = @firsts[queue]
+  @firsts[queue] = @links[first].next
+  @tickets = proof_only(@tickets.with_item_at(first, @next_ticket))
+  @next_ticket = proof_only(Ticket { number: @next_ticket.number + 1 })
 }
 
 // Claims are written in terms of these definitions, which are never compiled.
 
 pub spec fn Queues.queue_count(self) -> Int { @firsts.size }
+
+spec fn Queues.ticket(self, item: Int) -> Int { @tickets.get(item)?.number else 0 }
 
 pub spec fn Queues.is_in(self, queue: Int, item: Int) -> Bool {
   0 <= item < @homes.size and @homes[item] == queue
