@@ -71,6 +71,10 @@ pub type Kernel { scheduler: Scheduler, taps: List<Tap> = [] }
     @radio() == (old self).radio() and @drain_period() == (old self).drain_period()
   }
   claim every pub method except [set_floor, add_reserve] { @floors() == (old self).floors() }
+  // Only a new floor ends a cut-off.
+  claim every pub method except [set_floor] {
+    every id: ReserveId { @times_restored(id) == (old self).times_restored(id) }
+  }
   // A task is billed only for its own job, and in full. Each job that ends is reported once.
   claim every pub method except [submit, cancel] { @scheduler.has_served_since(old @scheduler) }
   // A message goes only while the radio is on. `run_until` may go on until it's asleep again.
@@ -141,6 +145,11 @@ fn Kernel.add_power(edit self, id: ReserveId, change: Int) {
 // power that it would keep stays in the battery. Each time that begins, there's a `cut_off` event.
 pub fn Kernel.set_floor(edit self, id: ReserveId, floor: Energy) {
   claim @floors() == (old self).floors().with_item_at(id.index, floor)
+  claim every other: ReserveId {
+    is_restored =
+      other == id and (old self).is_cut_off(id) and floor <= (old self).ordinary_energy()
+    @times_restored(other) == (old self).times_restored(other) + Int(is_restored)
+  }
 
   @scheduler.set_floor(id.index, floor)
 }
@@ -302,6 +311,16 @@ pub proof fn nothing_is_left_below_a_floor(kernel: Kernel, id: ReserveId) {
   }
 }
 
+// There's one `cut_off` event for each cut-off that has ended, and one for any that hasn't.
+pub proof fn each_cut_off_is_reported_once(kernel: Kernel, id: ReserveId) {
+  claim if id.index < kernel.levels().size {
+    kernel.reported_cut_offs(id) == kernel.times_restored(id) + Int(kernel.is_cut_off(id))
+  }
+
+  prove kernel.reported_cut_offs(id)
+    == kernel.times_restored(id) + Int(kernel.scheduler.accounts.ledger.is_withheld(id.index))
+}
+
 // What counts toward the radio's startup is what the waiting tasks hold beyond their own messages.
 pub proof fn only_spare_energy_is_pooled(kernel: Kernel) {
   claim kernel.pooled() == kernel.spare_energy()
@@ -365,3 +384,11 @@ pub spec fn Kernel.delivered(self) -> [Event] { @scheduler.delivered }
 pub spec fn Kernel.reported_starts(self) -> Int { @scheduler.count_events(:radio_started) }
 
 pub spec fn Kernel.paid_starts(self) -> Int { @scheduler.accounts.starts.times }
+
+pub spec fn Kernel.reported_cut_offs(self, id: ReserveId) -> Int {
+  @scheduler.count_events(:cut_off(id))
+}
+
+pub spec fn Kernel.times_restored(self, id: ReserveId) -> Int {
+  @scheduler.accounts.times_restored(id.index)
+}

@@ -31,6 +31,8 @@ pub type Accounts {
   pub readonly bills: List<Bill> = [],  // There's one for each task.
   // For each reserve, the ordinary energy that its tasks must leave for others.
   pub readonly floors: List<Energy> = [],
+  // How often each reserve has stopped being cut off.
+  pub readonly restores: ProofOnly<List<Count>> = proof_only([]),
   pub readonly radio: Radio,
   pub readonly radio_started_at: Millis? = none,
   pub readonly starts: ProofOnly<Count> = proof_only(Count {}),  // Each of them was paid for.
@@ -47,7 +49,7 @@ pub type Accounts {
     == @set_aside
   // All that was withdrawn from a reserve was billed to its own tasks, and nothing else was.
   claim every id: Size { @ledger.withdrawn(id) == billed_to(@bills, id) }
-  claim @floors.size == @ledger.modes().size
+  claim @floors.size == @restores.size == @ledger.modes().size
   claim every id, floor in @floors {
     if @ledger.is_withheld(id) { @ledger.held() < floor }
   }
@@ -111,6 +113,8 @@ pub spec fn Accounts.floor_of(self, account: Account) -> Int {
   if account is :reserve(id) { @floors.get(id) else 0 } else { 0 }
 }
 
+pub spec fn Accounts.times_restored(self, id: Int) -> Int { @restores.get(id)?.times else 0 }
+
 // The ordinary energy, less the waiting ordinary messages and their part of a startup.
 spec fn Accounts.left_after_start(self) -> Int {
   @ledger.held() - @waiters.sum(waiter => waiter.cost) - min(@radio.startup_cost, @ledger.offers())
@@ -154,6 +158,7 @@ pub fn Accounts.new(
 
 pub fn Accounts.add_reserve(edit self) -> Size {
   @floors.push(0)
+  @restores = proof_only(@restores + [Count {}])
   @waiting_floors.add_owner()
   @ledger.add_reserve()
 }
@@ -182,7 +187,11 @@ pub fn Accounts.headroom(self, id: Size) -> Int { @ordinary_energy() - @floors[i
 
 // Restores the reserve too, unless the ordinary energy is below its new floor.
 pub fn Accounts.set_floor(edit self, id: Size, floor: Energy) {
-  if floor <= @ordinary_energy() { @ledger.restore(id) }
+  if @ledger.is_cut_off(id) and floor <= @ordinary_energy() {
+    @ledger.restore(id)
+    @restores = proof_only(@restores.with_item_at(id, Count { times: @times_restored(id) + 1 }))
+  }
+
   @floors[id] = floor
   if @ledger.is_pooled(id) { @waiting_floors.set(id, Price(floor)) }
 }

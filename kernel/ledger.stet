@@ -195,11 +195,11 @@ pub fn Ledger.cut_off(edit self, id: Size) {
   @total_withheld += before.rate
 }
 
-// Lets a reserve fill again, if it was cut off.
+// Lets a reserve that was cut off fill again.
 pub fn Ledger.restore(edit self, id: Size) {
   claim @held() == (old self).held()
 
-  rate = @withheld[id] else return
+  rate = @withheld[id] else panic("only a reserve that's cut off is restored")
   @withheld[id] = none
   @total_withheld -= rate
   @set_rate(id, rate)

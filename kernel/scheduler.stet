@@ -121,6 +121,12 @@ pub type Scheduler {
   }
   // Each `radio_started` event stands for one start, and each start has one.
   claim @count_events(:radio_started) == @accounts.starts.times
+  // Each `cut_off` event stands for one time that its reserve became cut off, and each time has
+  // one.
+  claim every id: ReserveId {
+    @count_events(:cut_off(id))
+      == @accounts.times_restored(id.index) + Int(@accounts.ledger.is_withheld(id.index))
+  }
   claim every pub method {
     if (old self).can_finish_emergency_job() { @can_finish_emergency_job() }
   }
@@ -240,6 +246,11 @@ pub fn Scheduler.set_rate(edit self, id: Size, rate: Power) {
 
 pub fn Scheduler.set_floor(edit self, id: Size, floor: Energy) {
   claim @accounts.floors == (old @accounts.floors).with_item_at(id, floor)
+  claim every other: Size {
+    before = old @accounts
+    is_restored = other == id and before.ledger.is_withheld(id) and floor <= before.ledger.held()
+    @accounts.times_restored(other) == before.times_restored(other) + Int(is_restored)
+  }
 
   slot = slot_of(:reserve(id))
   @accounts.set_floor(id, floor)
