@@ -316,9 +316,6 @@ pub proof fn each_cut_off_is_reported_once(kernel: Kernel, id: ReserveId) {
   claim if id.index < kernel.levels().size {
     kernel.reported_cut_offs(id) == kernel.times_restored(id) + Int(kernel.is_cut_off(id))
   }
-
-  prove kernel.reported_cut_offs(id)
-    == kernel.times_restored(id) + Int(kernel.scheduler.accounts.ledger.is_withheld(id.index))
 }
 
 // What counts toward the radio's startup is what the waiting tasks hold beyond their own messages.

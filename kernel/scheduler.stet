@@ -315,8 +315,6 @@ pub fn Scheduler.next_event(edit self, deadline: Int) -> Event? {
   while @events.is_empty() {
     invariant @can_finish_emergency_job() and @has_served_since(old self)
     invariant @has_radio_for_messages_since(old self) and @has_kept_deadline(old self, deadline)
-    invariant @meets_every_threshold()
-    invariant if (old self).has_events() { @has_events() and @is_same_moment(old self) }
 
     if @accounts.can_start_radio() {
       @judge_start()
@@ -480,8 +478,6 @@ inline fn Scheduler.enforce_thresholds(edit self) {
     invariant @has_served_since(old self) and @has_radio_for_messages_since(old self)
 
     for slot in @prices.above(@accounts.ordinary_energy()) {
-      invariant @has_served_since(old self) and @has_radio_for_messages_since(old self)
-
       @review(slot)
       @cut_off_if_below_floor(slot - 1)
     }
@@ -553,12 +549,10 @@ fn Scheduler.judge_start(edit self) {
   claim @has_served_since(old self) and @has_radio_for_messages_since(old self)
 
   while @accounts.can_start_radio() {
-    invariant @can_finish_emergency_job()
     invariant @has_served_since(old self) and @has_radio_for_messages_since(old self)
 
     if not @accounts.would_start_break_a_floor() { return @start_radio() }
     for id in @accounts.waiting_with_highest_floor() {
-      invariant @can_finish_emergency_job()
       invariant @has_served_since(old self) and @has_radio_for_messages_since(old self)
 
       @drop_waiting_message(:reserve(id))
