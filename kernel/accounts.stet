@@ -297,7 +297,7 @@ pub fn Accounts.pooled(self) -> Energy {
   @ledger.pool() + if @emergency_waiter is some(waiter) { @emergency - waiter.cost } else { 0 }
 }
 
-pub fn Accounts.can_start_radio(self) -> Bool {
+pub inline fn Accounts.can_start_radio(self) -> Bool {
   claim result == @is_startup_covered()
 
   (not @waiters.is_empty() or @emergency_waiter is not none) and @pooled() >= @radio.startup_cost

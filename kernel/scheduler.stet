@@ -310,6 +310,7 @@ pub fn Scheduler.next_event(edit self, deadline: Int) -> Event? {
   proved require @can_finish_emergency_job() and @meets_every_threshold()
   claim if (old self).has_events() { @is_same_moment(old self) }
   claim @has_kept_deadline(old self, deadline)
+  claim @delivered == old @delivered + if result is some(event) { [event] } else { [] }
   claim if result is none { @accounts.ledger.now >= deadline and @is_caught_up() }
 
   while @events.is_empty() {
@@ -516,9 +517,12 @@ fn Scheduler.review(edit self, slot: Size) {
 
     job = @jobs[task] else panic("a task that's queued has a job")
     account = @accounts.bills[task].account
+    missing = job.price() - @accounts.level(account)
     is_unaffordable = match account {
       :emergency => job.cost_to_finish() > @accounts.emergency
-      :reserve(id) => job.price() > @accounts.headroom(id)
+      // With no floor, a job that its own reserve can pay for fits. Skipping the sum is faster.
+      :reserve(id) =>
+        (missing > 0 or @accounts.floors[id] > 0) and job.price() > @accounts.headroom(id)
     }
 
     if is_unaffordable {
@@ -527,7 +531,6 @@ fn Scheduler.review(edit self, slot: Size) {
       continue
     }
 
-    missing = job.price() - @accounts.level(account)
     if missing > 0 {
       if @reading_after(missing, @accounts.rate(account)) is some(due) { @alarms.set(slot, due) }
       return
