@@ -604,7 +604,7 @@ fn Scheduler.drop_waiting_message(edit self, account: Account) {
   require @accounts.is_waiting(account)
   proved require @can_finish_emergency_job()
   proved require match account {
-    :emergency => not @accounts.is_startup_covered()
+    :emergency => @accounts.is_waiting(account) and not @accounts.is_startup_covered()
     :reserve(_) => @accounts.floor_of(account) > 0
   }
 
