@@ -1,7 +1,13 @@
 # Notes
 
 ## Open questions
-There are none.
+- **Should a gift restart the drain?** The ticket doesn't say. If it did, two reserves with no job
+  could keep the whole battery by passing it back and forth, against rule 5. So energy keeps its
+  age. The catch is that what a job has saved past the drain is still expired when it's given away.
+  It can go toward the receiver's next payment, but the rest then goes back to the battery, and all
+  of it does at once if the receiver has no job.
+- **Should a gift to a reserve that's cut off be refused?** It isn't one of the ticket's two
+  refusals, but by rule 12 that reserve can hold nothing. So it's accepted, and goes to the battery.
 
 ## Rules that must always hold
 1. No energy appears or vanishes. What was spent, plus what's in the battery and every reserve, is
@@ -12,7 +18,8 @@ There are none.
    nobody else is charged for that.
 4. A task runs only while its own reserve can pay, and no reserve goes below zero.
 5. A reserve with no job can't hoard. It holds at most what came in during this drain period and the
-   last.
+   last. A gift counts from when its energy left the battery, so passing it around
+   keeps it no longer.
 6. An idle reserve costs no work, and when or how often I look at it makes no difference. One with a
    floor costs none until it's cut off, and none afterward.
 7. The emergency reserve never pays for a millisecond of a job that it can't pay to finish.
@@ -28,10 +35,18 @@ There are none.
 12. Once I've had every event, a reserve whose floor is above the ordinary energy holds nothing, and
     has no job. It's reported once each time that it becomes cut off.
 13. While no floor is set, floors make no difference to any answer.
+14. A gift itself spends nothing, and is billed to nobody. What the receiver's tasks then spend is
+    billed to them.
+15. A refused gift changes nothing.
+16. While I make no gift, gifts make no difference to any answer.
 
 ## Other rules
-- What a job saves past the drain is for that job alone. At its reserve's next payment, or when the
-  job is canceled or dropped, the expired energy that's left goes back to the battery.
+- What a job saves past the drain is for that job alone, unless I give it away. At its reserve's
+  next payment, or when the job is canceled or dropped, the expired energy that's left goes back to
+  the battery. A gift isn't a payment, so the giver's job keeps the rest.
+- A giver that can still make its next payment keeps its place in line for the processor. One that
+  can't goes to the back once it has saved enough again.
+- A gift of 0 from a reserve to itself is refused.
 - A task that shares a reserve goes to the back as its millisecond ends. So if that millisecond left
   too little for its next one, it's only dropped when it comes first again.
 - When a payment leaves too little for another reserve's job, the messages that the payers' own
