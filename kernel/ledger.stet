@@ -265,6 +265,28 @@ pub fn Ledger.withdraw(edit self, id: Size, amount: Energy) {
     proof_only(@withdrawals.with_item_at(id, Total { amount: @withdrawn(id) + amount }))
 }
 
+// Moves the oldest of one reserve's energy to another. It keeps its age, or else two reserves could
+// hoard by passing it back and forth. What the receiver may not hold goes back to the battery.
+pub fn Ledger.give(edit self, from: Size, to: Size, amount: Energy) {
+  require from != to, amount <= @level(from)
+  require if @reserves[from].mode is :pooled(kept) { kept <= @level(from) - amount }
+  claim @held() == (old self).held()
+
+  before = @reserves[from].settled(@clock)
+  after = before.less(amount)
+  (fresh, stale) = (before.fresh - after.fresh, before.stale - after.stale)
+  @replace(from, before, after)
+  if @is_cut_off(to) {
+    @battery += amount
+    return
+  }
+
+  receiver = @reserves[to].settled(@clock)
+  var expired = amount - fresh - stale
+  if receiver.mode is :idle { @battery += replace(edit expired, 0) }
+  @replace(to, receiver, receiver.plus(fresh, stale, expired))
+}
+
 fn Ledger.replace(edit self, id: Size, before: Reserve, after: Reserve) {
   proved require id < @reserves.size and before.is_settling_of(@reserves[id], @clock)
   proved require after.is_settled(@clock) and after.is_valid(@clock)

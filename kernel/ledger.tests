@@ -131,6 +131,54 @@ test "the pool is what its reserves hold beyond what they keep" {
   expect ledger.leave_pool(0) == 110 and ledger.pool() == 30 and ledger.level(0) == 140
 }
 
+test "a gift is the giver's oldest energy, and drains when it would have" {
+  (amount, giver_level, receiver_level) = each((15, 10, 0), (20, 10, 0), (26, 4, 6))
+  var ledger = Ledger.new(1000, 10)
+  (giver, receiver) = (ledger.add_fed(2), ledger.add_reserve())
+  ledger.pass(10)
+  ledger.pass(5)
+  ledger.set_rate(giver, 0)
+  ledger.give(giver, receiver, amount)
+  ledger.pass(4)
+  expect ledger.level(giver) == 30 - amount and ledger.level(receiver) == amount
+  ledger.pass(1)
+  expect ledger.level(giver) == giver_level and ledger.level(receiver) == receiver_level
+  expect ledger.battery == 990
+}
+
+test "a giver keeps the rest of its expired energy, and a receiver only keeps any if it's saving" {
+  (amount, unexpired) = each((1, 0), (60, 0), (75, 15))
+  is_saving = each(false, true)
+  var ledger = ledger_with_savings()
+  receiver = ledger.add_reserve()
+  if is_saving { ledger.start_saving(receiver) }
+  ledger.give(0, receiver, amount)
+  kept = if is_saving { amount } else { unexpired }
+  expect ledger.level(0) == 80 - amount and ledger.level(receiver) == kept
+  expect ledger.battery == 920 + amount - kept
+}
+
+test "a gift to a reserve that's cut off goes to the battery" {
+  var ledger = ledger_with_savings()
+  receiver = ledger.add_reserve()
+  ledger.cut_off(receiver)
+  ledger.give(0, receiver, 70)
+  expect ledger.level(0) == 10 and ledger.level(receiver) == 0 and ledger.battery == 990
+}
+
+test "a gift leaves the pool with its giver, and joins it with its receiver" {
+  var ledger = ledger_with_savings()
+  other = ledger.add_reserve()
+  ledger.join_pool(0, 30)
+  ledger.give(0, other, 50)
+  expect ledger.pool() == 0
+
+  ledger.leave_pool(0)
+  ledger.join_pool(other, 0)
+  ledger.give(0, other, 25)
+  expect ledger.pool() == 25
+}
+
 test "skipping repeats gives what passing every period would, whenever it's tried" {
   for charge in 0..60 {
     for late_start in 0..8 {
@@ -156,6 +204,17 @@ fn expect_skip_matches(start: Ledger, time: Millis) {
   for _ in 0..time { slow.pass(1) }
   expect fast.battery == slow.battery and fast.left_in_period == slow.left_in_period
   for id in 0..start.reserves.size { expect fast.level(id) == slow.level(id) }
+}
+
+test "skipping repeats allows for a gift that has yet to drain" {
+  var ledger = Ledger.new(each(4..60), 3)
+  (giver, receiver) = (ledger.add_fed(2), ledger.add_reserve())
+  for _ in 0..each(12..18) { ledger.pass(1) }
+  ledger.give(giver, receiver, ledger.level(giver))
+  for _ in 0..15 {
+    expect_skip_matches(ledger, 14)
+    ledger.pass(1)
+  }
 }
 
 test "skipping repeats allows for a hoard from an earlier, faster rate" {

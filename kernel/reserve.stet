@@ -73,6 +73,11 @@ pub fn Reserve.less(self, amount: Energy) -> Reserve {
   Reserve { ..self, fresh, stale, expired: left - fresh - stale }
 }
 
+// Adds energy of each age to a settled reserve.
+pub fn Reserve.plus(self, fresh: Energy, stale: Energy, expired: Energy) -> Reserve {
+  Reserve { ..self, fresh: @fresh + fresh, stale: @stale + stale, expired: @expired + expired }
+}
+
 // The claims are written in terms of these. Their arithmetic is exact, and they're never compiled.
 
 pub spec fn Reserve.exact_fresh(self, clock: FlowClock) -> Int {
