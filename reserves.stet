@@ -59,6 +59,17 @@ RateError is Shown {
   }
 }
 
+pub type GiftError = same_reserve | more_than_held
+
+GiftError is Shown {
+  fn text(self) -> Text {
+    match self {
+      :same_reserve => "a reserve can't give to itself"
+      :more_than_held => "a reserve can't give more than it holds"
+    }
+  }
+}
+
 type Tap { from: Source, to: ReserveId, rate: Power }
 
 pub type Kernel { scheduler: Scheduler, taps: List<Tap> = [] }
@@ -136,6 +147,15 @@ fn Kernel.move_power(edit self, from: Source, to: ReserveId, change: Int) fails 
 
 fn Kernel.add_power(edit self, id: ReserveId, change: Int) {
   @scheduler.set_rate(id.index, @net_rate(id) + change)
+}
+
+// Moves the oldest of one reserve's energy to another, at once. It keeps its age, so it drains when
+// it would have. What's given to a reserve that's cut off goes back to the battery, and so does
+// expired energy that's given to one with no job. A failure changes nothing.
+pub fn Kernel.give(edit self, from: ReserveId, to: ReserveId, amount: Energy) fails GiftError {
+  if from == to { fail :same_reserve }
+  if amount > @level(from) { fail :more_than_held }
+  if amount > 0 { @scheduler.give(from.index, to.index, amount) }
 }
 
 // Sets the ordinary energy that a reserve's tasks must leave for others, which starts at 0. It may

@@ -208,6 +208,11 @@ pub fn Accounts.rate(self, account: Account) -> Power {
 
 pub fn Accounts.set_rate(edit self, id: Size, rate: Power) { @ledger.set_rate(id, rate) }
 
+// A giver that waits for the radio has to keep enough for its message.
+pub fn Accounts.give(edit self, from: Size, to: Size, amount: Energy) {
+  @ledger.give(from, to, amount)
+}
+
 pub fn Accounts.start_saving(edit self, account: Account) {
   if account is :reserve(id) { @ledger.start_saving(id) }
 }

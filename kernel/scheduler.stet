@@ -238,6 +238,25 @@ pub fn Scheduler.job(self, task: TaskId) -> Job? { @jobs[task.index] }
 
 pub fn Scheduler.set_rate(edit self, id: Size, rate: Power) {
   @accounts.set_rate(id, rate)
+  @recheck(id)
+}
+
+pub fn Scheduler.give(edit self, from: Size, to: Size, amount: Energy) {
+  // The giver only loses its place, for the processor or the radio, if it can no longer pay.
+  slot = slot_of(:reserve(from))
+  if @tasks.first(slot) is some(task) {
+    job = @jobs[task] else panic("a task that's queued has a job")
+    if job.price() > @accounts.ledger.level(from) - amount { @interrupt(slot) }
+  }
+
+  @accounts.give(from, to, amount)
+  @recheck(from)
+  @recheck(to)
+}
+
+// A reserve's level or rate has changed. If it was short, it may now have enough, or will have at
+// another time.
+fn Scheduler.recheck(edit self, id: Size) {
   slot = slot_of(:reserve(id))
   if @line.is_queued(slot) or @accounts.is_waiting(:reserve(id)) { return }
   @alarms.clear(slot)

@@ -1,0 +1,176 @@
+// What a gift does, on a handheld of a realistic size. Its ordinary energy is 35,940 J.
+import reserves { Kernel, Power, ReserveId, TaskId }
+import reserves { hour, joule, millijoule, milliwatt, minute, second }
+import ./helpers { compute, field_kernel, timeline }
+
+const watt = 1000 * milliwatt
+
+data App { reserve: ReserveId, task: TaskId }
+
+// It has no tap if the rate is 0.
+fn add_app(edit kernel: Kernel, rate: Power) -> App {
+  reserve = kernel.add_reserve()
+  if rate > 0 { _ = kernel.add_tap(:battery, reserve, rate) }
+  App { reserve, task: kernel.add_task(reserve) }
+}
+
+// The first gets 100 mW.
+fn two_apps(second_rate: Power = 0) -> (Kernel, App, App) {
+  var kernel = field_kernel()
+  a = add_app(edit kernel, 100 * milliwatt)
+  b = add_app(edit kernel, second_rate)
+  (kernel, a, b)
+}
+
+test "a gift moves energy at once, and spends nothing" {
+  var (kernel, a, b) = two_apps()
+  kernel.run_until(100 * second)
+  kernel.give(a.reserve, b.reserve, 4 * joule)
+  expect kernel.level(a.reserve) == 6 * joule and kernel.level(b.reserve) == 4 * joule
+  expect kernel.battery() == 35_930 * joule and kernel.spent() == 0 and kernel.now() == 100 * second
+  expect kernel.run_until(200 * second) == []
+  expect kernel.level(a.reserve) == 16 * joule and kernel.level(b.reserve) == 4 * joule
+  expect kernel.net_rate(a.reserve) == 100 * milliwatt and kernel.net_rate(b.reserve) == 0
+}
+
+test "it drains back if it's unused" {
+  var (kernel, a, b) = two_apps()
+  kernel.run_until(100 * second)
+  kernel.give(a.reserve, b.reserve, 4 * joule)
+  kernel.run_until(1_199_999)
+  expect kernel.level(b.reserve) == 4 * joule
+  kernel.run_until(1_200_000)
+  expect kernel.level(b.reserve) == 0 and kernel.level(a.reserve) == 60 * joule
+  expect kernel.battery() == 35_880 * joule
+}
+
+test "it's refused if it's to the same reserve, or else if it's more than the giver holds" {
+  var (kernel, a, b) = two_apps()
+  kernel.run_until(100 * second)
+  expect kernel.give(a.reserve, b.reserve, 10 * joule + 1) fails :more_than_held
+  for amount in [0, joule, 11 * joule] {
+    expect kernel.give(a.reserve, a.reserve, amount) fails :same_reserve
+  }
+
+  kernel.give(a.reserve, b.reserve, 0)
+  expect kernel.level(a.reserve) == 10 * joule and kernel.level(b.reserve) == 0
+  kernel.give(a.reserve, b.reserve, 10 * joule)
+  expect kernel.level(a.reserve) == 0 and kernel.level(b.reserve) == 10 * joule
+}
+
+test "it counts toward the radio's startup" {
+  (gift, sent_at) = each((8 * joule, 200_000), (7 * joule, 300_000))
+  var (kernel, a, b) = two_apps(10 * milliwatt)
+  kernel.submit(b.task, :send(joule))
+  expect kernel.run_until(200 * second) == [] and kernel.pooled() == joule
+  kernel.give(a.reserve, b.reserve, gift)
+  expect kernel.pooled() == joule + gift and kernel.level(a.reserve) == 20 * joule - gift
+  expect timeline(edit kernel, sent_at) == [(sent_at, :radio_started), (sent_at, :finished(b.task))]
+  expect kernel.spent_by(b.task) == 10 * joule and kernel.spent_by(a.task) == 0
+  expect kernel.level(a.reserve) == sent_at * 100 * milliwatt - gift
+}
+
+test "a compute job that was short goes as far as each gift takes it" {
+  var (kernel, a, b) = two_apps()
+  kernel.submit(b.task, compute(watt, 3 * second))
+  kernel.run_until(100 * second)
+  kernel.give(a.reserve, b.reserve, 2 * joule)
+  expect kernel.run_until(102_000) == []
+  expect kernel.spent_by(b.task) == 2 * joule and kernel.job(b.task) == compute(watt, second)
+  expect kernel.run_until(200 * second) == []
+  kernel.give(a.reserve, b.reserve, joule)
+  expect timeline(edit kernel, hour) == [(201_000, :finished(b.task))]
+}
+
+test "the giver's job carries on with what's left" {
+  var (kernel, a, b) = two_apps()
+  kernel.submit(a.task, :send(20 * joule))
+  var kept = copy kernel
+  expect timeline(edit kept, hour) == [(290_000, :radio_started), (290_000, :finished(a.task))]
+
+  kernel.run_until(100 * second)
+  kernel.give(a.reserve, b.reserve, 10 * joule)
+  expect timeline(edit kernel, 390_000) == [(390_000, :radio_started), (390_000, :finished(a.task))]
+  expect kernel.spent_by(a.task) == 29 * joule and kernel.level(b.reserve) == 10 * joule
+}
+
+test "a message that was short goes at once if the radio is awake" {
+  var (kernel, a, b) = two_apps()
+  kernel.run_until(100 * second)
+  urgent = kernel.add_emergency_task()
+  kernel.submit(urgent, :send(joule))
+  expect kernel.run_until(100 * second) == [:radio_started, :finished(urgent)]
+  kernel.submit(b.task, :send(joule))
+  expect kernel.run_until(110 * second) == []
+  kernel.give(a.reserve, b.reserve, joule)
+  expect timeline(edit kernel, hour) == [(110_000, :finished(b.task))]
+  expect kernel.spent_by(b.task) == joule and kernel.spent_by(a.task) == 0
+}
+
+test "a giver that waits for the radio offers what's left, or saves for its message again" {
+  (gift, pooled) =
+    each((joule, 3 * joule), (4 * joule, 0), (4 * joule + 100_000, 0), (5 * joule, 0))
+  var (kernel, a, b) = two_apps()
+  kernel.submit(a.task, :send(joule))
+  kernel.run_until(50 * second)
+  kernel.give(a.reserve, b.reserve, gift)
+  expect kernel.pooled() == pooled
+  sent_at = 100 * second + gift / (100 * milliwatt)
+  expect timeline(edit kernel, hour) == [(sent_at, :radio_started), (sent_at, :finished(a.task))]
+}
+
+test "a giver keeps its turn for the processor only if it can still pay for it" {
+  (left, first_turns) = each((millijoule, 1), (millijoule - 1, 0))
+  var (kernel, a, b) = two_apps(100 * milliwatt)
+  kernel.run_until(second)
+  for app in [a, b] { kernel.submit(app.task, compute(watt, 2)) }
+  kernel.give(a.reserve, b.reserve, kernel.level(a.reserve) - left)
+  kernel.run_until(second + 1)
+  expect kernel.spent_by(a.task) == first_turns * millijoule and kernel.spent() == millijoule
+  expect kernel.run_until(hour) == [:finished(b.task), :finished(a.task)]
+}
+
+test "two reserves can't hoard by passing their savings back and forth" {
+  var (kernel, a, b) = two_apps()
+  for minutes in 1..=120 {
+    kernel.run_until(minutes * minute)
+    kernel.give(a.reserve, b.reserve, kernel.level(a.reserve))
+    kernel.give(b.reserve, a.reserve, kernel.level(b.reserve))
+    expect kernel.level(a.reserve) == min(minutes, 10 + minutes % 10) * 6 * joule
+  }
+}
+
+test "what a job saved past the drain can pay for another job, but no idle reserve can keep it" {
+  var (kernel, a, b) = two_apps()
+  kernel.submit(a.task, :send(1000 * joule))
+  kernel.run_until(hour)
+  kernel.give(a.reserve, b.reserve, 100 * joule)
+  expect kernel.level(a.reserve) == 260 * joule and kernel.level(b.reserve) == 0
+  expect kernel.battery() == 35_680 * joule
+
+  kernel.submit(b.task, :send(91 * joule))
+  kernel.give(a.reserve, b.reserve, 100 * joule)
+  expect kernel.run_until(hour) == [:radio_started, :finished(b.task)]
+  expect kernel.level(a.reserve) == 160 * joule and kernel.spent_by(b.task) == 100 * joule
+}
+
+test "a gift to a reserve that's cut off goes back to the battery" {
+  var (kernel, a, b) = two_apps()
+  kernel.set_floor(b.reserve, 36_000 * joule)
+  expect kernel.run_until(100 * second) == [:cut_off(b.reserve)]
+  kernel.give(a.reserve, b.reserve, 4 * joule)
+  expect kernel.level(a.reserve) == 6 * joule and kernel.level(b.reserve) == 0
+  expect kernel.battery() == 35_934 * joule and kernel.run_until(100 * second) == []
+  expect kernel.give(b.reserve, a.reserve, 1) fails :more_than_held
+}
+
+test "the message that a gift pays for may leave too little for the giver's floor" {
+  var (kernel, a, b) = two_apps()
+  kernel.submit(kernel.add_emergency_task(), :send(0))
+  kernel.run_until(15 * second)
+  kernel.set_floor(a.reserve, 35_940 * joule)
+  kernel.submit(b.task, :send(joule))
+  kernel.give(a.reserve, b.reserve, joule)
+  expect kernel.is_cut_off(a.reserve) and kernel.level(a.reserve) == 0
+  expect kernel.run_until(15 * second) == [:finished(b.task), :cut_off(a.reserve)]
+}
