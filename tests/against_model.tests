@@ -11,6 +11,7 @@ type Pair {
   handheld: Handheld,
   unit: Int,  // Every energy and power that they're given is a multiple of this.
   has_floors: Bool,
+  has_gifts: Bool,
   reserves: List<ReserveId> = [],
   taps: List<TapId> = [],
   tasks: List<TaskId> = [],
@@ -18,7 +19,7 @@ type Pair {
 
 // Amounts are a few units, so that batteries run dry, periods end and alarms tie all the time. A
 // huge unit is the largest at which the charge and the startup cost still fit in an Int.
-fn random_pair(edit rng: Rng, is_huge: Bool, has_floors: Bool) -> Pair {
+fn random_pair(edit rng: Rng, is_huge: Bool, has_floors: Bool, has_gifts: Bool) -> Pair {
   battery_units = rng.below([50, 1000, 100_000][rng.below(3)])
   emergency_units = rng.below(300)
   unit = if is_huge { Int.max_value() / max(battery_units + emergency_units, 200) } else { 1 }
@@ -39,6 +40,7 @@ fn random_pair(edit rng: Rng, is_huge: Bool, has_floors: Bool) -> Pair {
     handheld,
     unit,
     has_floors,
+    has_gifts,
   }
 }
 
@@ -76,6 +78,18 @@ fn Pair.set_rate(edit self, tap: Int, rate: Int) {
 fn Pair.set_floor(edit self, reserve: Int, floor: Int) {
   @kernel.set_floor(@reserves[reserve - 1], floor)
   @model.set_floor(reserve, floor)
+}
+
+fn Pair.give(edit self, from: Int, to: Int, amount: Int) {
+  var refusal: model.Refusal? = none
+  @kernel.give(@reserves[from - 1], @reserves[to - 1], amount) catch e {
+    refusal = match e {
+      :same_reserve => :same_reserve
+      :more_than_held => :more_than_held
+    }
+  }
+
+  expect refusal == @model.give(from, to, amount)
 }
 
 fn Pair.submit(edit self, task: Int, job: model.Job) {
@@ -146,10 +160,25 @@ fn Pair.random_floor(self, edit rng: Rng) -> Int {
   }
 }
 
+// Many gifts are just what the giver holds, or a little more or less.
+fn Pair.random_gift(self, edit rng: Rng, from: Int) -> Int {
+  units = @model.level(from) / @unit
+  match rng.below(8) {
+    0 => @model.level(from).checked_add(1) else 0
+    1 | 2 => @model.level(from)
+    3 | 4 => max(@model.level(from) - @unit * rng.below(4), 0)
+    else => @unit * rng.below(units + 1)
+  }
+}
+
 fn Pair.take_random_step(edit self, edit rng: Rng) {
   reserve = 1 + rng.below(@reserves.size)
   task = rng.below(@tasks.size)
   if @has_floors and rng.below(8) == 0 { return @set_floor(reserve, @random_floor(edit rng)) }
+  if @has_gifts and rng.below(4) == 0 {
+    return @give(reserve, 1 + rng.below(@reserves.size), @random_gift(edit rng, reserve))
+  }
+
   match rng.below(20) {
     0 => if @reserves.size < 6 { @add_reserve() }
     1 => @add_task(rng.below(@reserves.size + 1))
@@ -168,9 +197,9 @@ fn Pair.take_random_step(edit self, edit rng: Rng) {
   }
 }
 
-fn compare_random_run(seed: u32, is_huge: Bool, has_floors: Bool = false) {
+fn compare_random_run(seed: u32, is_huge: Bool, has_floors: Bool = false, has_gifts: Bool = false) {
   var rng = random.new(seed)
-  var pair = random_pair(edit rng, is_huge, has_floors)
+  var pair = random_pair(edit rng, is_huge, has_floors, has_gifts)
   for reserve in 1..=1 + rng.below(4) {
     pair.add_reserve()
     pair.add_tap(model.Tap { from: none, to: reserve, rate: pair.unit * rng.below(5) })
@@ -195,4 +224,12 @@ test "and with floors" (seed: u32) { compare_random_run(seed, is_huge: false, ha
 
 test "and with floors and payments that add up to more than an Int can hold" (seed: u32) {
   compare_random_run(seed, is_huge: true, has_floors: true)
+}
+
+test "and with gifts" (seed: u32) {
+  compare_random_run(seed, is_huge: false, has_floors: each(false, true), has_gifts: true)
+}
+
+test "and with gifts of up to the largest Int" (seed: u32) {
+  compare_random_run(seed, is_huge: true, has_floors: each(false, true), has_gifts: true)
 }

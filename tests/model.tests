@@ -18,6 +18,7 @@ pub data Tap { from: Int?, to: Int, rate: Int }
 pub type Job = compute(Int, Int) | send(Int)
 pub data Task { reserve: Int, job: Job? = none, spent: Int = 0 }
 pub type Event = finished(Int) | radio_started | unaffordable(Int) | cut_off(Int)
+pub type Refusal = same_reserve | more_than_held
 
 pub data Model {
   battery: Int,
@@ -58,6 +59,37 @@ pub fn Model.set_floor(edit self, id: Int, floor: Int) {
   @reserves[id].floor = floor
   if floor <= @ordinary_energy() { @reserves[id].is_cut_off = false }
   @judge_all()
+}
+
+// Returns why the gift was refused, if it was.
+pub fn Model.give(edit self, from: Int, to: Int, amount: Int) -> Refusal? {
+  if from == to { return :same_reserve }
+  if amount > @level(from) { return :more_than_held }
+
+  var gift = List<Lot>(), owed = amount
+  for edit lot in @reserves[from].lots {
+    part = min(owed, lot.amount)
+    if part > 0 { gift.push(Lot { period: lot.period, amount: part }) }
+    lot.amount -= part
+    owed -= part
+  }
+
+  if @reserves[to].is_cut_off {
+    @battery += amount
+  } else {
+    @reserves[to].lots = (@reserves[to].lots + gift).sorted_by(lot => lot.period)
+  }
+
+  if @reserves[from].queue.first() is some(task)
+      and @tasks[task].job is some(:compute(payment, _) | :send(payment))
+      and payment > @level(from) {
+    @line.retain(other => other != from)
+    @stop_waiting(from)
+  }
+
+  @consider(to)
+  @judge_all()
+  none
 }
 
 pub fn Model.submit(edit self, task: Int, job: Job) -> Bool {
