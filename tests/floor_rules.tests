@@ -6,7 +6,7 @@ import ./world { next_payment, random_world }
 
 test "no reserve's tasks spend what its floor leaves for others" (seed: u32) {
   var rng = random.new(seed)
-  var run = random_world(edit rng, has_floors: true)
+  var run = random_world(edit rng, has_floors: true, has_gifts: each(false, true))
   for step in run.random_steps(edit rng) {
     var floors = List<Int>()
     for id in run.reserves {
@@ -25,7 +25,7 @@ test "a reserve is cut off just while its floor is too high, and is reported as 
   seed: u32,
 ) {
   var rng = random.new(seed)
-  var run = random_world(edit rng, has_floors: true)
+  var run = random_world(edit rng, has_floors: true, has_gifts: each(false, true))
   for step in run.random_steps(edit rng) {
     kernel = step.after
     expect kernel.ordinary_energy() == run.ordinary_energy(kernel)
@@ -45,7 +45,7 @@ test "a job is dropped when it wouldn't leave its floor, and otherwise only for 
   seed: u32,
 ) {
   var rng = random.new(seed)
-  var run = random_world(edit rng, has_floors: true)
+  var run = random_world(edit rng, has_floors: true, has_gifts: each(false, true))
   for step in run.random_steps(edit rng) {
     energy = run.ordinary_energy(step.after)
     messages = run.tasks.sum(task => if step.job(task.id) is some(:send(cost)) { cost } else { 0 })

@@ -29,7 +29,7 @@ fn net_rate(step: Step, id: ReserveId) -> Int {
 
 test "the taps run in just those milliseconds when the battery can feed them all" (seed: u32) {
   var rng = random.new(seed)
-  var run = random_world(edit rng, has_floors: each(false, true))
+  var run = random_world(edit rng, has_floors: each(false, true), has_gifts: each(false, true))
   for (step, flowed) in metered_steps(edit run, edit rng) {
     withheld = run.reserves.filter(id => step.before.is_cut_off(id)).sum(id => net_rate(step, id))
     demand = 1 + step.taps.filter(tap => tap.from == :battery).sum(tap => tap.rate) - withheld
@@ -87,5 +87,23 @@ test "a reserve keeps what's recent or saved for a job, and hoards nothing else"
         expect level == undrained
       }
     }
+  }
+}
+
+test "whatever is given, the reserves with no job hold no more than the taps recently brought" (
+  seed: u32,
+) {
+  var rng = random.new(seed)
+  var run = random_world(edit rng, has_floors: each(false, true), has_gifts: true)
+  period = run.handheld.drain_period
+  var this_period = 0, last_period = 0
+  for (step, flowed) in metered_steps(edit run, edit rng) {
+    this_period += flowed * run.reserves.sum(id => net_rate(step, id))
+    if step.after.now() / period > step.before.now() / period {
+      last_period = replace(edit this_period, 0)
+    }
+
+    idle = run.reserves.filter(id => run.tasks_of(id).all(task => step.after.job(task) is none))
+    expect idle.sum(id => step.after.level(id)) <= last_period + this_period
   }
 }

@@ -52,6 +52,20 @@ test "nor when other tasks compute, send, wait or are canceled" {
   expect finished == rounds
 }
 
+test "nor when gifts are made" {
+  var (kernel, idle) = crowded_kernel(1000 * crowd)
+  (giver, receiver) = (fed_reserve(edit kernel, 10), kernel.add_reserve())
+  kernel.submit(kernel.add_task(giver), :send(100 * crowd))
+  task = kernel.add_task(receiver)
+  kernel.run_until(1)
+  for round in 1..=rounds {
+    kernel.submit(task, compute(11, 1))
+    kernel.give(giver, idle, 10)
+    kernel.give(idle, receiver, 11)
+    expect kernel.run_until(round + 1) == [:finished(task)]
+  }
+}
+
 test "nor when jobs are dropped, and neither are the jobs that still fit" {
   battery = 1000 * crowd
   var (kernel, _) = crowded_kernel(battery)

@@ -2,7 +2,7 @@
 import random { Rng }
 import reserves { Event, Handheld, Kernel, Radio }
 import ./helpers { compute }
-import ./world { Call, World, random_world }
+import ./world { Call, World, expect_same, random_world }
 
 // Stops after each of these times. Setting a tap to the rate that it has makes the kernel settle
 // its reserve, so nothing here is left to be worked out later, or done in bulk across a stop.
@@ -16,24 +16,9 @@ fn wait_restlessly(edit watched: World, times: [Int]) -> List<(Int, Event)> {
   events
 }
 
-fn expect_same(alone: World, watched: World) {
-  (left, right) = (alone.kernel, watched.kernel)
-  expect left.now() == right.now() and left.is_radio_awake() == right.is_radio_awake()
-  expect left.battery() == right.battery() and left.emergency() == right.emergency()
-  expect left.pooled() == right.pooled()
-  for id in alone.reserves {
-    expect left.level(id) == right.level(id) and left.is_cut_off(id) == right.is_cut_off(id)
-  }
-
-  for task in alone.tasks {
-    expect left.spent_by(task.id) == right.spent_by(task.id)
-    expect left.job(task.id) == right.job(task.id)
-  }
-}
-
 test "a kernel that's left alone ends up as one that's settled in every millisecond" (seed: u32) {
   var rng = random.new(seed)
-  var alone = random_world(edit rng, has_floors: each(false, true))
+  var alone = random_world(edit rng, has_floors: each(false, true), has_gifts: each(false, true))
   var watched = copy alone
   for _ in 0..80 {
     call = alone.random_call(edit rng, longest_wait: 200)
@@ -55,12 +40,12 @@ fn any_size(edit rng: Rng, limit: Int = Int.max_value()) -> Int {
   if rng.below(4) == 0 { limit - part } else { part - rng.below(part / 2 + 1) }
 }
 
-fn vast_world(edit rng: Rng, has_floors: Bool) -> World {
+fn vast_world(edit rng: Rng, has_floors: Bool, has_gifts: Bool) -> World {
   charge = Int.max_value() - any_size(edit rng)
   radio = Radio { startup_cost: any_size(edit rng), awake_for: any_size(edit rng) }
   drain_period = max(any_size(edit rng), 1)
   handheld = Handheld { charge, emergency: any_size(edit rng, charge), radio, drain_period }
-  var vast = World { handheld, kernel: Kernel.new(handheld), has_floors }
+  var vast = World { handheld, kernel: Kernel.new(handheld), has_floors, has_gifts }
 
   // Some of them begin near the end of time.
   vast.kernel.run_until(any_size(edit rng))
@@ -83,6 +68,11 @@ fn vast_call(edit rng: Rng, vast: World, tireless: Int) -> Call {
     return :set_floor(vast.reserves[rng.below(vast.reserves.size)], any_size(edit rng, limit))
   }
 
+  if vast.has_gifts and rng.below(5) == 0 {
+    (from, to) = vast.two_reserves(edit rng)
+    return :give(from, to, any_size(edit rng, vast.kernel.level(from)))
+  }
+
   at = [tireless, rng.below(vast.tasks.size)][rng.below(2)]
   task = vast.tasks[at].id
   periods = vast.handheld.drain_period.checked_mul(20) else Int.max_value()
@@ -100,9 +90,9 @@ fn vast_call(edit rng: Rng, vast: World, tireless: Int) -> Call {
 
 test "nor does a stop matter when times and amounts go up to the largest Int" (seed: u32) {
   var rng = random.new(seed)
-  has_floors = each(false, true)
+  (has_floors, has_gifts) = (each(false, true), each(false, true))
   for _ in 0..20 {
-    var alone = vast_world(edit rng, has_floors)
+    var alone = vast_world(edit rng, has_floors, has_gifts)
     var watched = copy alone
     tireless = rng.below(alone.tasks.size)
     for _ in 0..80 {

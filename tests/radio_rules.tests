@@ -15,7 +15,8 @@ test "a message goes only while the radio is awake, and its senders pay for each
   seed: u32,
 ) {
   var rng = random.new(seed)
-  var run = random_world(edit rng, has_floors: each(false, true)), awake_until = 0
+  var run = random_world(edit rng, has_floors: each(false, true), has_gifts: each(false, true))
+  var awake_until = 0
   Radio { startup_cost, awake_for } = run.handheld.radio
   for step in run.random_steps(edit rng) {
     now = step.after.now()
@@ -40,7 +41,7 @@ test "a message goes only while the radio is awake, and its senders pay for each
 
 test "no message waits that could go" (seed: u32) {
   var rng = random.new(seed)
-  var run = random_world(edit rng, has_floors: each(false, true))
+  var run = random_world(edit rng, has_floors: each(false, true), has_gifts: each(false, true))
   for step in run.random_steps(edit rng) {
     kernel = step.after
 

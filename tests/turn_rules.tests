@@ -14,7 +14,7 @@ test "one task runs at a time, and its own reserve pays for each millisecond as 
   seed: u32,
 ) {
   var rng = random.new(seed)
-  var run = random_world(edit rng)
+  var run = random_world(edit rng, has_gifts: each(false, true))
   for step in run.random_steps(edit rng) {
     expect run.tasks.sum(task => step.turns(task.id)) <= step.after.now() - step.before.now()
     for task in run.tasks {
@@ -34,7 +34,7 @@ test "the processor never rests while a reserve can pay, and nobody waits for tw
   seed: u32,
 ) {
   var rng = random.new(seed)
-  var run = random_world(edit rng)
+  var run = random_world(edit rng, has_gifts: each(false, true))
   steps = run.random_steps(edit rng)
   for reserve in run.reserves.map(id => some(id)) + [none] {
     var ahead = List<ReserveId?>()  // These have had a turn since it became ready.
@@ -54,7 +54,7 @@ test "the processor never rests while a reserve can pay, and nobody waits for tw
 
 test "of the tasks that share a reserve, none gets two turns while another gets none" (seed: u32) {
   var rng = random.new(seed)
-  var run = random_world(edit rng)
+  var run = random_world(edit rng, has_gifts: each(false, true))
   steps = run.random_steps(edit rng)
   for task in run.tasks {
     others = run.tasks_of(task.reserve).filter(other => other != task.id)

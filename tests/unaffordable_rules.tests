@@ -26,7 +26,7 @@ test "a job that's first in its reserve is dropped just when the ordinary energy
   seed: u32,
 ) {
   var rng = random.new(seed)
-  var run = random_world(edit rng)
+  var run = random_world(edit rng, has_gifts: each(false, true))
   steps = run.random_steps(edit rng)
   for id in run.reserves {
     tasks = run.tasks_of(id)

@@ -13,6 +13,7 @@ pub data World {
   handheld: Handheld,
   kernel: Kernel,
   has_floors: Bool = false,
+  has_gifts: Bool = false,
   reserves: List<ReserveId> = [],
   taps: List<Tap> = [],
   tasks: List<Task> = [],
@@ -21,18 +22,19 @@ pub data World {
 pub type Call =
   | set_rate(Int, Int)
   | set_floor(ReserveId, Int)
+  | give(ReserveId, ReserveId, Int)
   | submit(TaskId, Job)
   | cancel(TaskId)
   | wait(Int)
 
 // The numbers are small, so that batteries run dry, periods end and alarms tie all the time.
-pub fn random_world(edit rng: Rng, has_floors: Bool = false) -> World {
+pub fn random_world(edit rng: Rng, has_floors: Bool = false, has_gifts: Bool = false) -> World {
   battery = rng.below([50, 1000, 100_000][rng.below(3)])
   emergency = rng.below(300)
   drain_period = 1 + rng.below([3, 40][rng.below(2)])
   radio = Radio { startup_cost: rng.below([3, 200][rng.below(2)]), awake_for: rng.below(10) }
   handheld = Handheld { charge: battery + emergency, emergency, radio, drain_period }
-  var world = World { handheld, kernel: Kernel.new(handheld), has_floors }
+  var world = World { handheld, kernel: Kernel.new(handheld), has_floors, has_gifts }
   for _ in 0..=rng.below(4) {
     id = world.kernel.add_reserve()
     world.reserves.push(id)
@@ -69,11 +71,22 @@ fn World.random_floor(self, edit rng: Rng) -> Int {
   }
 }
 
+pub fn World.two_reserves(self, edit rng: Rng) -> (ReserveId, ReserveId) {
+  first = rng.below(@reserves.size)
+  (@reserves[first], @reserves[(first + 1 + rng.below(@reserves.size - 1)) % @reserves.size])
+}
+
 // It only gives a job to a task that has none. Some jobs only just fit in the ordinary energy, so
 // that a few payments leave too little for them.
 pub fn World.random_call(self, edit rng: Rng, longest_wait: Int) -> Call {
   if @has_floors and rng.below(8) == 0 {
     return :set_floor(@reserves[rng.below(@reserves.size)], @random_floor(edit rng))
+  }
+
+  if @has_gifts and @reserves.size > 1 and rng.below(5) == 0 {
+    (from, to) = @two_reserves(edit rng)
+    level = @kernel.level(from)
+    return :give(from, to, [level, rng.below(level + 1)][rng.below(2)])
   }
 
   task = @tasks[rng.below(@tasks.size)].id
@@ -94,6 +107,7 @@ pub fn World.apply(edit self, call: Call) -> List<(Int, Event)> {
   match call {
     :set_rate(tap, rate) => @set_rate(tap, rate)
     :set_floor(id, floor) => @kernel.set_floor(id, floor)
+    :give(from, to, amount) => @kernel.give(from, to, amount)
     :submit(task, job) => @kernel.submit(task, job)
     :cancel(task) => _ = @kernel.cancel(task)
     :wait(time) => deadline += time
@@ -106,6 +120,21 @@ pub fn World.apply(edit self, call: Call) -> List<(Int, Event)> {
 fn World.set_rate(edit self, tap: Int, rate: Int) {
   @kernel.set_rate(@taps[tap].id, rate) catch :overdrawn(_) { return }
   @taps[tap].rate = rate
+}
+
+pub fn expect_same(one: World, other: World) {
+  (left, right) = (one.kernel, other.kernel)
+  expect left.now() == right.now() and left.is_radio_awake() == right.is_radio_awake()
+  expect left.battery() == right.battery() and left.emergency() == right.emergency()
+  expect left.pooled() == right.pooled()
+  for id in one.reserves {
+    expect left.level(id) == right.level(id) and left.is_cut_off(id) == right.is_cut_off(id)
+  }
+
+  for task in one.tasks {
+    expect left.spent_by(task.id) == right.spent_by(task.id)
+    expect left.job(task.id) == right.job(task.id)
+  }
 }
 
 // One call, or one millisecond, as its caller saw it.
