@@ -153,6 +153,26 @@ fn Kernel.add_power(edit self, id: ReserveId, change: Int) {
 // it would have. What's given to a reserve that's cut off goes back to the battery, and so does
 // expired energy that's given to one with no job. A failure changes nothing.
 pub fn Kernel.give(edit self, from: ReserveId, to: ReserveId, amount: Energy) fails GiftError {
+  claim if from == to {
+    fails :same_reserve
+  } else if amount > (old self).levels()[from.index] {
+    fails :more_than_held
+  } else {
+    succeeds
+  }
+
+  claim if fails or amount == 0 { identical(self, old self) }
+
+  // It can't raise what two reserves may spend between them, or hold with no job.
+  claim if succeeds {
+    @scheduler.accounts.ledger.has_passed_on_inflow(
+      old @scheduler.accounts.ledger,
+      from.index,
+      to.index,
+      amount,
+    )
+  }
+
   if from == to { fail :same_reserve }
   if amount > @level(from) { fail :more_than_held }
   if amount > 0 { @scheduler.give(from.index, to.index, amount) }
@@ -308,7 +328,8 @@ pub proof fn emergency_reserve_is_safe(kernel: Kernel) {
   claim kernel.spent() - kernel.spent_in_emergencies() <= kernel.charge() - kernel.set_aside()
 }
 
-// Nor on another task's reserve. All that a reserve's tasks have spent came through its own taps.
+// Nor on another task's reserve. All that a reserve's tasks have spent came through its own taps,
+// or was given to it.
 pub proof fn tasks_live_on_their_own_reserve(kernel: Kernel, id: ReserveId) {
   claim if kernel.levels().get(id.index) is some(level) {
     kernel.spent_from(id) + level <= kernel.total_inflow(id)

@@ -210,6 +210,10 @@ pub fn Accounts.set_rate(edit self, id: Size, rate: Power) { @ledger.set_rate(id
 
 // A giver that waits for the radio has to keep enough for its message.
 pub fn Accounts.give(edit self, from: Size, to: Size, amount: Energy) {
+  // Nothing is spent or billed.
+  claim @spent == old @spent and @bills == old @bills
+  claim @ledger.has_moved_since(old @ledger, from, to, amount)
+
   @ledger.give(from, to, amount)
 }
 

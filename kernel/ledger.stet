@@ -17,8 +17,9 @@ type Totals {
   pool: Energy = 0,
 }
 
-// What a reserve's taps brought it, less what they took: in this drain period, in the last, and in
-// all the time that wasn't skipped.
+// What a reserve's taps and gifts brought it, less what they took: in this drain period, in the
+// last, and in all the time that wasn't skipped. A gift counts in the period when its energy left
+// the battery.
 spec data Inflow { this_period: Int = 0, last_period: Int = 0, in_all: Int = 0 }
 
 spec data Total { amount: Int = 0 }
@@ -110,6 +111,49 @@ pub spec fn Ledger.changed_only_pool(self, before: Ledger) -> Bool {
     and @reserves.size == before.reserves.size
     and every id, reserve in before.reserves {
       reserve.mode is :pooled(_) or @reserves[id] == reserve
+    }
+}
+
+// An amount has gone from one reserve to another. It all arrived, unless the receiver is cut off,
+// or is idle and the giver is saving.
+pub spec fn Ledger.has_moved_since(self, before: Ledger, from: Int, to: Int, amount: Int) -> Bool {
+  returned = @battery - before.battery
+  is_kept = before.modes().get(to) != :idle or before.modes().get(from) == :idle
+  0 <= returned <= amount
+    and (if @is_withheld(to) { returned == amount } else if is_kept { returned == 0 })
+    and @levels().size == before.levels().size
+    and every id, level in before.levels() {
+      @levels()[id]
+        == level + if id == from { -amount } else if id == to { amount - returned } else { 0 }
+    }
+}
+
+// A gift's receiver has gained just the inflow that its giver has lost, period by period, and no
+// other has changed.
+pub spec fn Ledger.has_passed_on_inflow(
+  self,
+  before: Ledger,
+  from: Int,
+  to: Int,
+  amount: Int,
+) -> Bool {
+  earlier = before.inflows.get(from) else return false
+  later = @inflows.get(from) else return false
+  (fresh, stale) =
+    (earlier.this_period - later.this_period, earlier.last_period - later.last_period)
+  fresh >= 0
+    and stale >= 0
+    and fresh + stale <= amount
+    and @inflows.size == before.inflows.size
+    and every id, inflow in before.inflows {
+      @inflows[id]
+        == if id == from {
+          inflow.plus(-fresh, -stale, -amount)
+        } else if id == to {
+          inflow.plus(fresh, stale, amount)
+        } else {
+          inflow
+        }
     }
 }
 
@@ -271,17 +315,19 @@ pub fn Ledger.give(edit self, from: Size, to: Size, amount: Energy) {
   require from != to, amount <= @level(from)
   require if @reserves[from].mode is :pooled(kept) { kept <= @level(from) - amount }
   claim @held() == (old self).held()
+  claim @has_moved_since(old self, from, to, amount)
+  claim @has_passed_on_inflow(old self, from, to, amount)
 
-  before = @reserves[from].settled(@clock)
-  after = before.less(amount)
-  (fresh, stale) = (before.fresh - after.fresh, before.stale - after.stale)
-  @replace(from, before, after)
+  (giver, receiver) = (@reserves[from].settled(@clock), @reserves[to].settled(@clock))
+  left = giver.less(amount)
+  (fresh, stale) = (giver.fresh - left.fresh, giver.stale - left.stale)
+  @replace(from, giver, left)
+  @inflows = proof_only(inflows_after_gift(@inflows, from, to, fresh, stale, amount))
   if @is_cut_off(to) {
     @battery += amount
     return
   }
 
-  receiver = @reserves[to].settled(@clock)
   var expired = amount - fresh - stale
   if receiver.mode is :idle { @battery += replace(edit expired, 0) }
   @replace(to, receiver, receiver.plus(fresh, stale, expired))
@@ -290,9 +336,9 @@ pub fn Ledger.give(edit self, from: Size, to: Size, amount: Energy) {
 fn Ledger.replace(edit self, id: Size, before: Reserve, after: Reserve) {
   proved require id < @reserves.size and before.is_settling_of(@reserves[id], @clock)
   proved require after.is_settled(@clock) and after.is_valid(@clock)
-  proved require after.fresh <= before.fresh and after.stale <= before.stale
-  proved require after.expired <= before.expired
-  proved require after.rate == 0 or not @is_withheld(id)
+  proved require after.fresh <= @inflows[id].this_period and after.stale <= @inflows[id].last_period
+  proved require after.exact_level(@clock) + @withdrawn(id) <= @total_inflow(id)
+  proved require if @is_withheld(id) { after.is_unused() and after.expired == 0 }
 
   @totals.remove(before)
   @totals.add(after)
