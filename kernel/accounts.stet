@@ -36,9 +36,11 @@ pub type Accounts {
   pub readonly radio: Radio,
   pub readonly radio_started_at: Millis? = none,
   pub readonly starts: ProofOnly<Count> = proof_only(Count {}),  // Each of them was paid for.
-  waiters: List<Waiter> = [],  // These are the ordinary ones.
-  seats: List<Size> = [],  // Where each task is in `waiters`, if it's there.
-  waiting_costs: Energy = 0,  // What the messages of `waiters` add up to.
+  // For each task, whether `is_holding_up_radio` was ever noted of its latest job.
+  hold_ups: ProofOnly<List<Bool>> = proof_only([]),
+  waiters: List<Waiter> = [],             // These are the ordinary ones.
+  seats: List<Size> = [],                 // Where each task is in `waiters`, if it's there.
+  waiting_costs: Energy = 0,              // What the messages of `waiters` add up to.
   waiting_floors: Prices = Prices.new(),  // Each reserve has its floor here while it waits.
   emergency_waiter: Waiter? = none,
 }
@@ -64,7 +66,7 @@ pub type Accounts {
       and @bills[waiter.task].account is :emergency
       and waiter.cost <= @emergency
   }
-  claim @seats.size == @bills.size
+  claim @seats.size == @hold_ups.size == @bills.size
   // Each waiter's reserve keeps back the cost of its message, and has no other waiter.
   claim every seat, waiter in @waiters {
     waiter.task < @bills.size
@@ -87,6 +89,14 @@ pub type Accounts {
   // Nothing else wakes the radio.
   claim every pub method except [start_radio] {
     @radio_started_at == old @radio_started_at and @starts == old @starts
+  }
+  // A task is only said to have held up the radio if it really has.
+  claim every pub method {
+    every task: Int {
+      if @has_held_up_radio(task) {
+        (old self).has_held_up_radio(task) or (old self).is_holding_up_radio(task)
+      }
+    }
   }
   // No task ever moves to another account.
   claim every pub method {
@@ -125,6 +135,22 @@ pub spec fn Accounts.can_start_within_floors(self) -> Bool {
     @floor_of(@bills[waiter.task].account) <= @left_after_start()
   }
 }
+
+// The task is waiting, and the startup is covered. But starting would leave less than its reserve's
+// floor, and no waiting reserve has a higher one.
+pub spec fn Accounts.is_holding_up_radio(self, task: Int) -> Bool {
+  bill = @bills.get(task) else return false
+  :reserve(id) = bill.account else return false
+  @waiting_cost(task) is not none and @is_startup_covered() and @is_highest_broken_floor(id)
+}
+
+spec fn Accounts.is_highest_broken_floor(self, id: Size) -> Bool {
+  @floor_of(:reserve(id)) > max(@left_after_start(), 0) and every waiter in @waiters {
+    @floor_of(@bills[waiter.task].account) <= @floor_of(:reserve(id))
+  }
+}
+
+pub spec fn Accounts.has_held_up_radio(self, task: Int) -> Bool { @hold_ups.get(task) else false }
 
 // The cost of the message that a task waits to send, or none if it isn't waiting.
 pub spec fn Accounts.waiting_cost(self, task: Int) -> Int? {
@@ -167,6 +193,7 @@ pub fn Accounts.add_reserve(edit self) -> Size {
 pub fn Accounts.add_task(edit self, account: Account) -> Size {
   @bills.push(Bill { account })
   @seats.push(0)
+  @hold_ups = proof_only(@hold_ups + [false])
   @bills.size - 1
 }
 
@@ -324,14 +351,30 @@ pub fn Accounts.would_start_break_a_floor(self) -> Bool {
 // The waiting reserves that have the highest floor.
 pub fn Accounts.waiting_with_highest_floor(self) -> List<Size> {
   proved require @would_start_break_a_floor()
-  claim every id in result { @floor_of(:reserve(id)) > max(@left_after_start(), 0) }
-  claim every id in result {
-    every waiter in @waiters {
-      @floor_of(@bills[waiter.task].account) <= @floor_of(:reserve(id))
-    }
-  }
+  claim every id in result { @is_highest_broken_floor(id) }
+  claim every id in result { @ledger.modes().get(id) is some(:pooled(_)) }
 
   @waiting_floors.above(Int(@waiting_floors.highest() - 1))
+}
+
+// Remembers, for the proofs alone, which tasks are holding up the radio. They're dropped together,
+// so by the second one's turn a start may no longer be covered, or break its floor.
+pub fn Accounts.note_hold_ups(edit self) {
+  claim every task: Int {
+    @has_held_up_radio(task)
+      == ((old self).has_held_up_radio(task) or (old self).is_holding_up_radio(task))
+  }
+
+  @hold_ups = proof_only(
+    range_list(0, @bills.size).map(task => @hold_ups[task] or @is_holding_up_radio(task))
+  )
+}
+
+// A new job starts with a clean record.
+pub fn Accounts.forget_hold_up(edit self, task: Size) {
+  require task < @bills.size
+
+  @hold_ups = proof_only(@hold_ups.with_item_at(task, false))
 }
 
 // Starts the radio, and charges each waiting task for its message and its share of the startup.

@@ -242,6 +242,8 @@ pub fn Scheduler.set_rate(edit self, id: Size, rate: Power) {
 }
 
 pub fn Scheduler.give(edit self, from: Size, to: Size, amount: Energy) {
+  claim @accounts.ledger.has_passed_on_inflow(old @accounts.ledger, from, to, amount)
+
   // The giver only loses its place, for the processor or the radio, if it can no longer pay.
   slot = slot_of(:reserve(from))
   if @tasks.first(slot) is some(task) {
@@ -279,10 +281,12 @@ pub fn Scheduler.set_floor(edit self, id: Size, floor: Energy) {
 
 pub fn Scheduler.submit(edit self, task: TaskId, job: Job) fails Busy {
   claim if succeeds { @has_served_since_change(old self, task.index, job) }
+  claim if succeeds { not @accounts.has_held_up_radio(task.index) }
   claim if fails { identical(self, old self) }
   claim if job is :send(_) and @has_finished_since(old self, task.index) { @is_radio_on() }
 
   if @jobs[task.index] is not none { fail Busy { task } }
+  @accounts.forget_hold_up(task.index)
   if job is :compute(work) and work.time == 0 { return @events.push_back(:finished(task)) }
 
   account = @accounts.bills[task.index].account
@@ -339,7 +343,7 @@ pub fn Scheduler.next_event(edit self, deadline: Int) -> Event? {
     if @accounts.can_start_radio() {
       @judge_start()
     } else if @accounts.is_waiting(:emergency) {
-      @drop_waiting_message(:emergency)
+      @drop_waiting_message(@waiting_task(:emergency))
     } else if @accounts.ledger.now >= deadline {
       return none
     } else if @line.first(0) is some(slot) {
@@ -574,12 +578,28 @@ fn Scheduler.judge_start(edit self) {
     invariant @has_served_since(old self) and @has_radio_for_messages_since(old self)
 
     if not @accounts.would_start_break_a_floor() { return @start_radio() }
-    for id in @accounts.waiting_with_highest_floor() {
-      invariant @has_served_since(old self) and @has_radio_for_messages_since(old self)
-
-      @drop_waiting_message(:reserve(id))
-    }
+    @drop_highest_floors()
   }
+}
+
+fn Scheduler.drop_highest_floors(edit self) {
+  proved require @accounts.is_startup_covered() and @accounts.would_start_break_a_floor()
+  proved require @can_finish_emergency_job()
+  claim @can_finish_emergency_job()
+  claim @has_served_since(old self) and @has_radio_for_messages_since(old self)
+
+  tasks = @accounts.waiting_with_highest_floor().map(id => @waiting_task(:reserve(id)))
+  @accounts.note_hold_ups()
+  for task in tasks {
+    invariant @has_served_since(old self) and @has_radio_for_messages_since(old self)
+    invariant every other in tasks { @accounts.has_held_up_radio(other) }
+
+    @drop_waiting_message(task)
+  }
+}
+
+fn Scheduler.waiting_task(self, account: Account) -> Size {
+  @tasks.first(slot_of(account)) else panic("an account that waits for the radio has a task")
 }
 
 fn Scheduler.start_radio(edit self) {
@@ -619,20 +639,18 @@ spec fn Scheduler.has_emergency_task(self, tasks: [Size]) -> Bool {
   }
 }
 
-fn Scheduler.drop_waiting_message(edit self, account: Account) {
-  require @accounts.is_waiting(account)
-  proved require @can_finish_emergency_job()
-  proved require match account {
-    :emergency => @accounts.is_waiting(account) and not @accounts.is_startup_covered()
-    :reserve(_) => @accounts.floor_of(account) > 0
+fn Scheduler.drop_waiting_message(edit self, task: Size) {
+  proved require @can_finish_emergency_job() and task < @jobs.size
+  proved require match @accounts.bills[task].account {
+    :emergency => @accounts.waiting_cost(task) is not none and not @accounts.is_startup_covered()
+    :reserve(_) => @has_held_up_radio(task)
   }
 
   claim @can_finish_emergency_job()
   claim @has_served_since(old self) and @has_radio_for_messages_since(old self)
 
-  slot = slot_of(account)
-  task = @tasks.first(slot) else panic("an account that waits for the radio has a task")
-  @accounts.stop_waiting(task)
+  slot = slot_of(@accounts.bills[task].account)
+  @interrupt(slot)
   @drop_unaffordable(task)
   @review(slot)
 }
@@ -671,7 +689,9 @@ fn Scheduler.finish(edit self, task: Size) {
 
 fn Scheduler.drop_unaffordable(edit self, task: Size) {
   proved require @accounts.waiting_cost(task) is none
-  proved require @is_beyond_emergency_reserve(task) or @is_beyond_ordinary_energy(task)
+  proved require @is_beyond_emergency_reserve(task)
+    or @is_beyond_ordinary_energy(task)
+    or @has_held_up_radio(task)
   claim @ended_only(old self, task)
   claim @events.items() == (old @events).items() + [:unaffordable(TaskId { index: task })]
   claim @has_served_since(old self)
@@ -682,13 +702,19 @@ fn Scheduler.drop_unaffordable(edit self, task: Size) {
 }
 
 // This ordinary task is first in its reserve, and its next payment plus that reserve's floor is
-// more than the ordinary energy. If there is a floor, a message may need a startup too.
+// more than the ordinary energy.
 spec fn Scheduler.is_beyond_ordinary_energy(self, task: Int) -> Bool {
   some(some(job)) = @jobs.get(task) else return false
   some(:reserve(id)) = @accounts.bills.get(task)?.account else return false
-  floor = @accounts.floor_of(:reserve(id))
   @tasks.head(id + 1) == task
-    and (next_payment(job) + floor > @accounts.ledger.held() or (job is :send(_) and floor > 0))
+    and next_payment(job) + @accounts.floor_of(:reserve(id)) > @accounts.ledger.held()
+}
+
+// This ordinary task's message was waiting when a start would have broken its floor.
+spec fn Scheduler.has_held_up_radio(self, task: Int) -> Bool {
+  @accounts.bills.get(task)?.account is some(:reserve(_))
+    and @jobs.get(task) is some(none | some(:send(_)))
+    and @accounts.has_held_up_radio(task)
 }
 
 // The emergency reserve can't pay for the rest of its task's job. A message only needs a startup

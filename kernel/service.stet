@@ -10,9 +10,10 @@ spec data Standing {
   drops: Int,     // How many `unaffordable` events it has had.
   is_emergency: Bool,
   floor: Int,
-  emergency: Int,  // What's in the emergency reserve.
-  ordinary: Int,   // What's in the battery and all the other reserves.
-  starts: Int,     // How often the radio has started.
+  has_held_up_radio: Bool,  // A start would have broken its floor while its latest job waited.
+  emergency: Int,           // What's in the emergency reserve.
+  ordinary: Int,            // What's in the battery and all the other reserves.
+  starts: Int,              // How often the radio has started.
   now: Int,
 }
 
@@ -26,6 +27,7 @@ spec fn Scheduler.standing(self, task: Size) -> Standing {
     drops: @count_events(:unaffordable(TaskId { index: task })),
     is_emergency: @accounts.bills[task].account is :emergency,
     floor: @accounts.floor_of(@accounts.bills[task].account),
+    has_held_up_radio: @accounts.has_held_up_radio(task),
     emergency: @accounts.emergency,
     ordinary: @accounts.ledger.held(),
     starts: @accounts.starts.times,
@@ -71,7 +73,11 @@ spec fn Standing.follows(self, before: Standing, startup_cost: Int) -> Bool {
   reports = (@finishes - before.finishes, @drops - before.drops)
 
   // A task with no job is billed nothing.
-  job = before.job else return @job is none and billed == 0 and reports == (0, 0)
+  job = before.job else {
+    is_same_record = @has_held_up_radio == before.has_held_up_radio
+    return @job is none and billed == 0 and reports == (0, 0) and is_same_record
+  }
+
   cost = full_cost(job)
   if billed < 0 { return false }
 
@@ -93,11 +99,11 @@ spec fn Standing.follows(self, before: Standing, startup_cost: Int) -> Bool {
     return billed == cost or (@starts > before.starts and cost <= billed <= cost + startup)
   }
 
-  // Otherwise it was reported as unaffordable, and it really can't be paid for. But a message whose
-  // reserve has a floor may also have been dropped for a start.
+  // Otherwise it was reported as unaffordable, and it really can't be paid for, or it's a message
+  // whose floor a start would have broken.
   if reports != (0, 1) or (job is :send(_) and billed > 0) { return false }
   if @is_emergency { return cost + startup - billed > @emergency }
-  (next_payment(job) + @floor > @ordinary or (job is :send(_) and @floor > 0))
+  (next_payment(job) + @floor > @ordinary or (job is :send(_) and @has_held_up_radio))
     and billed + next_payment(job) <= cost
 }
 
