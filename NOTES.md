@@ -18,8 +18,8 @@
    nobody else is charged for that.
 4. A task runs only while its own reserve can pay, and no reserve goes below zero.
 5. A reserve with no job can't hoard. It holds at most what came in during this drain period and the
-   last. A gift counts from when its energy left the battery, so passing it around
-   keeps it no longer.
+   last. A gift counts from when its energy left the battery, so passing it around keeps it no
+   longer.
 6. An idle reserve costs no work, and when or how often I look at it makes no difference. One with a
    floor costs none until it's cut off, and none afterward.
 7. The emergency reserve never pays for a millisecond of a job that it can't pay to finish.
