@@ -174,3 +174,55 @@ test "the message that a gift pays for may leave too little for the giver's floo
   expect kernel.is_cut_off(a.reserve) and kernel.level(a.reserve) == 0
   expect kernel.run_until(15 * second) == [:finished(b.task), :cut_off(a.reserve)]
 }
+
+// The first has saved 360 J for its message, of which 300 J has expired.
+fn after_an_hour_of_saving() -> (Kernel, App, App) {
+  var (kernel, a, b) = two_apps()
+  kernel.submit(a.task, :send(1000 * joule))
+  expect kernel.run_until(hour) == [] and kernel.level(a.reserve) == 360 * joule
+  (kernel, a, b)
+}
+
+test "a gift from a reserve that has long been saving gets a compute job done" {
+  var (kernel, a, b) = after_an_hour_of_saving()
+  kernel.submit(b.task, compute(watt, 3 * second))
+  kernel.give(a.reserve, b.reserve, 3 * joule)
+  expect timeline(edit kernel, 24 * hour) == [
+    (3_603_000, :finished(b.task)),
+    (10_120_000, :radio_started),
+    (10_120_000, :finished(a.task)),
+  ]
+  expect kernel.spent_by(b.task) == 3 * joule
+}
+
+test "it also sends all the messages that it covers" {
+  var (kernel, a, b) = after_an_hour_of_saving()
+  behind = kernel.add_task(b.reserve)
+  for task in [b.task, behind] { kernel.submit(task, :send(joule)) }
+  kernel.give(a.reserve, b.reserve, 11 * joule)
+  expect kernel.run_until(hour) == [:radio_started, :finished(b.task), :finished(behind)]
+  expect kernel.spent_by(b.task) == 10 * joule and kernel.spent_by(behind) == joule
+  expect kernel.level(a.reserve) == 349 * joule
+}
+
+test "a gift just before a drain gets a job done that runs on past it" {
+  var (kernel, a, b) = two_apps()
+  kernel.run_until(1_199_000)
+  kernel.submit(b.task, compute(watt, 3 * second))
+  kernel.give(a.reserve, b.reserve, 3 * joule)
+  expect kernel.next_event(24 * hour) == :finished(b.task) and kernel.now() == 1_202_000
+  expect kernel.level(a.reserve) == 57_200 * millijoule
+}
+
+test "a gift is the giver's newest energy, and each part of it drains when it would have" {
+  var (kernel, a, b) = two_apps()
+  kernel.run_until(1_199_000)
+  kernel.give(a.reserve, b.reserve, 100 * joule)
+  kernel.run_until(1_199_999)
+  expect kernel.level(b.reserve) == 100 * joule
+  kernel.run_until(1_200_000)
+  expect kernel.level(b.reserve) == 59_900 * millijoule
+  expect kernel.level(a.reserve) == 100 * millijoule
+  kernel.run_until(1_800_000)
+  expect kernel.level(b.reserve) == 0
+}
