@@ -73,6 +73,16 @@ pub type Ledger {
 
 pub spec fn Ledger.levels(self) -> [Int] { @reserves.map(reserve => reserve.exact_level(@clock)) }
 
+// What a reserve holds that left the battery in this drain period.
+spec fn Ledger.fresh(self, id: Int) -> Int {
+  if @reserves.get(id) is some(reserve) { reserve.exact_fresh(@clock) } else { 0 }
+}
+
+// What it holds that left the battery in this period or the last.
+pub spec fn Ledger.unexpired(self, id: Int) -> Int {
+  if @reserves.get(id) is some(reserve) { @fresh(id) + reserve.exact_stale(@clock) } else { 0 }
+}
+
 // What came into a reserve during this drain period and the last.
 pub spec fn Ledger.recent_inflow(self, id: Int) -> Int {
   if @inflows.get(id) is some(inflow) { inflow.this_period + inflow.last_period } else { 0 }
@@ -317,6 +327,12 @@ pub fn Ledger.give(edit self, from: Size, to: Size, amount: Energy) {
   claim @held() == (old self).held()
   claim @has_moved_since(old self, from, to, amount)
   claim @has_passed_on_inflow(old self, from, to, amount)
+
+  // No other choice of the giver's energy would have lasted the receiver longer.
+  claim if not @is_withheld(to) {
+    @fresh(to) - (old self).fresh(to) == min(amount, (old self).fresh(from))
+      and @unexpired(to) - (old self).unexpired(to) == min(amount, (old self).unexpired(from))
+  }
 
   (giver, receiver) = (@reserves[from].settled(@clock), @reserves[to].settled(@clock))
   left = giver.less(amount)

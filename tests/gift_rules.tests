@@ -1,5 +1,7 @@
 // Checks what gifts promise, in random runs and without the model.
 import random
+import reserves { Job }
+import ./helpers { compute, fed_reserve, small_kernel }
 import ./world { expect_same, random_world }
 
 test "a gift that's refused, or is of 0, makes no difference then or later" (seed: u32) {
@@ -72,5 +74,35 @@ test "gifts between reserves with no job make energy drain neither sooner nor la
     _ = generous.apply(call)
     if call is not :give(_, _, _) { _ = plain.apply(call) }
     expect generous.kernel.battery() == plain.kernel.battery()
+  }
+}
+
+test "a gift gets the jobs that it covers done, if any of the giver's energy could" (seed: u32) {
+  var rng = random.new(seed)
+  for _ in 0..50 {
+    (period, rate) = (1 + rng.below(20), 1 + rng.below(200))
+    now = rng.below(6 * period)
+    var kernel = small_kernel(1_000_000, period)
+    (giver, receiver) = (fed_reserve(edit kernel, rate), kernel.add_reserve())
+    if rng.below(2) == 0 { kernel.submit(kernel.add_task(giver), :send(500_000)) }
+    kernel.run_until(now)
+
+    // The messages come first, so they need one start of the radio, which costs 300.
+    messages = List.filled_by(rng.below(3), _ => 1 + rng.below(30))
+    work = List.filled_by(rng.below(3), _ => (1 + rng.below(30), 1 + rng.below(period)))
+    startup = if messages.is_empty() { 0 } else { 300 }
+    cost = startup + messages.sum() + work.sum(((power, time)) => power * time)
+    end = now + work.sum(((_, time)) => time)
+
+    // What came in before this is gone by the jobs' last millisecond.
+    too_old = max(max(now, end - 1) / period - 1, 0) * period
+    if cost > rate * (now - too_old) { continue }
+
+    jobs =
+      messages.map(price => Job.send(price)) + work.map(((power, time)) => compute(power, time))
+    for job in jobs { kernel.submit(kernel.add_task(receiver), job) }
+    kernel.give(giver, receiver, cost)
+    expect kernel.run_until(end).count(event => event is :finished(_)) == jobs.size
+    expect kernel.spent() == cost
   }
 }
