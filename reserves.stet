@@ -149,7 +149,7 @@ fn Kernel.add_power(edit self, id: ReserveId, change: Int) {
   @scheduler.set_rate(id.index, @net_rate(id) + change)
 }
 
-// Moves the oldest of one reserve's energy to another, at once. It keeps its age, so it drains when
+// Moves the newest of one reserve's energy to another, at once. It keeps its age, so it drains when
 // it would have. What's given to a reserve that's cut off goes back to the battery, and so does
 // expired energy that's given to one with no job. A failure changes nothing.
 pub fn Kernel.give(edit self, from: ReserveId, to: ReserveId, amount: Energy) fails GiftError {

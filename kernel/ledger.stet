@@ -319,7 +319,7 @@ pub fn Ledger.withdraw(edit self, id: Size, amount: Energy) {
     proof_only(@withdrawals.with_item_at(id, Total { amount: @withdrawn(id) + amount }))
 }
 
-// Moves the oldest of one reserve's energy to another. It keeps its age, or else two reserves could
+// Moves the newest of one reserve's energy to another. It keeps its age, or else two reserves could
 // hoard by passing it back and forth. What the receiver may not hold goes back to the battery.
 pub fn Ledger.give(edit self, from: Size, to: Size, amount: Energy) {
   require from != to, amount <= @level(from)
@@ -335,16 +335,16 @@ pub fn Ledger.give(edit self, from: Size, to: Size, amount: Energy) {
   }
 
   (giver, receiver) = (@reserves[from].settled(@clock), @reserves[to].settled(@clock))
-  left = giver.less(amount)
-  (fresh, stale) = (giver.fresh - left.fresh, giver.stale - left.stale)
-  @replace(from, giver, left)
+  fresh = min(amount, giver.fresh)
+  stale = min(amount - fresh, giver.stale)
+  var expired = amount - fresh - stale
+  @replace(from, giver, giver.plus(-fresh, -stale, -expired))
   @inflows = proof_only(inflows_after_gift(@inflows, from, to, fresh, stale, amount))
   if @is_cut_off(to) {
     @battery += amount
     return
   }
 
-  var expired = amount - fresh - stale
   if receiver.mode is :idle { @battery += replace(edit expired, 0) }
   @replace(to, receiver, receiver.plus(fresh, stale, expired))
 }

@@ -131,8 +131,8 @@ test "the pool is what its reserves hold beyond what they keep" {
   expect ledger.leave_pool(0) == 110 and ledger.pool() == 30 and ledger.level(0) == 140
 }
 
-test "a gift is the giver's oldest energy, and drains when it would have" {
-  (amount, giver_level, receiver_level) = each((15, 10, 0), (20, 10, 0), (26, 4, 6))
+test "a gift is the giver's newest energy, and drains when it would have" {
+  (amount, giver_level, receiver_level) = each((4, 6, 4), (10, 0, 10), (26, 0, 10))
   var ledger = Ledger.new(1000, 10)
   (giver, receiver) = (ledger.add_fed(2), ledger.add_reserve())
   ledger.pass(10)
@@ -147,7 +147,7 @@ test "a gift is the giver's oldest energy, and drains when it would have" {
 }
 
 test "a giver keeps the rest of its expired energy, and a receiver only keeps any if it's saving" {
-  (amount, unexpired) = each((1, 0), (60, 0), (75, 15))
+  (amount, unexpired) = each((1, 1), (20, 20), (75, 20))
   is_saving = each(false, true)
   var ledger = ledger_with_savings()
   receiver = ledger.add_reserve()
@@ -169,14 +169,14 @@ test "a gift to a reserve that's cut off goes to the battery" {
 test "a gift leaves the pool with its giver, and joins it with its receiver" {
   var ledger = ledger_with_savings()
   other = ledger.add_reserve()
-  ledger.join_pool(0, 30)
-  ledger.give(0, other, 50)
+  ledger.join_pool(0, 65)
+  ledger.give(0, other, 15)
   expect ledger.pool() == 0
 
   ledger.leave_pool(0)
   ledger.join_pool(other, 0)
-  ledger.give(0, other, 25)
-  expect ledger.pool() == 25
+  ledger.give(0, other, 5)
+  expect ledger.pool() == 15 + 5
 }
 
 test "skipping repeats gives what passing every period would, whenever it's tried" {

@@ -73,8 +73,8 @@ pub fn Reserve.less(self, amount: Energy) -> Reserve {
   Reserve { ..self, fresh, stale, expired: left - fresh - stale }
 }
 
-// Adds energy of each age to a settled reserve.
-pub fn Reserve.plus(self, fresh: Energy, stale: Energy, expired: Energy) -> Reserve {
+// Adds energy of each age to a settled reserve, or takes it out if the amounts are negative.
+pub fn Reserve.plus(self, fresh: Int, stale: Int, expired: Int) -> Reserve {
   Reserve { ..self, fresh: @fresh + fresh, stale: @stale + stale, expired: @expired + expired }
 }
 

@@ -145,13 +145,13 @@ test "what a job saved past the drain can pay for another job, but no idle reser
   kernel.submit(a.task, :send(1000 * joule))
   kernel.run_until(hour)
   kernel.give(a.reserve, b.reserve, 100 * joule)
-  expect kernel.level(a.reserve) == 260 * joule and kernel.level(b.reserve) == 0
-  expect kernel.battery() == 35_680 * joule
+  expect kernel.level(a.reserve) == 260 * joule and kernel.level(b.reserve) == 60 * joule
+  expect kernel.battery() == 35_620 * joule
 
-  kernel.submit(b.task, :send(91 * joule))
+  kernel.submit(b.task, :send(151 * joule))
   kernel.give(a.reserve, b.reserve, 100 * joule)
   expect kernel.run_until(hour) == [:radio_started, :finished(b.task)]
-  expect kernel.level(a.reserve) == 160 * joule and kernel.spent_by(b.task) == 100 * joule
+  expect kernel.level(a.reserve) == 160 * joule and kernel.spent_by(b.task) == 160 * joule
 }
 
 test "a gift to a reserve that's cut off goes back to the battery" {

@@ -67,7 +67,8 @@ pub fn Model.give(edit self, from: Int, to: Int, amount: Int) -> Refusal? {
   if amount > @level(from) { return :more_than_held }
 
   var gift = List<Lot>(), owed = amount
-  for edit lot in @reserves[from].lots {
+  for at in reverse 0..@reserves[from].lots.size {
+    edit lot = @reserves[from].lots[at]
     part = min(owed, lot.amount)
     if part > 0 { gift.push(Lot { period: lot.period, amount: part }) }
     lot.amount -= part
