@@ -226,3 +226,32 @@ test "a gift is the giver's newest energy, and each part of it drains when it wo
   kernel.run_until(1_800_000)
   expect kernel.level(b.reserve) == 0
 }
+
+test "a gift that would take expired energy is refused, and all the rest arrives" {
+  var (kernel, a, b) = after_an_hour_of_saving()
+  for amount in [100 * joule, 60 * joule + 1] {
+    expect kernel.give(a.reserve, b.reserve, amount) fails _
+  }
+
+  expect kernel.give(a.reserve, b.reserve, 361 * joule) fails :more_than_held
+  kernel.give(a.reserve, b.reserve, 60 * joule)
+  expect kernel.level(a.reserve) == 300 * joule and kernel.level(b.reserve) == 60 * joule
+  expect kernel.battery() == 35_580 * joule
+  kernel.run_until(4_199_999)
+  expect kernel.level(b.reserve) == 60 * joule
+  kernel.run_until(4_200_000)
+  expect kernel.level(b.reserve) == 0
+}
+
+test "a job that's never meant to finish can't save up for another reserve" {
+  var (kernel, a, b) = two_apps()
+  kernel.submit(a.task, :send(30_000 * joule))
+  kernel.run_until(72 * hour)
+  expect kernel.level(a.reserve) == 25_920 * joule
+  kernel.submit(b.task, :send(25_000 * joule))
+  expect kernel.give(a.reserve, b.reserve, 25_009 * joule) fails _
+  kernel.cancel(a.task)
+  expect kernel.run_until(72 * hour) == []
+  expect kernel.level(a.reserve) == 60 * joule and kernel.battery() == 35_880 * joule
+  expect kernel.spent() == 0 and kernel.job(b.task) == :send(25_000 * joule)
+}
