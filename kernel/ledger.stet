@@ -70,6 +70,18 @@ pub type Ledger {
   claim every pub method except [cut_off, restore] {
     every id: Int { @is_withheld(id) == (old self).is_withheld(id) }
   }
+  // A reserve's only expired energy is what grew old there.
+  claim every pub method except [pass] {
+    every id: Int { @expired(id) <= (old self).expired(id) }
+  }
+  // Until the period ends, the rest stays in its reserve unless it's spent, given or cut off.
+  claim every pub method except [give, cut_off] {
+    if @now < old @now + old @left_in_period {
+      every id: Int {
+        @unexpired(id) + @withdrawn(id) >= (old self).unexpired(id) + (old self).withdrawn(id)
+      }
+    }
+  }
 
 pub spec fn Ledger.levels(self) -> [Int] { @reserves.map(reserve => reserve.exact_level(@clock)) }
 
@@ -82,6 +94,9 @@ spec fn Ledger.fresh(self, id: Int) -> Int {
 pub spec fn Ledger.unexpired(self, id: Int) -> Int {
   if @reserves.get(id) is some(reserve) { @fresh(id) + reserve.exact_stale(@clock) } else { 0 }
 }
+
+// What a job has saved past the drain.
+spec fn Ledger.expired(self, id: Int) -> Int { (@levels().get(id) else 0) - @unexpired(id) }
 
 // What came into a reserve during this drain period and the last.
 pub spec fn Ledger.recent_inflow(self, id: Int) -> Int {
@@ -124,13 +139,12 @@ pub spec fn Ledger.changed_only_pool(self, before: Ledger) -> Bool {
     }
 }
 
-// An amount has gone from one reserve to another. It all arrived, unless the receiver is cut off,
-// or is idle and the giver is saving.
+// An amount has gone from one reserve to another. It all arrived, unless the receiver is cut off.
+// None of it had expired.
 pub spec fn Ledger.has_moved_since(self, before: Ledger, from: Int, to: Int, amount: Int) -> Bool {
   returned = @battery - before.battery
-  is_kept = before.modes().get(to) != :idle or before.modes().get(from) == :idle
-  0 <= returned <= amount
-    and (if @is_withheld(to) { returned == amount } else if is_kept { returned == 0 })
+  returned == (if @is_withheld(to) { amount } else { 0 })
+    and (every id: Int { @expired(id) == before.expired(id) })
     and @levels().size == before.levels().size
     and every id, level in before.levels() {
       @levels()[id]
@@ -153,7 +167,7 @@ pub spec fn Ledger.has_passed_on_inflow(
     (earlier.this_period - later.this_period, earlier.last_period - later.last_period)
   fresh >= 0
     and stale >= 0
-    and fresh + stale <= amount
+    and fresh + stale == amount
     and @inflows.size == before.inflows.size
     and every id, inflow in before.inflows {
       @inflows[id]

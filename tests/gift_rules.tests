@@ -34,6 +34,7 @@ test "a gift that pays for no message only moves energy, and leaves every job an
   var run = random_world(edit rng, has_floors: each(false, true), has_gifts: true)
   for step in run.random_steps(edit rng) {
     :give(from, to, amount) = step.call else continue
+    if step.is_refused { continue }
     (before, after) = (step.before, step.after)
     expect after.now() == before.now()
     if not step.events.is_empty() {
@@ -46,16 +47,9 @@ test "a gift that pays for no message only moves energy, and leaves every job an
       expect step.billed(task.id) == 0 and after.job(task.id) == before.job(task.id)
     }
 
-    // It all arrives, unless the receiver is cut off, or is idle and is given a job's savings.
-    has_job = run.reserves.filter(id => run.tasks_of(id).any(task => after.job(task) is not none))
+    // It all arrives, unless the receiver is cut off.
     returned = after.battery() - before.battery()
-    if after.is_cut_off(to) {
-      expect returned == amount
-    } else if has_job.has(to) or not has_job.has(from) {
-      expect returned == 0
-    }
-
-    expect 0 <= returned <= amount
+    expect returned == if after.is_cut_off(to) { amount } else { 0 }
     for id in run.reserves {
       change = if id == from { -amount } else if id == to { amount - returned } else { 0 }
       expect after.level(id) == before.level(id) + change
@@ -104,5 +98,42 @@ test "a gift gets the jobs that it covers done, if any of the giver's energy cou
     kernel.give(giver, receiver, cost)
     expect kernel.run_until(end).count(event => event is :finished(_)) == jobs.size
     expect kernel.spent() == cost
+  }
+}
+
+test "a gift stays until it's spent or passed on, the period ends or its receiver is cut off" (
+  seed: u32,
+) {
+  var rng = random.new(seed)
+  var run = random_world(edit rng, has_floors: each(false, true), has_gifts: true)
+  steps = run.random_steps(edit rng)
+  period = run.handheld.drain_period
+  for id in run.reserves {
+    var unspent = 0
+    for step in steps {
+      if step.call is :give(from, to, amount) and not step.is_refused {
+        if id == to { unspent += amount }
+        if id == from { unspent -= amount }
+      }
+
+      unspent = max(unspent - run.tasks_of(id).sum(task => step.billed(task)), 0)
+      has_period_ended = step.after.now() / period > step.before.now() / period
+      if has_period_ended or step.after.is_cut_off(id) { unspent = 0 }
+      expect step.after.level(id) >= unspent
+    }
+  }
+}
+
+test "a reserve can give just what it would still hold without its jobs" (seed: u32) {
+  var rng = random.new(seed)
+  var run = random_world(edit rng, has_gifts: true)
+  for step in run.random_steps(edit rng) {
+    :give(from, _, amount) = step.call else continue
+    var jobless = copy step.before
+    for task in run.tasks_of(from) { jobless.cancel(task) }
+
+    // A cancel may have let the message behind it go.
+    if jobless.spent() > step.before.spent() { continue }
+    expect step.is_refused == (amount > jobless.level(from))
   }
 }

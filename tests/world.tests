@@ -17,6 +17,7 @@ pub data World {
   reserves: List<ReserveId> = [],
   taps: List<Tap> = [],
   tasks: List<Task> = [],
+  refused_gifts: Int = 0,
 }
 
 pub type Call =
@@ -107,7 +108,7 @@ pub fn World.apply(edit self, call: Call) -> List<(Int, Event)> {
   match call {
     :set_rate(tap, rate) => @set_rate(tap, rate)
     :set_floor(id, floor) => @kernel.set_floor(id, floor)
-    :give(from, to, amount) => @kernel.give(from, to, amount)
+    :give(from, to, amount) => @kernel.give(from, to, amount) catch _ { @refused_gifts += 1 }
     :submit(task, job) => @kernel.submit(task, job)
     :cancel(task) => _ = @kernel.cancel(task)
     :wait(time) => deadline += time
@@ -138,7 +139,14 @@ pub fn expect_same(one: World, other: World) {
 }
 
 // One call, or one millisecond, as its caller saw it.
-pub data Step { call: Call, before: Kernel, after: Kernel, events: List<Event>, taps: List<Tap> }
+pub data Step {
+  call: Call,
+  before: Kernel,
+  after: Kernel,
+  events: List<Event>,
+  taps: List<Tap>,
+  is_refused: Bool,
+}
 
 // Makes random calls, and stops in every millisecond.
 pub fn World.random_steps(edit self, edit rng: Rng) -> List<Step> {
@@ -157,8 +165,10 @@ pub fn World.random_steps(edit self, edit rng: Rng) -> List<Step> {
 
 fn World.step(edit self, call: Call) -> Step {
   before = copy @kernel
+  refused_before = @refused_gifts
   events = @apply(call).map(((_, event)) => event)
-  Step { call, before, after: @kernel, events, taps: @taps }
+  is_refused = @refused_gifts > refused_before
+  Step { call, before, after: @kernel, events, taps: @taps, is_refused }
 }
 
 pub fn World.tasks_of(self, reserve: ReserveId?) -> List<TaskId> {
