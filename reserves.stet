@@ -59,13 +59,14 @@ RateError is Shown {
   }
 }
 
-pub type GiftError = same_reserve | more_than_held
+pub type GiftError = same_reserve | more_than_held | takes_expired
 
 GiftError is Shown {
   fn text(self) -> Text {
     match self {
       :same_reserve => "a reserve can't give to itself"
       :more_than_held => "a reserve can't give more than it holds"
+      :takes_expired => "a reserve can't give energy that has expired"
     }
   }
 }
@@ -150,13 +151,15 @@ fn Kernel.add_power(edit self, id: ReserveId, change: Int) {
 }
 
 // Moves the newest of one reserve's energy to another, at once. It keeps its age, so it drains when
-// it would have. What's given to a reserve that's cut off goes back to the battery, and so does
-// expired energy that's given to one with no job. A failure changes nothing.
+// it would have, and expired energy can't be given. What's given to a reserve that's cut off goes
+// back to the battery. A failure changes nothing.
 pub fn Kernel.give(edit self, from: ReserveId, to: ReserveId, amount: Energy) fails GiftError {
   claim if from == to {
     fails :same_reserve
   } else if amount > (old self).levels()[from.index] {
     fails :more_than_held
+  } else if amount > (old self).unexpired(from) {
+    fails :takes_expired
   } else {
     succeeds
   }
@@ -175,6 +178,7 @@ pub fn Kernel.give(edit self, from: ReserveId, to: ReserveId, amount: Energy) fa
 
   if from == to { fail :same_reserve }
   if amount > @level(from) { fail :more_than_held }
+  if amount > @givable(from) { fail :takes_expired }
   if amount > 0 { @scheduler.give(from.index, to.index, amount) }
 }
 
@@ -293,6 +297,13 @@ pub fn Kernel.level(self, id: ReserveId) -> Energy {
   @scheduler.accounts.ledger.level(id.index)
 }
 
+// The most that a reserve may give, which is all that it holds apart from expired energy.
+pub fn Kernel.givable(self, id: ReserveId) -> Energy {
+  claim result == @unexpired(id)
+
+  @scheduler.accounts.ledger.givable(id.index)
+}
+
 // The rates of the taps into a reserve, less the rates of those out of it, even if it's cut off.
 pub fn Kernel.net_rate(self, id: ReserveId) -> Power {
   @scheduler.accounts.ledger.net_rate(id.index)
@@ -382,6 +393,10 @@ pub spec fn Kernel.radio(self) -> Radio { @scheduler.accounts.radio }
 pub spec fn Kernel.drain_period(self) -> Int { @scheduler.accounts.ledger.drain_period }
 
 pub spec fn Kernel.levels(self) -> [Int] { @scheduler.accounts.ledger.levels() }
+
+pub spec fn Kernel.unexpired(self, id: ReserveId) -> Int {
+  @scheduler.accounts.ledger.unexpired(id.index)
+}
 
 pub spec fn Kernel.floors(self) -> [Energy] { @scheduler.accounts.floors }
 

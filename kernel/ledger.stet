@@ -172,9 +172,9 @@ pub spec fn Ledger.has_passed_on_inflow(
     and every id, inflow in before.inflows {
       @inflows[id]
         == if id == from {
-          inflow.plus(-fresh, -stale, -amount)
+          inflow.plus(-fresh, -stale)
         } else if id == to {
-          inflow.plus(fresh, stale, amount)
+          inflow.plus(fresh, stale)
         } else {
           inflow
         }
@@ -210,6 +210,13 @@ pub fn Ledger.level(self, id: Size) -> Energy {
   claim result == @levels()[id]
 
   @reserves[id].level_at(@clock)
+}
+
+// What a reserve holds that hasn't expired.
+pub fn Ledger.givable(self, id: Size) -> Energy {
+  claim result == @unexpired(id)
+
+  @reserves[id].fresh_at(@clock) + @reserves[id].stale_at(@clock)
 }
 
 // How fast a reserve fills while the taps run.
@@ -334,9 +341,9 @@ pub fn Ledger.withdraw(edit self, id: Size, amount: Energy) {
 }
 
 // Moves the newest of one reserve's energy to another. It keeps its age, or else two reserves could
-// hoard by passing it back and forth. What the receiver may not hold goes back to the battery.
+// hoard by passing it back and forth. If the receiver is cut off, it goes back to the battery.
 pub fn Ledger.give(edit self, from: Size, to: Size, amount: Energy) {
-  require from != to, amount <= @level(from)
+  require from != to, amount <= @givable(from)
   require if @reserves[from].mode is :pooled(kept) { kept <= @level(from) - amount }
   claim @held() == (old self).held()
   claim @has_moved_since(old self, from, to, amount)
@@ -345,22 +352,20 @@ pub fn Ledger.give(edit self, from: Size, to: Size, amount: Energy) {
   // No other choice of the giver's energy would have lasted the receiver longer.
   claim if not @is_withheld(to) {
     @fresh(to) - (old self).fresh(to) == min(amount, (old self).fresh(from))
-      and @unexpired(to) - (old self).unexpired(to) == min(amount, (old self).unexpired(from))
+      and @unexpired(to) - (old self).unexpired(to) == amount
   }
 
   (giver, receiver) = (@reserves[from].settled(@clock), @reserves[to].settled(@clock))
   fresh = min(amount, giver.fresh)
-  stale = min(amount - fresh, giver.stale)
-  var expired = amount - fresh - stale
-  @replace(from, giver, giver.plus(-fresh, -stale, -expired))
-  @inflows = proof_only(inflows_after_gift(@inflows, from, to, fresh, stale, amount))
+  stale = amount - fresh
+  @replace(from, giver, giver.plus(-fresh, -stale))
+  @inflows = proof_only(inflows_after_gift(@inflows, from, to, fresh, stale))
   if @is_cut_off(to) {
     @battery += amount
     return
   }
 
-  if receiver.mode is :idle { @battery += replace(edit expired, 0) }
-  @replace(to, receiver, receiver.plus(fresh, stale, expired))
+  @replace(to, receiver, receiver.plus(fresh, stale))
 }
 
 fn Ledger.replace(edit self, id: Size, before: Reserve, after: Reserve) {

@@ -146,24 +146,22 @@ test "a gift is the giver's newest energy, and drains when it would have" {
   expect ledger.battery == 990
 }
 
-test "a giver keeps the rest of its expired energy, and a receiver only keeps any if it's saving" {
-  (amount, unexpired) = each((1, 1), (20, 20), (75, 20))
-  is_saving = each(false, true)
+test "a giver keeps its expired energy, and a gift all arrives whether or not the receiver is saving" {
+  amount = each(1, 20)
   var ledger = ledger_with_savings()
   receiver = ledger.add_reserve()
-  if is_saving { ledger.start_saving(receiver) }
+  if each(false, true) { ledger.start_saving(receiver) }
   ledger.give(0, receiver, amount)
-  kept = if is_saving { amount } else { unexpired }
-  expect ledger.level(0) == 80 - amount and ledger.level(receiver) == kept
-  expect ledger.battery == 920 + amount - kept
+  expect ledger.level(0) == 80 - amount and ledger.givable(0) == 20 - amount
+  expect ledger.level(receiver) == amount and ledger.battery == 920
 }
 
 test "a gift to a reserve that's cut off goes to the battery" {
   var ledger = ledger_with_savings()
   receiver = ledger.add_reserve()
   ledger.cut_off(receiver)
-  ledger.give(0, receiver, 70)
-  expect ledger.level(0) == 10 and ledger.level(receiver) == 0 and ledger.battery == 990
+  ledger.give(0, receiver, 15)
+  expect ledger.level(0) == 65 and ledger.level(receiver) == 0 and ledger.battery == 935
 }
 
 test "a gift leaves the pool with its giver, and joins it with its receiver" {

@@ -73,9 +73,9 @@ pub fn Reserve.less(self, amount: Energy) -> Reserve {
   Reserve { ..self, fresh, stale, expired: left - fresh - stale }
 }
 
-// Adds energy of each age to a settled reserve, or takes it out if the amounts are negative.
-pub fn Reserve.plus(self, fresh: Int, stale: Int, expired: Int) -> Reserve {
-  Reserve { ..self, fresh: @fresh + fresh, stale: @stale + stale, expired: @expired + expired }
+// Adds unexpired energy to a settled reserve, or takes it out if the amounts are negative.
+pub fn Reserve.plus(self, fresh: Int, stale: Int) -> Reserve {
+  Reserve { ..self, fresh: @fresh + fresh, stale: @stale + stale }
 }
 
 // The claims are written in terms of these. Their arithmetic is exact, and they're never compiled.

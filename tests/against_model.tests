@@ -86,6 +86,7 @@ fn Pair.give(edit self, from: Int, to: Int, amount: Int) {
     refusal = match e {
       :same_reserve => :same_reserve
       :more_than_held => :more_than_held
+      :takes_expired => :takes_expired
     }
   }
 
@@ -128,6 +129,7 @@ fn Pair.expect_same(self) {
   expect @kernel.ordinary_energy() == @model.ordinary_energy()
   for i, id in @reserves {
     expect @kernel.level(id) == @model.level(i + 1)
+    expect @kernel.givable(id) == @model.givable(i + 1)
     expect @kernel.floor(id) == @model.reserves[i + 1].floor
     expect @kernel.is_cut_off(id) == (@model.ordinary_energy() < @kernel.floor(id))
   }
@@ -160,14 +162,14 @@ fn Pair.random_floor(self, edit rng: Rng) -> Int {
   }
 }
 
-// Many gifts are just what the giver holds, or a little more or less.
+// Many gifts are just what the giver holds or may give, or a little more or less.
 fn Pair.random_gift(self, edit rng: Rng, from: Int) -> Int {
-  units = @model.level(from) / @unit
+  limit = [@model.level(from), @model.givable(from)][rng.below(2)]
   match rng.below(8) {
-    0 => @model.level(from).checked_add(1) else 0
-    1 | 2 => @model.level(from)
-    3 | 4 => max(@model.level(from) - @unit * rng.below(4), 0)
-    else => @unit * rng.below(units + 1)
+    0 => limit.checked_add(1) else 0
+    1 | 2 => limit
+    3 | 4 => max(limit - @unit * rng.below(4), 0)
+    else => @unit * rng.below(limit / @unit + 1)
   }
 }
 

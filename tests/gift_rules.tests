@@ -16,6 +16,11 @@ test "a gift that's refused, or is of 0, makes no difference then or later" (see
           expect pestered.kernel.give(from, to, rng.below(too_much + 1)) fails :same_reserve
         } else {
           expect pestered.kernel.give(from, to, too_much) fails :more_than_held
+          givable = plain.kernel.givable(from)
+          if givable < plain.kernel.level(from) {
+            expect pestered.kernel.give(from, to, givable + 1) fails :takes_expired
+          }
+
           pestered.kernel.give(from, to, 0)
         }
       }
@@ -134,6 +139,7 @@ test "a reserve can give just what it would still hold without its jobs" (seed: 
 
     // A cancel may have let the message behind it go.
     if jobless.spent() > step.before.spent() { continue }
+    expect step.before.givable(from) == jobless.level(from)
     expect step.is_refused == (amount > jobless.level(from))
   }
 }

@@ -140,20 +140,6 @@ test "two reserves can't hoard by passing their savings back and forth" {
   }
 }
 
-test "what a job saved past the drain can pay for another job, but no idle reserve can keep it" {
-  var (kernel, a, b) = two_apps()
-  kernel.submit(a.task, :send(1000 * joule))
-  kernel.run_until(hour)
-  kernel.give(a.reserve, b.reserve, 100 * joule)
-  expect kernel.level(a.reserve) == 260 * joule and kernel.level(b.reserve) == 60 * joule
-  expect kernel.battery() == 35_620 * joule
-
-  kernel.submit(b.task, :send(151 * joule))
-  kernel.give(a.reserve, b.reserve, 100 * joule)
-  expect kernel.run_until(hour) == [:radio_started, :finished(b.task)]
-  expect kernel.level(a.reserve) == 160 * joule and kernel.spent_by(b.task) == 160 * joule
-}
-
 test "a gift to a reserve that's cut off goes back to the battery" {
   var (kernel, a, b) = two_apps()
   kernel.set_floor(b.reserve, 36_000 * joule)
@@ -217,6 +203,7 @@ test "a gift just before a drain gets a job done that runs on past it" {
 test "a gift is the giver's newest energy, and each part of it drains when it would have" {
   var (kernel, a, b) = two_apps()
   kernel.run_until(1_199_000)
+  expect kernel.givable(a.reserve) == 119_900 * millijoule
   kernel.give(a.reserve, b.reserve, 100 * joule)
   kernel.run_until(1_199_999)
   expect kernel.level(b.reserve) == 100 * joule
@@ -229,14 +216,15 @@ test "a gift is the giver's newest energy, and each part of it drains when it wo
 
 test "a gift that would take expired energy is refused, and all the rest arrives" {
   var (kernel, a, b) = after_an_hour_of_saving()
+  expect kernel.givable(a.reserve) == 60 * joule
   for amount in [100 * joule, 60 * joule + 1] {
-    expect kernel.give(a.reserve, b.reserve, amount) fails _
+    expect kernel.give(a.reserve, b.reserve, amount) fails :takes_expired
   }
 
   expect kernel.give(a.reserve, b.reserve, 361 * joule) fails :more_than_held
   kernel.give(a.reserve, b.reserve, 60 * joule)
   expect kernel.level(a.reserve) == 300 * joule and kernel.level(b.reserve) == 60 * joule
-  expect kernel.battery() == 35_580 * joule
+  expect kernel.givable(a.reserve) == 0 and kernel.battery() == 35_580 * joule
   kernel.run_until(4_199_999)
   expect kernel.level(b.reserve) == 60 * joule
   kernel.run_until(4_200_000)
@@ -247,9 +235,9 @@ test "a job that's never meant to finish can't save up for another reserve" {
   var (kernel, a, b) = two_apps()
   kernel.submit(a.task, :send(30_000 * joule))
   kernel.run_until(72 * hour)
-  expect kernel.level(a.reserve) == 25_920 * joule
+  expect kernel.level(a.reserve) == 25_920 * joule and kernel.givable(a.reserve) == 60 * joule
   kernel.submit(b.task, :send(25_000 * joule))
-  expect kernel.give(a.reserve, b.reserve, 25_009 * joule) fails _
+  expect kernel.give(a.reserve, b.reserve, 25_009 * joule) fails :takes_expired
   kernel.cancel(a.task)
   expect kernel.run_until(72 * hour) == []
   expect kernel.level(a.reserve) == 60 * joule and kernel.battery() == 35_880 * joule

@@ -60,6 +60,7 @@ test "nor when gifts are made" {
   kernel.run_until(1)
   for round in 1..=rounds {
     kernel.submit(task, compute(11, 1))
+    expect kernel.givable(giver) == 10
     kernel.give(giver, idle, 10)
     kernel.give(idle, receiver, 11)
     expect kernel.run_until(round + 1) == [:finished(task)]

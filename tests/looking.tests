@@ -70,7 +70,8 @@ fn vast_call(edit rng: Rng, vast: World, tireless: Int) -> Call {
 
   if vast.has_gifts and rng.below(5) == 0 {
     (from, to) = vast.two_reserves(edit rng)
-    return :give(from, to, any_size(edit rng, vast.kernel.level(from)))
+    limit = [vast.kernel.level(from), vast.kernel.givable(from)][rng.below(2)]
+    return :give(from, to, any_size(edit rng, limit))
   }
 
   at = [tireless, rng.below(vast.tasks.size)][rng.below(2)]

@@ -18,7 +18,7 @@ pub data Tap { from: Int?, to: Int, rate: Int }
 pub type Job = compute(Int, Int) | send(Int)
 pub data Task { reserve: Int, job: Job? = none, spent: Int = 0 }
 pub type Event = finished(Int) | radio_started | unaffordable(Int) | cut_off(Int)
-pub type Refusal = same_reserve | more_than_held
+pub type Refusal = same_reserve | more_than_held | takes_expired
 
 pub data Model {
   battery: Int,
@@ -38,6 +38,12 @@ pub data Model {
 pub fn emergency_reserve(amount: Int) -> Reserve { Reserve { lots: [Lot { period: 0, amount }] } }
 
 pub fn Model.level(self, id: Int) -> Int { @reserves[id].lots.sum(lot => lot.amount) }
+
+pub fn Model.givable(self, id: Int) -> Int {
+  @reserves[id].lots.filter(lot => not @has_expired(lot)).sum(lot => lot.amount)
+}
+
+fn Model.has_expired(self, lot: Lot) -> Bool { lot.period + 2 <= @now / @drain_period }
 
 fn net_rate(taps: [Tap], id: Int) -> Int {
   inflow = taps.sum(tap => if tap.to == id { tap.rate } else { 0 })
@@ -65,6 +71,7 @@ pub fn Model.set_floor(edit self, id: Int, floor: Int) {
 pub fn Model.give(edit self, from: Int, to: Int, amount: Int) -> Refusal? {
   if from == to { return :same_reserve }
   if amount > @level(from) { return :more_than_held }
+  if amount > @givable(from) { return :takes_expired }
 
   var gift = List<Lot>(), owed = amount
   for at in reverse 0..@reserves[from].lots.size {
@@ -322,7 +329,7 @@ fn Model.pay(edit self, task: Int, amount: Int) {
 
 fn Model.drain(edit self, id: Int) {
   if id == 0 { return }
-  while @reserves[id].lots.first() is some(lot) and lot.period + 2 <= @now / @drain_period {
+  while @reserves[id].lots.first() is some(lot) and @has_expired(lot) {
     @battery += @reserves[id].lots.remove(0).amount
   }
 }

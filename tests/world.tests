@@ -86,8 +86,8 @@ pub fn World.random_call(self, edit rng: Rng, longest_wait: Int) -> Call {
 
   if @has_gifts and @reserves.size > 1 and rng.below(5) == 0 {
     (from, to) = @two_reserves(edit rng)
-    level = @kernel.level(from)
-    return :give(from, to, [level, rng.below(level + 1)][rng.below(2)])
+    limit = if rng.below(3) == 0 { @kernel.level(from) } else { @kernel.givable(from) }
+    return :give(from, to, [limit, rng.below(limit + 1)][rng.below(2)])
   }
 
   task = @tasks[rng.below(@tasks.size)].id
@@ -108,7 +108,9 @@ pub fn World.apply(edit self, call: Call) -> List<(Int, Event)> {
   match call {
     :set_rate(tap, rate) => @set_rate(tap, rate)
     :set_floor(id, floor) => @kernel.set_floor(id, floor)
-    :give(from, to, amount) => @kernel.give(from, to, amount) catch _ { @refused_gifts += 1 }
+    :give(from, to, amount) => @kernel.give(from, to, amount) catch :takes_expired {
+      @refused_gifts += 1
+    }
     :submit(task, job) => @kernel.submit(task, job)
     :cancel(task) => _ = @kernel.cancel(task)
     :wait(time) => deadline += time
@@ -130,6 +132,7 @@ pub fn expect_same(one: World, other: World) {
   expect left.pooled() == right.pooled()
   for id in one.reserves {
     expect left.level(id) == right.level(id) and left.is_cut_off(id) == right.is_cut_off(id)
+    expect left.givable(id) == right.givable(id)
   }
 
   for task in one.tasks {

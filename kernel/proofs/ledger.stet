@@ -80,27 +80,26 @@ spec fn inflows_after(inflows: [Inflow], reserves: [Reserve], time: Int) -> [Inf
   })
 }
 
-// The inflows once an amount has been given, of which these parts were fresh and stale.
+// The inflows once this much fresh and stale energy has been given.
 spec fn inflows_after_gift(
   inflows: [Inflow],
   from: Int,
   to: Int,
   fresh: Int,
   stale: Int,
-  amount: Int,
 ) -> [Inflow] {
   require 0 <= from < inflows.size and 0 <= to < inflows.size
 
   inflows
-    .with_item_at(from, inflows[from].plus(-fresh, -stale, -amount))
-    .with_item_at(to, inflows[to].plus(fresh, stale, amount))
+    .with_item_at(from, inflows[from].plus(-fresh, -stale))
+    .with_item_at(to, inflows[to].plus(fresh, stale))
 }
 
-spec fn Inflow.plus(self, this_period: Int, last_period: Int, in_all: Int) -> Inflow {
+spec fn Inflow.plus(self, this_period: Int, last_period: Int) -> Inflow {
   Inflow {
     this_period: @this_period + this_period,
     last_period: @last_period + last_period,
-    in_all: @in_all + in_all,
+    in_all: @in_all + this_period + last_period,
   }
 }
 
