@@ -140,14 +140,20 @@ test "two reserves can't hoard by passing their savings back and forth" {
   }
 }
 
-test "a gift to a reserve that's cut off goes back to the battery" {
+test "a gift to a reserve that's cut off is refused until it's restored" {
   var (kernel, a, b) = two_apps()
   kernel.set_floor(b.reserve, 36_000 * joule)
   expect kernel.run_until(100 * second) == [:cut_off(b.reserve)]
-  kernel.give(a.reserve, b.reserve, 4 * joule)
-  expect kernel.level(a.reserve) == 6 * joule and kernel.level(b.reserve) == 0
-  expect kernel.battery() == 35_934 * joule and kernel.run_until(100 * second) == []
+  expect kernel.give(a.reserve, b.reserve, 4 * joule) fails _
+  expect kernel.give(a.reserve, b.reserve, 11 * joule) fails :more_than_held
   expect kernel.give(b.reserve, a.reserve, 1) fails :more_than_held
+  kernel.give(a.reserve, b.reserve, 0)
+  expect kernel.level(a.reserve) == 10 * joule and kernel.level(b.reserve) == 0
+  expect kernel.battery() == 35_930 * joule and kernel.run_until(100 * second) == []
+
+  kernel.set_floor(b.reserve, 0)
+  kernel.give(a.reserve, b.reserve, 4 * joule)
+  expect kernel.level(a.reserve) == 6 * joule and kernel.level(b.reserve) == 4 * joule
 }
 
 test "the message that a gift pays for may leave too little for the giver's floor" {
