@@ -139,16 +139,14 @@ pub spec fn Ledger.changed_only_pool(self, before: Ledger) -> Bool {
     }
 }
 
-// An amount has gone from one reserve to another. It all arrived, unless the receiver is cut off.
-// None of it had expired.
+// An amount has gone from one reserve to another. It all arrived, and none of it had expired.
 pub spec fn Ledger.has_moved_since(self, before: Ledger, from: Int, to: Int, amount: Int) -> Bool {
-  returned = @battery - before.battery
-  returned == (if @is_withheld(to) { amount } else { 0 })
+  @battery == before.battery
     and (every id: Int { @expired(id) == before.expired(id) })
     and @levels().size == before.levels().size
     and every id, level in before.levels() {
       @levels()[id]
-        == level + if id == from { -amount } else if id == to { amount - returned } else { 0 }
+        == level + if id == from { -amount } else if id == to { amount } else { 0 }
     }
 }
 
@@ -350,10 +348,8 @@ pub fn Ledger.give(edit self, from: Size, to: Size, amount: Energy) {
   claim @has_passed_on_inflow(old self, from, to, amount)
 
   // No other choice of the giver's energy would have lasted the receiver longer.
-  claim if not @is_withheld(to) {
-    @fresh(to) - (old self).fresh(to) == min(amount, (old self).fresh(from))
-      and @unexpired(to) - (old self).unexpired(to) == amount
-  }
+  claim @fresh(to) - (old self).fresh(to) == min(amount, (old self).fresh(from))
+  claim @unexpired(to) - (old self).unexpired(to) == amount
 
   (giver, receiver) = (@reserves[from].settled(@clock), @reserves[to].settled(@clock))
   fresh = min(amount, giver.fresh)

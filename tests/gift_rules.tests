@@ -52,11 +52,9 @@ test "a gift that pays for no message only moves energy, and leaves every job an
       expect step.billed(task.id) == 0 and after.job(task.id) == before.job(task.id)
     }
 
-    // It all arrives, unless the receiver is cut off.
-    returned = after.battery() - before.battery()
-    expect returned == if after.is_cut_off(to) { amount } else { 0 }
+    expect after.battery() == before.battery()
     for id in run.reserves {
-      change = if id == from { -amount } else if id == to { amount - returned } else { 0 }
+      change = if id == from { -amount } else if id == to { amount } else { 0 }
       expect after.level(id) == before.level(id) + change
       expect after.net_rate(id) == before.net_rate(id)
     }
@@ -123,7 +121,8 @@ test "a gift stays until it's spent or passed on, the period ends or its receive
 
       unspent = max(unspent - run.tasks_of(id).sum(task => step.billed(task)), 0)
       has_period_ended = step.after.now() / period > step.before.now() / period
-      if has_period_ended or step.after.is_cut_off(id) { unspent = 0 }
+      is_newly_cut_off = step.after.is_cut_off(id) and not step.before.is_cut_off(id)
+      if has_period_ended or is_newly_cut_off { unspent = 0 }
       expect step.after.level(id) >= unspent
     }
   }
