@@ -59,7 +59,7 @@ RateError is Shown {
   }
 }
 
-pub type GiftError = same_reserve | more_than_held | takes_expired
+pub type GiftError = same_reserve | more_than_held | takes_expired | receiver_cut_off
 
 GiftError is Shown {
   fn text(self) -> Text {
@@ -67,6 +67,7 @@ GiftError is Shown {
       :same_reserve => "a reserve can't give to itself"
       :more_than_held => "a reserve can't give more than it holds"
       :takes_expired => "a reserve can't give energy that has expired"
+      :receiver_cut_off => "a reserve that's cut off can't take a gift"
     }
   }
 }
@@ -151,8 +152,8 @@ fn Kernel.add_power(edit self, id: ReserveId, change: Int) {
 }
 
 // Moves the newest of one reserve's energy to another, at once. It keeps its age, so it drains when
-// it would have, and expired energy can't be given. What's given to a reserve that's cut off goes
-// back to the battery. A failure changes nothing.
+// it would have. Expired energy can't be given, and a reserve that's cut off can't take any. A
+// failure changes nothing.
 pub fn Kernel.give(edit self, from: ReserveId, to: ReserveId, amount: Energy) fails GiftError {
   claim if from == to {
     fails :same_reserve
@@ -160,6 +161,8 @@ pub fn Kernel.give(edit self, from: ReserveId, to: ReserveId, amount: Energy) fa
     fails :more_than_held
   } else if amount > (old self).unexpired(from) {
     fails :takes_expired
+  } else if amount > 0 and (old self).is_cut_off(to) {
+    fails :receiver_cut_off
   } else {
     succeeds
   }
@@ -179,7 +182,9 @@ pub fn Kernel.give(edit self, from: ReserveId, to: ReserveId, amount: Energy) fa
   if from == to { fail :same_reserve }
   if amount > @level(from) { fail :more_than_held }
   if amount > @givable(from) { fail :takes_expired }
-  if amount > 0 { @scheduler.give(from.index, to.index, amount) }
+  if amount == 0 { return }
+  if @is_cut_off(to) { fail :receiver_cut_off }
+  @scheduler.give(from.index, to.index, amount)
 }
 
 // Sets the ordinary energy that a reserve's tasks must leave for others, which starts at 0. It may

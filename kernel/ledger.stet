@@ -145,8 +145,7 @@ pub spec fn Ledger.has_moved_since(self, before: Ledger, from: Int, to: Int, amo
     and (every id: Int { @expired(id) == before.expired(id) })
     and @levels().size == before.levels().size
     and every id, level in before.levels() {
-      @levels()[id]
-        == level + if id == from { -amount } else if id == to { amount } else { 0 }
+      @levels()[id] == level + if id == from { -amount } else if id == to { amount } else { 0 }
     }
 }
 
@@ -339,9 +338,9 @@ pub fn Ledger.withdraw(edit self, id: Size, amount: Energy) {
 }
 
 // Moves the newest of one reserve's energy to another. It keeps its age, or else two reserves could
-// hoard by passing it back and forth. If the receiver is cut off, it goes back to the battery.
+// hoard by passing it back and forth.
 pub fn Ledger.give(edit self, from: Size, to: Size, amount: Energy) {
-  require from != to, amount <= @givable(from)
+  require from != to, amount <= @givable(from), not @is_cut_off(to)
   require if @reserves[from].mode is :pooled(kept) { kept <= @level(from) - amount }
   claim @held() == (old self).held()
   claim @has_moved_since(old self, from, to, amount)
@@ -356,11 +355,6 @@ pub fn Ledger.give(edit self, from: Size, to: Size, amount: Energy) {
   stale = amount - fresh
   @replace(from, giver, giver.plus(-fresh, -stale))
   @inflows = proof_only(inflows_after_gift(@inflows, from, to, fresh, stale))
-  if @is_cut_off(to) {
-    @battery += amount
-    return
-  }
-
   @replace(to, receiver, receiver.plus(fresh, stale))
 }
 

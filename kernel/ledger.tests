@@ -156,14 +156,6 @@ test "a giver keeps its expired energy, and a gift all arrives whether or not th
   expect ledger.level(receiver) == amount and ledger.battery == 920
 }
 
-test "a gift to a reserve that's cut off goes to the battery" {
-  var ledger = ledger_with_savings()
-  receiver = ledger.add_reserve()
-  ledger.cut_off(receiver)
-  ledger.give(0, receiver, 15)
-  expect ledger.level(0) == 65 and ledger.level(receiver) == 0 and ledger.battery == 935
-}
-
 test "a gift leaves the pool with its giver, and joins it with its receiver" {
   var ledger = ledger_with_savings()
   other = ledger.add_reserve()

@@ -87,6 +87,7 @@ fn Pair.give(edit self, from: Int, to: Int, amount: Int) {
       :same_reserve => :same_reserve
       :more_than_held => :more_than_held
       :takes_expired => :takes_expired
+      :receiver_cut_off => :receiver_cut_off
     }
   }
 

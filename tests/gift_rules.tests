@@ -21,6 +21,10 @@ test "a gift that's refused, or is of 0, makes no difference then or later" (see
             expect pestered.kernel.give(from, to, givable + 1) fails :takes_expired
           }
 
+          if givable > 0 and plain.kernel.is_cut_off(to) {
+            expect pestered.kernel.give(from, to, givable) fails :receiver_cut_off
+          }
+
           pestered.kernel.give(from, to, 0)
         }
       }

@@ -144,7 +144,7 @@ test "a gift to a reserve that's cut off is refused until it's restored" {
   var (kernel, a, b) = two_apps()
   kernel.set_floor(b.reserve, 36_000 * joule)
   expect kernel.run_until(100 * second) == [:cut_off(b.reserve)]
-  expect kernel.give(a.reserve, b.reserve, 4 * joule) fails _
+  expect kernel.give(a.reserve, b.reserve, 4 * joule) fails :receiver_cut_off
   expect kernel.give(a.reserve, b.reserve, 11 * joule) fails :more_than_held
   expect kernel.give(b.reserve, a.reserve, 1) fails :more_than_held
   kernel.give(a.reserve, b.reserve, 0)
@@ -248,4 +248,11 @@ test "a job that's never meant to finish can't save up for another reserve" {
   expect kernel.run_until(72 * hour) == []
   expect kernel.level(a.reserve) == 60 * joule and kernel.battery() == 35_880 * joule
   expect kernel.spent() == 0 and kernel.job(b.task) == :send(25_000 * joule)
+}
+
+test "taking expired energy is reported before a receiver that's cut off" {
+  var (kernel, a, b) = after_an_hour_of_saving()
+  kernel.set_floor(b.reserve, 36_000 * joule)
+  expect kernel.give(a.reserve, b.reserve, 60 * joule + 1) fails :takes_expired
+  expect kernel.give(a.reserve, b.reserve, 60 * joule) fails :receiver_cut_off
 }

@@ -18,7 +18,7 @@ pub data Tap { from: Int?, to: Int, rate: Int }
 pub type Job = compute(Int, Int) | send(Int)
 pub data Task { reserve: Int, job: Job? = none, spent: Int = 0 }
 pub type Event = finished(Int) | radio_started | unaffordable(Int) | cut_off(Int)
-pub type Refusal = same_reserve | more_than_held | takes_expired
+pub type Refusal = same_reserve | more_than_held | takes_expired | receiver_cut_off
 
 pub data Model {
   battery: Int,
@@ -72,6 +72,7 @@ pub fn Model.give(edit self, from: Int, to: Int, amount: Int) -> Refusal? {
   if from == to { return :same_reserve }
   if amount > @level(from) { return :more_than_held }
   if amount > @givable(from) { return :takes_expired }
+  if amount > 0 and @reserves[to].is_cut_off { return :receiver_cut_off }
 
   var gift = List<Lot>(), owed = amount
   for at in reverse 0..@reserves[from].lots.size {
@@ -82,12 +83,7 @@ pub fn Model.give(edit self, from: Int, to: Int, amount: Int) -> Refusal? {
     owed -= part
   }
 
-  if @reserves[to].is_cut_off {
-    @battery += amount
-  } else {
-    @reserves[to].lots = (@reserves[to].lots + gift).sorted_by(lot => lot.period)
-  }
-
+  @reserves[to].lots = (@reserves[to].lots + gift).sorted_by(lot => lot.period)
   if @reserves[from].queue.first() is some(task)
       and @tasks[task].job is some(:compute(payment, _) | :send(payment))
       and payment > @level(from) {

@@ -108,7 +108,8 @@ pub fn World.apply(edit self, call: Call) -> List<(Int, Event)> {
   match call {
     :set_rate(tap, rate) => @set_rate(tap, rate)
     :set_floor(id, floor) => @kernel.set_floor(id, floor)
-    :give(from, to, amount) => @kernel.give(from, to, amount) catch :takes_expired {
+    :give(from, to, amount) => @kernel.give(from, to, amount) catch :takes_expired
+        | :receiver_cut_off {
       @refused_gifts += 1
     }
     :submit(task, job) => @kernel.submit(task, job)
