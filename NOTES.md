@@ -65,8 +65,9 @@
 - A radio whose `awake_for` is 0 sends the messages that started it, and is asleep again at once. So
   messages from one reserve each need a start of their own.
 - The radio starts inside `next_event` or `run_until`, so messages that are submitted together share
-  a startup. Their `finished` events come in no promised order. Either call between two submits may
-  start the radio or drop an emergency message without the second, even if no time passes.
+  a startup if each is first in its own reserve, and that reserve can pay for it by then. Their
+  `finished` events come in no promised order. Either call between two submits may start the radio
+  or drop an emergency message without the second, even if no time passes.
 - An emergency message doesn't wait for help with the startup. It's dropped if the startup can't be
   covered at that moment, even if ordinary tasks would have saved the rest a millisecond later.
 - Nothing is held back for the final upload. Any emergency job can leave too little for it.

@@ -1,6 +1,6 @@
-// In these tests the radio costs 300 to start, and stays awake for 20 ms.
-import reserves { Event }
-import ./helpers { compute, fed_reserve, small_kernel, start }
+// A small kernel's radio costs 300 to start, and stays awake for 20 ms.
+import reserves { Event, hour, joule, milliwatt }
+import ./helpers { compute, fed_reserve, field_kernel, small_kernel, start, timeline }
 
 test "tasks that pool their savings start the radio sooner than either would alone" {
   var alone = small_kernel()
@@ -88,4 +88,16 @@ test "a run between two submits keeps them from sharing a startup, even if no ti
   if is_apart { expect kernel.run_until(100) == [:unaffordable(urgent)] }
   kernel.submit(note, :send(0))
   expect kernel.run_until(100).has(:finished(urgent)) == not is_apart
+}
+
+test "messages that are queued in one slow reserve each pay for a start, unless they're combined" {
+  (count, cost, billed, last_at) = each((10, 1, 10, 12_500_000), (1, 10, 19, 2_375_000))
+  var kernel = field_kernel()
+  reserve = fed_reserve(edit kernel, 8 * milliwatt)
+  tasks = List.filled_by(count, _ => kernel.add_task(reserve))
+  for task in tasks { kernel.submit(task, :send(cost * joule)) }
+  events = timeline(edit kernel, 24 * hour)
+  expect events.count(((_, event)) => event is :radio_started) == count
+  expect events.last() == (last_at, :finished(tasks[count - 1]))
+  for task in tasks { expect kernel.spent_by(task) == billed * joule }
 }
