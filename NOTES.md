@@ -1,13 +1,7 @@
 # Notes
 
 ## Open questions
-- **Should a gift restart the drain?** The ticket doesn't say. If it did, two reserves with no job
-  could keep the whole battery by passing it back and forth, against rule 5. So energy keeps its
-  age. The catch is that what a job has saved past the drain is still expired when it's given away.
-  It can go toward the receiver's next payment, but the rest then goes back to the battery, and all
-  of it does at once if the receiver has no job.
-- **Should a gift to a reserve that's cut off be refused?** It isn't one of the ticket's two
-  refusals, but by rule 12 that reserve can hold nothing. So it's accepted, and goes to the battery.
+None.
 
 ## Rules that must always hold
 1. No energy appears or vanishes. What was spent, plus what's in the battery and every reserve, is
@@ -39,11 +33,13 @@
     billed to them.
 15. A refused gift changes nothing.
 16. While I make no gift, gifts make no difference to any answer.
+17. An accepted gift arrives in full. None of it goes back to the battery before the current drain
+    period ends, unless the receiver becomes cut off.
+18. What a job has saved past the drain is never given to another reserve.
 
 ## Other rules
-- What a job saves past the drain is for that job alone, unless I give it away. At its reserve's
-  next payment, or when the job is canceled or dropped, the expired energy that's left goes back to
-  the battery. A gift isn't a payment, so the giver's job keeps the rest.
+- What a job saves past the drain is for that job alone. At its reserve's next payment, or when the
+  job is canceled or dropped, the expired energy that's left goes back to the battery.
 - A giver that can still make its next payment keeps its place in line for the processor. One that
   can't goes to the back once it has saved enough again.
 - A gift of 0 from a reserve to itself is refused.
@@ -57,6 +53,7 @@
   its reserve can pay for it.
 - An emergency message gets no help with the startup from a message that's dropped for its floor. If
   it can't cover the startup with those that are left, it's dropped too.
+- A floor limits what a reserve spends, and not what it saves. It isn't passed along a tap.
 - A cut-off is still reported if I restore the reserve before I've had the event. Changing the floor
   of a reserve that stays cut off brings no new event.
 - A task offers the radio nothing until it can pay for its own message, so a large message doesn't

@@ -1,4 +1,6 @@
 # Reviews
+The owner has since decided the questions in both reviews of 2027-01-07. README.md and NOTES.md say
+what holds today.
 
 ## 2027-01-07, after gifts were added
 **No bug was found.**

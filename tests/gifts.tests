@@ -256,3 +256,13 @@ test "taking expired energy is reported before a receiver that's cut off" {
   expect kernel.give(a.reserve, b.reserve, 60 * joule + 1) fails :takes_expired
   expect kernel.give(a.reserve, b.reserve, 60 * joule) fails :receiver_cut_off
 }
+
+test "a gift doesn't restart the drain, so it can run out under a job that goes on past then" {
+  var (kernel, a, b) = two_apps()
+  kernel.run_until(599_000)
+  kernel.give(a.reserve, b.reserve, 3 * joule)
+  kernel.run_until(1_199_000)
+  kernel.submit(b.task, compute(watt, 3 * second))
+  expect kernel.run_until(24 * hour) == [] and kernel.level(b.reserve) == 0
+  expect kernel.spent_by(b.task) == 1001 * millijoule
+}
