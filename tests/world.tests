@@ -108,10 +108,7 @@ pub fn World.apply(edit self, call: Call) -> List<(Int, Event)> {
   match call {
     :set_rate(tap, rate) => @set_rate(tap, rate)
     :set_floor(id, floor) => @kernel.set_floor(id, floor)
-    :give(from, to, amount) => @kernel.give(from, to, amount) catch :takes_expired
-        | :receiver_cut_off {
-      @refused_gifts += 1
-    }
+    :give(from, to, amount) => @give(from, to, amount)
     :submit(task, job) => @kernel.submit(task, job)
     :cancel(task) => _ = @kernel.cancel(task)
     :wait(time) => deadline += time
@@ -124,6 +121,10 @@ pub fn World.apply(edit self, call: Call) -> List<(Int, Event)> {
 fn World.set_rate(edit self, tap: Int, rate: Int) {
   @kernel.set_rate(@taps[tap].id, rate) catch :overdrawn(_) { return }
   @taps[tap].rate = rate
+}
+
+fn World.give(edit self, from: ReserveId, to: ReserveId, amount: Int) {
+  @kernel.give(from, to, amount) catch :takes_expired | :receiver_cut_off { @refused_gifts += 1 }
 }
 
 pub fn expect_same(one: World, other: World) {
