@@ -1,8 +1,5 @@
 # Notes
 
-## Open questions
-None.
-
 ## Rules that must always hold
 1. No energy appears or vanishes. What was spent, plus what's in the battery and every reserve, is
    exactly the starting charge.
@@ -11,35 +8,29 @@ None.
 3. The radio starts only when the tasks that wait for it have together covered its startup cost, and
    nobody else is charged for that.
 4. A task runs only while its own reserve can pay, and no reserve goes below zero.
-5. A reserve with no job can't hoard. It holds at most what came in during this drain period and the
-   last. A gift counts from when its energy left the battery, so passing it around keeps it no
-   longer.
+5. No reserve can hoard. One with no job holds at most what came in during this drain period and the
+   last, and a gift counts from when its energy left the battery. What a job saves past the drain is
+   for that job alone, and is never given to another reserve. What's left of it goes back to the
+   battery at the reserve's next payment, or when the job is canceled or dropped.
 6. An idle reserve costs no work, and when or how often I look at it makes no difference. One with a
    floor costs none until it's cut off, and none afterward.
-7. The emergency reserve never pays for a millisecond of a job that it can't pay to finish.
-8. An emergency compute job that the reserve can pay for in full is finished, unless I cancel it or
-   another emergency job takes the energy.
-9. Once I've had every event, no ordinary job that's first in its reserve needs more for its next
-   payment, plus that reserve's floor, than all the ordinary energy.
-10. An ordinary job is never dropped while the ordinary energy would cover its next payment and its
-    floor, unless it's a waiting message whose floor a radio start would break, and no waiting
-    reserve has a higher one.
-11. No payment by a task, alone or in a radio start, leaves the ordinary energy below its own
-    reserve's floor.
-12. Once I've had every event, a reserve whose floor is above the ordinary energy holds nothing, and
+7. The emergency reserve never pays for a millisecond of a job that it can't pay to finish. A
+   compute job that it can pay for in full is finished, unless I cancel it or another emergency job
+   takes the energy.
+8. Once I've had every event, the ordinary energy covers the next payment of each ordinary job
+   that's first in its reserve, plus that reserve's floor. A job that it covers is never dropped,
+   unless it's a waiting message whose floor a radio start would break, and no waiting reserve has a
+   higher one.
+9. No payment by a task, alone or in a radio start, leaves the ordinary energy below its own
+   reserve's floor.
+10. Once I've had every event, a reserve whose floor is above the ordinary energy holds nothing, and
     has no job. It's reported once each time that it becomes cut off.
-13. While no floor is set, floors make no difference to any answer.
-14. A gift itself spends nothing, and is billed to nobody. What the receiver's tasks then spend is
+11. A gift is either refused and changes nothing, or arrives in full. None of it goes back to the
+    battery before the current drain period ends, unless the receiver becomes cut off. The gift
+    itself spends nothing and is billed to nobody, and what the receiver's tasks then spend is
     billed to them.
-15. A refused gift changes nothing.
-16. While I make no gift, gifts make no difference to any answer.
-17. An accepted gift arrives in full. None of it goes back to the battery before the current drain
-    period ends, unless the receiver becomes cut off.
-18. What a job has saved past the drain is never given to another reserve.
 
 ## Other rules
-- What a job saves past the drain is for that job alone. At its reserve's next payment, or when the
-  job is canceled or dropped, the expired energy that's left goes back to the battery.
 - A giver that can still make its next payment keeps its place in line for the processor. One that
   can't goes to the back once it has saved enough again.
 - A gift of 0 from a reserve to itself is refused.
