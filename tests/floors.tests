@@ -1,19 +1,6 @@
 // What a floor does, on a handheld of a realistic size. Its ordinary energy is 35,940 J.
-import reserves { Energy, Kernel, Power, ReserveId, TaskId }
-import reserves { hour, joule, millijoule, milliwatt, minute, second }
-import ./helpers { compute, fed_reserve, field_kernel, start, timeline }
-
-const day = 24 * hour
-const watt = 1000 * milliwatt
-
-data App { reserve: ReserveId, task: TaskId }
-
-fn add_app(edit kernel: Kernel, rate: Power, floor: Energy = 0) -> App {
-  reserve = fed_reserve(edit kernel, rate)
-  expect kernel.floor(reserve) == 0
-  kernel.set_floor(reserve, floor)
-  App { reserve, task: kernel.add_task(reserve) }
-}
+import reserves { Kernel, hour, joule, millijoule, milliwatt, minute, second }
+import ./helpers { App, add_app, compute, day, fed_reserve, field_kernel, start, timeline, watt }
 
 test "a job stops at its reserve's floor, and leaves the rest for others" {
   var kernel = field_kernel()

@@ -1,26 +1,6 @@
 // What a gift does, on a handheld of a realistic size. Its ordinary energy is 35,940 J.
-import reserves { Kernel, Power, ReserveId, TaskId }
-import reserves { hour, joule, millijoule, milliwatt, minute, second }
-import ./helpers { compute, field_kernel, timeline }
-
-const watt = 1000 * milliwatt
-
-data App { reserve: ReserveId, task: TaskId }
-
-// It has no tap if the rate is 0.
-fn add_app(edit kernel: Kernel, rate: Power) -> App {
-  reserve = kernel.add_reserve()
-  if rate > 0 { _ = kernel.add_tap(:battery, reserve, rate) }
-  App { reserve, task: kernel.add_task(reserve) }
-}
-
-// The first gets 100 mW.
-fn two_apps(second_rate: Power = 0) -> (Kernel, App, App) {
-  var kernel = field_kernel()
-  a = add_app(edit kernel, 100 * milliwatt)
-  b = add_app(edit kernel, second_rate)
-  (kernel, a, b)
-}
+import reserves { Kernel, hour, joule, millijoule, milliwatt, minute, second }
+import ./helpers { App, compute, timeline, two_apps, watt }
 
 test "a gift moves energy at once, and spends nothing" {
   var (kernel, a, b) = two_apps()

@@ -1,7 +1,10 @@
 import reserves {
   Compute, Energy, Event, Handheld, Job, Kernel, Millis, Period, Power, Radio, ReserveId, TaskId,
 }
-import reserves { joule, second }
+import reserves { hour, joule, milliwatt, second }
+
+pub const day = 24 * hour
+pub const watt = 1000 * milliwatt
 
 // A kernel with 500 in its emergency reserve, and the given amount in its battery.
 pub fn small_kernel(battery: Energy = 10_000, drain_period: Period = 1000) -> Kernel {
@@ -19,6 +22,25 @@ pub fn fed_reserve(edit kernel: Kernel, rate: Power) -> ReserveId {
   id = kernel.add_reserve()
   _ = kernel.add_tap(:battery, id, rate)
   id
+}
+
+// A reserve and its one task.
+pub data App { reserve: ReserveId, task: TaskId }
+
+// It has no tap if the rate is 0.
+pub fn add_app(edit kernel: Kernel, rate: Power, floor: Energy = 0) -> App {
+  reserve = if rate > 0 { fed_reserve(edit kernel, rate) } else { kernel.add_reserve() }
+  expect kernel.floor(reserve) == 0
+  kernel.set_floor(reserve, floor)
+  App { reserve, task: kernel.add_task(reserve) }
+}
+
+// A field kernel with two apps, of which the first gets 100 mW.
+pub fn two_apps(second_rate: Power = 0) -> (Kernel, App, App) {
+  var kernel = field_kernel()
+  a = add_app(edit kernel, 100 * milliwatt)
+  b = add_app(edit kernel, second_rate)
+  (kernel, a, b)
 }
 
 // Adds a task with a reserve of its own, and gives it a job.

@@ -1,8 +1,6 @@
 // When an ordinary job is dropped, on a handheld of a realistic size.
 import reserves { hour, joule, milliwatt, second }
-import ./helpers { compute, fed_reserve, field_kernel, start, timeline }
-
-const day = 24 * hour
+import ./helpers { compute, day, fed_reserve, field_kernel, start, timeline }
 
 test "a message that can never be paid for is dropped at once, and doesn't empty the battery" {
   var kernel = field_kernel()
