@@ -1,8 +1,6 @@
 // What the emergency reserve pays for, on a handheld of a realistic size.
 import reserves { hour, joule, milliwatt, second }
-import ./helpers { compute, field_kernel, start }
-
-const microjoule = 1000
+import ./helpers { add_app, compute, field_kernel, microjoule, start, timeline, watt }
 
 test "an emergency job that's too big is dropped at once, so the final upload still goes" {
   var kernel = field_kernel()
@@ -57,6 +55,16 @@ test "an emergency job that draws no power needs nothing set aside" {
   task = kernel.add_emergency_task()
   kernel.submit(task, compute(0, 1000))
   expect kernel.next_event(hour) == :finished(task) and kernel.now() == 1000
+}
+
+test "an emergency task gets no priority for the processor" {
+  var kernel = field_kernel()
+  a = add_app(edit kernel, 100 * milliwatt)
+  urgent = kernel.add_emergency_task()
+  kernel.run_until(100_000)
+  for task in [a.task, urgent] { kernel.submit(task, compute(watt, second)) }
+  expect timeline(edit kernel, hour) == [(101_999, :finished(a.task)), (102_000, :finished(urgent))]
+  expect kernel.emergency() == 59 * joule
 }
 
 test "an ordinary job that can never be finished still runs as far as its reserve can pay" {

@@ -60,6 +60,27 @@ test "a floor and a payment may add up to more than the largest Int" {
   expect kernel.run_until(0) == [:unaffordable(a.task)]
 }
 
+test "a floor isn't passed along a tap" {
+  var kernel = field_kernel()
+  a = add_app(edit kernel, 110 * milliwatt, floor: 35_900 * joule)
+  b = add_app(edit kernel, 0)
+  _ = kernel.add_tap(:reserve(a.reserve), b.reserve, 100 * milliwatt)
+  kernel.submit(b.task, compute(100 * milliwatt, 10 * minute))
+  expect timeline(edit kernel, day)
+    == [(400_002, :cut_off(a.reserve)), (600_001, :finished(b.task))]
+  expect kernel.spent_by(b.task) == 60 * joule and kernel.ordinary_energy() == 35_880 * joule
+}
+
+test "a floor doesn't limit savings" {
+  var kernel = field_kernel()
+  apps = List.filled_by(2, _ => add_app(edit kernel, 100 * milliwatt, floor: 6000 * joule))
+  for app in apps { kernel.submit(app.task, :send(20_000 * joule)) }
+  expect kernel.run_until(3 * day) == [] and kernel.battery() == 0
+  for app in apps {
+    expect kernel.level(app.reserve) == 17_970 * joule and kernel.givable(app.reserve) == 0
+  }
+}
+
 test "a reserve that's cut off still passes power on, and fills from empty once it's restored" {
   var kernel = field_kernel()
   (a, b) = (fed_reserve(edit kernel, 110 * milliwatt), kernel.add_reserve())

@@ -246,3 +246,30 @@ test "a gift doesn't restart the drain, so it can run out under a job that goes 
   expect kernel.run_until(24 * hour) == [] and kernel.level(b.reserve) == 0
   expect kernel.spent_by(b.task) == 1001 * millijoule
 }
+
+test "a gift between two waiting reserves changes who pays for the start, and not when it comes" {
+  var (kernel, a, b) = two_apps(100 * milliwatt)
+  for app in [a, b] { kernel.submit(app.task, :send(joule)) }
+  expect kernel.run_until(30_000) == [] and kernel.pooled() == 4 * joule
+  kernel.give(a.reserve, b.reserve, 2 * joule)
+  expect kernel.pooled() == 4 * joule
+  expect timeline(edit kernel, hour)
+    == [(55_000, :radio_started), (55_000, :finished(a.task)), (55_000, :finished(b.task))]
+  expect kernel.spent_by(a.task) == 3500 * millijoule
+  expect kernel.spent_by(b.task) == 7500 * millijoule
+}
+
+test "a gift goes to the battery if its receiver is then cut off" {
+  var (kernel, a, b) = two_apps()
+  kernel.run_until(100_000)
+  kernel.give(a.reserve, b.reserve, 4 * joule)
+  kernel.set_floor(b.reserve, 36_000 * joule)
+  expect kernel.run_until(100_000) == [:cut_off(b.reserve)]
+  expect kernel.level(a.reserve) == 6 * joule and kernel.level(b.reserve) == 0
+  expect kernel.battery() == 35_934 * joule
+
+  kernel.set_floor(b.reserve, 0)
+  expect kernel.run_until(100_000) == []
+  expect kernel.level(a.reserve) == 6 * joule and kernel.level(b.reserve) == 0
+  expect kernel.battery() == 35_934 * joule
+}

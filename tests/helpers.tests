@@ -4,6 +4,7 @@ import reserves {
 import reserves { hour, joule, milliwatt, second }
 
 pub const day = 24 * hour
+pub const microjoule = 1000
 pub const watt = 1000 * milliwatt
 
 // A kernel with 500 in its emergency reserve, and the given amount in its battery.
@@ -13,8 +14,8 @@ pub fn small_kernel(battery: Energy = 10_000, drain_period: Period = 1000) -> Ke
 }
 
 // A handheld of a realistic size.
-pub fn field_kernel(emergency: Energy = 60 * joule) -> Kernel {
-  radio = Radio { startup_cost: 9 * joule, awake_for: 20 * second }
+pub fn field_kernel(emergency: Energy = 60 * joule, awake_for: Millis = 20 * second) -> Kernel {
+  radio = Radio { startup_cost: 9 * joule, awake_for }
   Kernel.new(Handheld { charge: 36_000 * joule, emergency, radio })
 }
 

@@ -1,6 +1,6 @@
 // A small kernel's radio costs 300 to start, and stays awake for 20 ms.
 import reserves { Event, hour, joule, milliwatt }
-import ./helpers { compute, fed_reserve, field_kernel, small_kernel, start, timeline }
+import ./helpers { add_app, compute, fed_reserve, field_kernel, small_kernel, start, timeline }
 
 test "tasks that pool their savings start the radio sooner than either would alone" {
   var alone = small_kernel()
@@ -23,6 +23,29 @@ test "while the radio is awake, a task only pays for its message" {
   kernel.run_until(time)
   kernel.submit(late, :send(7))
   expect kernel.run_until(time).has(:finished(late)) and kernel.spent_by(late) == cost
+}
+
+test "sending doesn't keep the radio awake" {
+  var kernel = field_kernel()
+  a = start(edit kernel, 100 * milliwatt, :send(joule))
+  expect timeline(edit kernel, 119_999) == [(100_000, :radio_started), (100_000, :finished(a))]
+  kernel.submit(a, :send(joule))
+  expect timeline(edit kernel, 120_000) == [(119_999, :finished(a))]
+  kernel.submit(a, :send(joule))
+  expect timeline(edit kernel, hour) == [(210_000, :radio_started), (210_000, :finished(a))]
+  expect kernel.spent_by(a) == 21 * joule
+}
+
+test "a radio that doesn't stay awake starts again for each message from one reserve" {
+  var kernel = field_kernel(awake_for: 0)
+  a = add_app(edit kernel, 100 * milliwatt)
+  behind = kernel.add_task(a.reserve)
+  kernel.run_until(300_000)
+  for task in [a.task, behind] { kernel.submit(task, :send(joule)) }
+  expect kernel.run_until(300_000)
+    == [:radio_started, :finished(a.task), :radio_started, :finished(behind)]
+  expect kernel.spent_by(a.task) == 10 * joule and kernel.spent_by(behind) == 10 * joule
+  expect kernel.level(a.reserve) == 10 * joule
 }
 
 test "a task that can't pay for its own message neither helps nor holds up the others" {

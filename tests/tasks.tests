@@ -1,5 +1,7 @@
-import reserves { Busy }
-import ./helpers { compute, fed_reserve, small_kernel, start }
+import reserves { Busy, hour, joule, milliwatt }
+import ./helpers {
+  add_app, compute, fed_reserve, field_kernel, microjoule, small_kernel, start, timeline,
+}
 
 test "a task runs no faster than its tap pays for" {
   var kernel = small_kernel()
@@ -21,6 +23,17 @@ test "reserves that can pay take turns, however many tasks they have" {
   for task in tasks { kernel.submit(task, compute(1, 100)) }
   kernel.run_until(50)
   expect tasks.map(task => kernel.spent_by(task)) == [10, 10, 20]
+}
+
+test "a message holds up a compute job in its reserve" {
+  var kernel = field_kernel()
+  a = add_app(edit kernel, 100 * milliwatt)
+  sender = kernel.add_task(a.reserve)
+  kernel.submit(a.task, compute(milliwatt, 2))
+  kernel.submit(sender, :send(joule))
+  expect timeline(edit kernel, hour)
+    == [(100_001, :radio_started), (100_001, :finished(sender)), (100_002, :finished(a.task))]
+  expect kernel.spent_by(sender) == 10 * joule and kernel.spent_by(a.task) == 2 * microjoule
 }
 
 test "opening a tap wakes a task that was starved" {
