@@ -33,7 +33,7 @@ pub data Handheld {
   // The part of the charge that only emergency tasks may use.
   emergency: Energy,
   radio: Radio,
-  // Energy that reaches a reserve in one period drains back at the end of the next, if it's unused.
+  // Energy that leaves the battery in one period drains back at the end of the next, if unused.
   drain_period: Period = 10 * minute,
 } where emergency <= charge
 

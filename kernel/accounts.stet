@@ -3,7 +3,7 @@
 //
 // The scheduler can only spend through this module, so what holds here holds whatever it does.
 import ./ledger { Ledger }
-import ./prices { Price, Prices }
+import ./ranking { Amount, Ranking }
 import ./units { Energy, Millis, Period, Power }
 
 // Where a task's energy comes from. It's fixed when the task is added.
@@ -38,10 +38,10 @@ pub type Accounts {
   pub readonly starts: ProofOnly<Count> = proof_only(Count {}),  // Each of them was paid for.
   // For each task, whether `is_holding_up_radio` was ever noted of its latest job.
   hold_ups: ProofOnly<List<Bool>> = proof_only([]),
-  waiters: List<Waiter> = [],             // These are the ordinary ones.
-  seats: List<Size> = [],                 // Where each task is in `waiters`, if it's there.
-  waiting_costs: Energy = 0,              // What the messages of `waiters` add up to.
-  waiting_floors: Prices = Prices.new(),  // Each reserve has its floor here while it waits.
+  waiters: List<Waiter> = [],               // These are the ordinary ones.
+  seats: List<Size> = [],                   // Where each task is in `waiters`, if it's there.
+  waiting_costs: Energy = 0,                // What the messages of `waiters` add up to.
+  waiting_floors: Ranking = Ranking.new(),  // Each reserve has its floor here while it waits.
   emergency_waiter: Waiter? = none,
 }
   claim @spent + @emergency + @ledger.held() == @charge
@@ -53,7 +53,7 @@ pub type Accounts {
   claim every id: Size { @ledger.withdrawn(id) == billed_to(@bills, id) }
   claim @floors.size == @restores.size == @ledger.modes().size
   claim every id, floor in @floors {
-    if @ledger.is_withheld(id) { @ledger.held() < floor }
+    if @ledger.exact_is_cut_off(id) { @ledger.held() < floor }
   }
   claim @waiters.size == @ledger.pooled_count()
   claim @waiting_costs == @waiters.sum(waiter => waiter.cost)
@@ -220,7 +220,7 @@ pub fn Accounts.set_floor(edit self, id: Size, floor: Energy) {
   }
 
   @floors[id] = floor
-  if @ledger.is_pooled(id) { @waiting_floors.set(id, Price(floor)) }
+  if @ledger.is_pooled(id) { @waiting_floors.set(id, Amount(floor)) }
 }
 
 pub fn Accounts.cut_off(edit self, id: Size) {
@@ -307,7 +307,7 @@ pub fn Accounts.start_waiting(edit self, task: Size, cost: Energy) {
     @seats[task] = @waiters.size
     @waiters.push(Waiter { task, cost })
     @waiting_costs += cost
-    @waiting_floors.set(id, Price(@floors[id]))
+    @waiting_floors.set(id, Amount(@floors[id]))
   } else {
     @emergency_waiter = Waiter { task, cost }
   }

@@ -34,8 +34,8 @@ pub type Ledger {
   totals: Totals = Totals {},
   reserves: List<Reserve> = [],
   // The net rate of each reserve that's cut off. Its own rate is 0 until it's restored.
-  withheld: List<Power?> = [],
-  total_withheld: Power = 0,
+  cut_off_rates: List<Power?> = [],
+  total_cut_off_rate: Power = 0,
   // There's one for each reserve. Unlike the levels, they're added up whenever time passes.
   inflows: ProofOnly<List<Inflow>> = proof_only([]),
   withdrawals: ProofOnly<List<Total>> = proof_only([]),
@@ -49,10 +49,10 @@ pub type Ledger {
   claim @totals.pool == offer_sum(@reserves, @clock)
   // A period ends at each multiple of the drain period.
   claim @left_in_period == @drain_period - @now % @drain_period
-  claim @inflows.size == @withdrawals.size == @withheld.size == @reserves.size
+  claim @inflows.size == @withdrawals.size == @cut_off_rates.size == @reserves.size
   // A reserve that's cut off holds nothing, and gets nothing.
   claim every id, reserve in @reserves {
-    @withheld[id] is none or (reserve.is_unused() and reserve.expired == 0)
+    @cut_off_rates[id] is none or (reserve.is_unused() and reserve.expired == 0)
   }
   claim every id, reserve in @reserves {
     reserve.exact_level(@clock) + @withdrawals[id].amount <= @inflows[id].in_all
@@ -68,7 +68,7 @@ pub type Ledger {
     @modes() == (old self).modes()
   }
   claim every pub method except [cut_off, restore] {
-    every id: Int { @is_withheld(id) == (old self).is_withheld(id) }
+    every id: Int { @exact_is_cut_off(id) == (old self).exact_is_cut_off(id) }
   }
   // A reserve's only expired energy is what grew old there.
   claim every pub method except [pass] {
@@ -109,7 +109,9 @@ pub spec fn Ledger.withdrawn(self, id: Int) -> Int { @withdrawals.get(id)?.amoun
 
 pub spec fn Ledger.modes(self) -> [Mode] { @reserves.map(reserve => reserve.mode) }
 
-pub spec fn Ledger.is_withheld(self, id: Int) -> Bool { @withheld.get(id) is some(some(_)) }
+pub spec fn Ledger.exact_is_cut_off(self, id: Int) -> Bool {
+  @cut_off_rates.get(id) is some(some(_))
+}
 
 pub spec fn Ledger.pooled_count(self) -> Int {
   @reserves.count(reserve => reserve.mode is :pooled(_))
@@ -197,7 +199,7 @@ pub fn Ledger.add_reserve(edit self) -> Size {
   claim @modes() == (old self).modes() + [:idle]
 
   @reserves.push(Reserve.empty(@clock))
-  @withheld.push(none)
+  @cut_off_rates.push(none)
   @inflows = proof_only(@inflows + [Inflow {}])
   @withdrawals = proof_only(@withdrawals + [Total {}])
   @reserves.size - 1
@@ -220,11 +222,11 @@ pub fn Ledger.givable(self, id: Size) -> Energy {
 pub fn Ledger.rate(self, id: Size) -> Power { @reserves[id].rate }
 
 // The rates of the taps into a reserve, less those of the taps out of it, even if it's cut off.
-pub fn Ledger.net_rate(self, id: Size) -> Power { @withheld[id] else @rate(id) }
+pub fn Ledger.net_rate(self, id: Size) -> Power { @cut_off_rates[id] else @rate(id) }
 
-pub fn Ledger.total_net_rate(self) -> Power { @totals.rate + @total_withheld }
+pub fn Ledger.total_net_rate(self) -> Power { @totals.rate + @total_cut_off_rate }
 
-pub fn Ledger.is_cut_off(self, id: Size) -> Bool { @withheld[id] is not none }
+pub fn Ledger.is_cut_off(self, id: Size) -> Bool { @cut_off_rates[id] is not none }
 
 // What the pooled reserves offer toward the radio's startup, and how fast that grows.
 pub fn Ledger.pool(self) -> Energy { @totals.pool }
@@ -245,9 +247,9 @@ pub fn Ledger.flow_time(self, time: Millis) -> Millis {
 pub fn Ledger.set_rate(edit self, id: Size, rate: Power) {
   claim @held() == (old self).held()
 
-  if @withheld[id] is some(earlier) {
-    @total_withheld += rate - earlier
-    @withheld[id] = rate
+  if @cut_off_rates[id] is some(earlier) {
+    @total_cut_off_rate += rate - earlier
+    @cut_off_rates[id] = rate
     return
   }
 
@@ -263,17 +265,17 @@ pub fn Ledger.cut_off(edit self, id: Size) {
   before = @reserves[id].settled(@clock)
   @battery += before.fresh + before.stale + before.expired
   @replace(id, before, Reserve { ..before, rate: 0, fresh: 0, stale: 0, expired: 0 })
-  @withheld[id] = before.rate
-  @total_withheld += before.rate
+  @cut_off_rates[id] = before.rate
+  @total_cut_off_rate += before.rate
 }
 
 // Lets a reserve that was cut off fill again.
 pub fn Ledger.restore(edit self, id: Size) {
   claim @held() == (old self).held()
 
-  rate = @withheld[id] else panic("only a reserve that's cut off is restored")
-  @withheld[id] = none
-  @total_withheld -= rate
+  rate = @cut_off_rates[id] else panic("only a reserve that's cut off is restored")
+  @cut_off_rates[id] = none
+  @total_cut_off_rate -= rate
   @set_rate(id, rate)
 }
 
@@ -363,7 +365,7 @@ fn Ledger.replace(edit self, id: Size, before: Reserve, after: Reserve) {
   proved require after.is_settled(@clock) and after.is_valid(@clock)
   proved require after.fresh <= @inflows[id].this_period and after.stale <= @inflows[id].last_period
   proved require after.exact_level(@clock) + @withdrawn(id) <= @total_inflow(id)
-  proved require if @is_withheld(id) { after.is_unused() and after.expired == 0 }
+  proved require if @exact_is_cut_off(id) { after.is_unused() and after.expired == 0 }
 
   @totals.remove(before)
   @totals.add(after)

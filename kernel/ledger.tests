@@ -35,7 +35,7 @@ test "passing time doesn't touch a reserve" {
   expect ledger.reserves == before
 }
 
-test "unused energy drains back at the end of the period after it arrived" {
+test "unused energy drains back at the end of the period after it left the battery" {
   var ledger = Ledger.new(1000, 10)
   id = ledger.add_fed(2)
   ledger.pass(10)

@@ -22,8 +22,8 @@ pub type Mode =
 pub data Reserve {
   mode: Mode = :idle,
   rate: Power = 0,      // What flows in, less what flows out.
-  fresh: Energy = 0,    // This arrived in the current period.
-  stale: Energy = 0,    // This arrived in the period before, and expires when the current one ends.
+  fresh: Energy = 0,    // This left the battery in the current period.
+  stale: Energy = 0,    // This left it in the period before, and expires when the current one ends.
   expired: Energy = 0,  // This is older still, and was kept for a job.
   mark: Millis,
   period: Int,

@@ -5,14 +5,15 @@
 // it's short, it has an alarm for when it'll have enough. Alarms go by the flow clock, so they stay
 // right when the battery runs dry and the taps pause.
 //
-// The ordinary energy only ever falls, so a first job whose price and floor add up to more can't be
-// paid for, and is dropped. A reserve whose floor alone is more is cut off. Both are looked into
-// after every payment, by comparing the ordinary energy with the highest such threshold.
+// The ordinary energy only ever falls, so a first job whose next payment and floor add up to more
+// can't be paid for, and is dropped. A reserve whose floor alone is more is cut off. Both are
+// looked into after every payment, by comparing the ordinary energy with the highest such
+// threshold.
 part service
 
 import ./accounts { Account, Accounts }
 import ./alarms { Alarms }
-import ./prices { Price, Prices }
+import ./ranking { Amount, Ranking }
 import ./queues { Queues }
 import ./units { Energy, Millis, Power }
 
@@ -44,7 +45,7 @@ pub data Compute { power: Power, time: Millis }
 pub type Job = compute(Compute) | send(Energy)
 
 // The energy that a job needs before it can go any further.
-fn Job.price(self) -> Energy {
+fn Job.next_payment(self) -> Energy {
   match self {
     :compute(work) => work.power
     :send(cost) => cost
@@ -72,7 +73,7 @@ pub type Scheduler {
   tasks: Queues = Queues.new(),  // There's a queue of tasks for each slot.
   line: Queues = Queues.new(),   // Its one queue has the slots that can pay for the processor.
   alarms: Alarms = Alarms.new(),
-  prices: Prices = Prices.new(),  // Each slot has its threshold.
+  thresholds: Ranking = Ranking.new(),  // There's one for each slot.
   events: Deque<Event> = Deque(),
   // What `next_event` has returned.
   pub readonly delivered: ProofOnly<List<Event>> = proof_only([]),
@@ -110,14 +111,15 @@ pub type Scheduler {
         and @accounts.waiting_cost(task) is not none
     }
   }
-  // No first job is missing from the prices, and nor is the floor of a reserve that isn't cut off.
+  // No first job is missing from the thresholds, and nor is the floor of a reserve that isn't cut
+  // off.
   claim every task, job in @jobs {
     if @accounts.bills[task].account is :reserve(id) and @tasks.head(id + 1) == task {
-      next_payment(job) + @accounts.floor_of(:reserve(id)) <= @prices.of(id + 1)
+      next_payment(job) + @accounts.floor_of(:reserve(id)) <= @thresholds.of(id + 1)
     }
   }
   claim every id, floor in @accounts.floors {
-    @accounts.ledger.is_withheld(id) or floor <= @prices.of(id + 1)
+    @accounts.ledger.exact_is_cut_off(id) or floor <= @thresholds.of(id + 1)
   }
   // Each `radio_started` event stands for one start, and each start has one.
   claim @count_events(:radio_started) == @accounts.starts.times
@@ -125,7 +127,7 @@ pub type Scheduler {
   // one.
   claim every id: ReserveId {
     @count_events(:cut_off(id))
-      == @accounts.times_restored(id.index) + Int(@accounts.ledger.is_withheld(id.index))
+      == @accounts.times_restored(id.index) + Int(@accounts.ledger.exact_is_cut_off(id.index))
   }
   claim every pub method {
     if (old self).can_finish_emergency_job() { @can_finish_emergency_job() }
@@ -155,7 +157,7 @@ pub spec fn Scheduler.meets_every_threshold(self) -> Bool {
     }
   })
     and every id, floor in @accounts.floors {
-      @accounts.ledger.is_withheld(id) or floor <= @accounts.ledger.held()
+      @accounts.ledger.exact_is_cut_off(id) or floor <= @accounts.ledger.held()
     }
 }
 
@@ -199,11 +201,11 @@ spec fn exact_slot(account: Account) -> Int {
 
 // The least ordinary energy at which a slot can stay as it is. With less, it loses its first job,
 // or is cut off if it has none.
-fn threshold(accounts: Accounts, tasks: Queues, jobs: [Job?], slot: Size) -> Price {
+fn threshold(accounts: Accounts, tasks: Queues, jobs: [Job?], slot: Size) -> Amount {
   if slot == emergency_slot { return 0 }
-  floor = Price(accounts.floors[slot - 1])
+  floor = Amount(accounts.floors[slot - 1])
   task = tasks.first(slot) else return if accounts.ledger.is_cut_off(slot - 1) { 0 } else { floor }
-  floor + Price((jobs[task] else panic("a task that's queued has a job")).price())
+  floor + Amount((jobs[task] else panic("a task that's queued has a job")).next_payment())
 }
 
 pub fn Scheduler.new(take accounts: Accounts) -> Scheduler {
@@ -225,7 +227,7 @@ fn Scheduler.add_slot(edit self) {
   @tasks.add_queue()
   @line.add_item()
   @alarms.add_owner()
-  @prices.add_owner()
+  @thresholds.add_owner()
 }
 
 pub fn Scheduler.add_task(edit self, account: Account) -> TaskId {
@@ -248,7 +250,7 @@ pub fn Scheduler.give(edit self, from: Size, to: Size, amount: Energy) {
   slot = slot_of(:reserve(from))
   if @tasks.first(slot) is some(task) {
     job = @jobs[task] else panic("a task that's queued has a job")
-    if job.price() > @accounts.ledger.level(from) - amount { @interrupt(slot) }
+    if job.next_payment() > @accounts.ledger.level(from) - amount { @interrupt(slot) }
   }
 
   @accounts.give(from, to, amount)
@@ -269,13 +271,14 @@ pub fn Scheduler.set_floor(edit self, id: Size, floor: Energy) {
   claim @accounts.floors == (old @accounts.floors).with_item_at(id, floor)
   claim every other: Size {
     before = old @accounts
-    is_restored = other == id and before.ledger.is_withheld(id) and floor <= before.ledger.held()
+    is_restored =
+      other == id and before.ledger.exact_is_cut_off(id) and floor <= before.ledger.held()
     @accounts.times_restored(other) == before.times_restored(other) + Int(is_restored)
   }
 
   slot = slot_of(:reserve(id))
   @accounts.set_floor(id, floor)
-  @prices.set(slot, threshold(@accounts, @tasks, @jobs, slot))
+  @thresholds.set(slot, threshold(@accounts, @tasks, @jobs, slot))
   @enforce_thresholds()
 }
 
@@ -294,7 +297,7 @@ pub fn Scheduler.submit(edit self, task: TaskId, job: Job) fails Busy {
   @jobs[task.index] = job
   @tasks.push(slot, task.index)
   if @tasks.first(slot) == task.index {
-    @prices.set(slot, threshold(@accounts, @tasks, @jobs, slot))
+    @thresholds.set(slot, threshold(@accounts, @tasks, @jobs, slot))
     @accounts.start_saving(account)
     @serve(slot)
   }
@@ -419,7 +422,7 @@ fn Scheduler.run(edit self, slot: Size, deadline: Millis) {
     @jobs[task] = :compute(Compute { ..work, time: left })
     if not @tasks.is_alone(task) {
       @tasks.rotate(slot)
-      @prices.set(slot, threshold(@accounts, @tasks, @jobs, slot))
+      @thresholds.set(slot, threshold(@accounts, @tasks, @jobs, slot))
     }
   }
 
@@ -443,7 +446,7 @@ fn Scheduler.extra_turns(self, task: Size, work: Compute, deadline: Millis) -> (
 
   // Each of them starts with enough for every threshold.
   claim if result.0 > 0 and @accounts.bills[task].account is :reserve(id) {
-    work.power * (result.0 - 1) + @prices.of(id + 1) <= @accounts.ledger.held()
+    work.power * (result.0 - 1) + @thresholds.of(id + 1) <= @accounts.ledger.held()
   }
 
   account = @accounts.bills[task].account
@@ -455,7 +458,7 @@ fn Scheduler.extra_turns(self, task: Size, work: Compute, deadline: Millis) -> (
   if income < work.power { return (0, 0) }
 
   var most = min(span, work.time - 1)
-  if account is :reserve(_) { most = @turns_until_drop(work.power, most) }
+  if account is :reserve(_) { most = @turns_until_threshold(work.power, most) }
   if rate >= work.power { return (most, most) }
 
   turns = min(most, income / work.power)
@@ -465,14 +468,14 @@ fn Scheduler.extra_turns(self, task: Size, work: Compute, deadline: Millis) -> (
 
 // How many of these turns an ordinary task can take, up to the one that leaves too little for some
 // reserve's floor or first job.
-fn Scheduler.turns_until_drop(self, power: Power, turns: Int) -> Int {
+fn Scheduler.turns_until_threshold(self, power: Power, turns: Int) -> Int {
   claim result <= max(turns, 0)
   claim if result > 0 {
-    power * (result - 1) + @prices.highest() <= @accounts.ledger.held()
+    power * (result - 1) + @thresholds.highest() <= @accounts.ledger.held()
   }
 
-  if @prices.highest() > @accounts.ordinary_energy() { return 0 }
-  spare = @accounts.ordinary_energy() - Int(@prices.highest())
+  if @thresholds.highest() > @accounts.ordinary_energy() { return 0 }
+  spare = @accounts.ordinary_energy() - Int(@thresholds.highest())
   if i128(power) * turns <= spare { turns } else { spare / power + 1 }
 }
 
@@ -498,10 +501,10 @@ inline fn Scheduler.enforce_thresholds(edit self) {
   claim @has_served_since(old self) and @has_radio_for_messages_since(old self)
   claim @is_same_moment(old self)
 
-  while @prices.highest() > @accounts.ordinary_energy() {
+  while @thresholds.highest() > @accounts.ordinary_energy() {
     invariant @has_served_since(old self) and @has_radio_for_messages_since(old self)
 
-    for slot in @prices.above(@accounts.ordinary_energy()) {
+    for slot in @thresholds.above(@accounts.ordinary_energy()) {
       @review(slot)
       @cut_off_if_below_floor(slot - 1)
     }
@@ -516,7 +519,7 @@ fn Scheduler.cut_off_if_below_floor(edit self, id: Size) {
   if @accounts.headroom(id) >= 0 or @accounts.ledger.is_cut_off(id) { return }
   @accounts.cut_off(id)
   slot = slot_of(:reserve(id))
-  @prices.set(slot, threshold(@accounts, @tasks, @jobs, slot))
+  @thresholds.set(slot, threshold(@accounts, @tasks, @jobs, slot))
   @events.push_back(:cut_off(ReserveId { index: id }))
 }
 
@@ -540,12 +543,12 @@ fn Scheduler.review(edit self, slot: Size) {
 
     job = @jobs[task] else panic("a task that's queued has a job")
     account = @accounts.bills[task].account
-    missing = job.price() - @accounts.level(account)
+    missing = job.next_payment() - @accounts.level(account)
     is_unaffordable = match account {
       :emergency => job.cost_to_finish() > @accounts.emergency
       // With no floor, a job that its own reserve can pay for fits. Skipping the sum is faster.
       :reserve(id) =>
-        (missing > 0 or @accounts.floors[id] > 0) and job.price() > @accounts.headroom(id)
+        (missing > 0 or @accounts.floors[id] > 0) and job.next_payment() > @accounts.headroom(id)
     }
 
     if is_unaffordable {
@@ -643,7 +646,7 @@ fn Scheduler.drop_waiting_message(edit self, task: Size) {
   proved require @can_finish_emergency_job() and task < @jobs.size
   proved require match @accounts.bills[task].account {
     :emergency => @accounts.waiting_cost(task) is not none and not @accounts.is_startup_covered()
-    :reserve(_) => @has_held_up_radio(task)
+    :reserve(_) => @may_be_dropped_for_start(task)
   }
 
   claim @can_finish_emergency_job()
@@ -691,7 +694,7 @@ fn Scheduler.drop_unaffordable(edit self, task: Size) {
   proved require @accounts.waiting_cost(task) is none
   proved require @is_beyond_emergency_reserve(task)
     or @is_beyond_ordinary_energy(task)
-    or @has_held_up_radio(task)
+    or @may_be_dropped_for_start(task)
   claim @ended_only(old self, task)
   claim @events.items() == (old @events).items() + [:unaffordable(TaskId { index: task })]
   claim @has_served_since(old self)
@@ -711,7 +714,7 @@ spec fn Scheduler.is_beyond_ordinary_energy(self, task: Int) -> Bool {
 }
 
 // This ordinary task's message was waiting when a start would have broken its floor.
-spec fn Scheduler.has_held_up_radio(self, task: Int) -> Bool {
+spec fn Scheduler.may_be_dropped_for_start(self, task: Int) -> Bool {
   @accounts.bills.get(task)?.account is some(:reserve(_))
     and @jobs.get(task) is some(none | some(:send(_)))
     and @accounts.has_held_up_radio(task)
@@ -749,7 +752,7 @@ fn Scheduler.end_job(edit self, task: Size) {
   slot = slot_of(account)
   @jobs[task] = none
   @tasks.remove(slot, task)
-  @prices.set(slot, threshold(@accounts, @tasks, @jobs, slot))
+  @thresholds.set(slot, threshold(@accounts, @tasks, @jobs, slot))
   if @tasks.first(slot) is none { @accounts.stop_saving(account) }
 }
 

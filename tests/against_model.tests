@@ -148,9 +148,9 @@ fn Pair.expect_same(self) {
 fn Pair.random_job(self, edit rng: Rng) -> model.Job {
   amount = @unit * rng.below([4, 60][rng.below(2)])
   ordinary = @kernel.battery() + @reserves.sum(id => @kernel.level(id))
-  price = if rng.below(6) == 0 { max(ordinary - amount, 0) } else { amount }
-  if rng.below(2) == 0 { return :send(price) }
-  :compute(price, rng.below([4, 50][rng.below(2)]))
+  payment = if rng.below(6) == 0 { max(ordinary - amount, 0) } else { amount }
+  if rng.below(2) == 0 { return :send(payment) }
+  :compute(payment, rng.below([4, 50][rng.below(2)]))
 }
 
 // Most floors are a little below the ordinary energy, and some tie with another reserve's.

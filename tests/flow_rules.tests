@@ -31,8 +31,9 @@ test "the taps run in just those milliseconds when the battery can feed them all
   var rng = random.new(seed)
   var run = random_world(edit rng, has_floors: each(false, true), has_gifts: each(false, true))
   for (step, flowed) in metered_steps(edit run, edit rng) {
-    withheld = run.reserves.filter(id => step.before.is_cut_off(id)).sum(id => net_rate(step, id))
-    demand = 1 + step.taps.filter(tap => tap.from == :battery).sum(tap => tap.rate) - withheld
+    cut_off_rate =
+      run.reserves.filter(id => step.before.is_cut_off(id)).sum(id => net_rate(step, id))
+    demand = 1 + step.taps.filter(tap => tap.from == :battery).sum(tap => tap.rate) - cut_off_rate
     if step.call is not :wait(_) {
       expect flowed == 0
     } else if step.before.battery() >= demand {

@@ -100,7 +100,7 @@ test "a gift gets the jobs that it covers done, if any of the giver's energy cou
     if cost > rate * (now - too_old) { continue }
 
     jobs =
-      messages.map(price => Job.send(price)) + work.map(((power, time)) => compute(power, time))
+      messages.map(message => Job.send(message)) + work.map(((power, time)) => compute(power, time))
     for job in jobs { kernel.submit(kernel.add_task(receiver), job) }
     kernel.give(giver, receiver, cost)
     expect kernel.run_until(end).count(event => event is :finished(_)) == jobs.size

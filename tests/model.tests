@@ -1,7 +1,7 @@
 // A plain, slow kernel to compare the real one with. It visits every tap and reserve in every
 // millisecond, and shares no code with the real one. Reserve 0 is the emergency reserve.
 
-// Some energy, and the drain period in which it arrived.
+// Some energy, and the drain period in which it left the battery.
 data Lot { period: Int, amount: Int }
 
 // The oldest lot comes first, and so does the task whose turn it is.

@@ -92,12 +92,12 @@ pub fn World.random_call(self, edit rng: Rng, longest_wait: Int) -> Call {
 
   task = @tasks[rng.below(@tasks.size)].id
   amount = rng.below([4, 60][rng.below(2)])
-  price = if rng.below(6) == 0 { max(@ordinary_energy(@kernel) - amount, 0) } else { amount }
+  payment = if rng.below(6) == 0 { max(@ordinary_energy(@kernel) - amount, 0) } else { amount }
   match rng.below(10) {
     0 => :set_rate(rng.below(@taps.size), rng.below(6))
     1 => :cancel(task)
-    2 | 3 if @kernel.job(task) is none => :submit(task, :send(price))
-    4 | 5 if @kernel.job(task) is none => :submit(task, compute(price, rng.below(12)))
+    2 | 3 if @kernel.job(task) is none => :submit(task, :send(payment))
+    4 | 5 if @kernel.job(task) is none => :submit(task, compute(payment, rng.below(12)))
     else => :wait(rng.below([4, longest_wait][rng.below(2)]))
   }
 }

@@ -1,41 +1,41 @@
-// A price for each numbered owner, with the highest always at hand. An owner whose price is 0 is
+// An amount for each numbered owner, with the highest always at hand. An owner whose amount is 0 is
 // never visited.
 //
 // It's a binary heap, like Alarms. But it leaves ties in any order, so that the entries of many
-// owners with the same price can come and go without moving the others.
+// owners with the same amount can come and go without moving the others.
 
 // It has room for the sum of two energies.
-pub type Price = u64
+pub type Amount = u64
 
 const unset = -1
 
-type Entry { price: Price, owner: Size }
+type Entry { amount: Amount, owner: Size }
 
-pub type Prices { heap: List<Entry> = [], positions: List<Int> = [] }
+pub type Ranking { heap: List<Entry> = [], positions: List<Int> = [] }
   claim is_ordered(@heap) and is_indexed(@heap, @positions, -1, -1)
 
-pub fn Prices.new() -> Prices { Prices {} }
+pub fn Ranking.new() -> Ranking { Ranking {} }
 
-// Owners are numbered from 0, in the order that they were added. Each starts with a price of 0.
-pub fn Prices.add_owner(edit self) {
+// Owners are numbered from 0, in the order that they were added. Each starts with an amount of 0.
+pub fn Ranking.add_owner(edit self) {
   claim every owner: Int { @of(owner) == (old self).of(owner) }
 
   @positions.push(unset)
 }
 
-pub fn Prices.highest(self) -> Price {
+pub fn Ranking.highest(self) -> Amount {
   claim every owner: Int { @of(owner) <= result } by { first_is_highest(@heap) }
 
-  @heap.first()?.price else 0
+  @heap.first()?.amount else 0
 }
 
-// The owners whose price is more than the limit, in the order that they were added.
-pub fn Prices.above(self, limit: Int) -> List<Size> {
+// The owners whose amount is more than the limit, in the order that they were added.
+pub fn Ranking.above(self, limit: Int) -> List<Size> {
   claim every owner in result { @of(owner) > limit }
 
   var owners = List<Size>(), pending: List<Int> = [0]
   while pending.pop() is some(at) {
-    if @heap.get(at) is some(entry) and entry.price > limit {
+    if @heap.get(at) is some(entry) and entry.amount > limit {
       owners.push(entry.owner)
       pending.extend([2 * at + 1, 2 * at + 2])
     }
@@ -45,18 +45,18 @@ pub fn Prices.above(self, limit: Int) -> List<Size> {
   owners
 }
 
-pub fn Prices.set(edit self, owner: Size, price: Price) {
-  claim @of(owner) == price
+pub fn Ranking.set(edit self, owner: Size, amount: Amount) {
+  claim @of(owner) == amount
   claim every other: Int { other == owner or @of(other) == (old self).of(other) }
 
   at = @positions[owner]
-  if price > 0 {
-    if at == unset { @heap.push(Entry { price: 0, owner }) }
+  if amount > 0 {
+    if at == unset { @heap.push(Entry { amount: 0, owner }) }
     hole = if at == unset { @heap.size - 1 } else { at }
-    fill(edit @heap, edit @positions, hole, Entry { price, owner })
+    fill(edit @heap, edit @positions, hole, Entry { amount, owner })
   } else if at != unset {
     @positions[owner] = unset
-    last = @heap.pop() else panic("a price that's set is in the heap")
+    last = @heap.pop() else panic("an amount that's set is in the heap")
     if at < @heap.size { fill(edit @heap, edit @positions, at, last) }
   }
 }
@@ -66,14 +66,14 @@ fn fill(edit heap: [Entry], edit positions: [Int], from: Size, entry: Entry) {
   proved require from < heap.size and is_ordered(heap)
   proved require is_indexed(heap, positions, from, entry.owner)
   claim is_ordered(heap) and is_indexed(heap, positions, -1, -1)
-  claim price_of(heap, positions, entry.owner) == entry.price
+  claim amount_of(heap, positions, entry.owner) == entry.amount
   claim every other: Int {
     other == entry.owner
-      or price_of(heap, positions, other) == price_of(old heap, old positions, other)
+      or amount_of(heap, positions, other) == amount_of(old heap, old positions, other)
   }
 
   var hole = from
-  while hole > 0 and entry.price > heap[(hole - 1) / 2].price {
+  while hole > 0 and entry.amount > heap[(hole - 1) / 2].amount {
     place(edit heap, edit positions, hole, heap[(hole - 1) / 2])
     hole = (hole - 1) / 2
   }
@@ -82,11 +82,11 @@ fn fill(edit heap: [Entry], edit positions: [Int], from: Size, entry: Entry) {
     invariant hole < heap.size
       and is_ordered(heap)
       and is_indexed(heap, positions, hole, entry.owner)
-    invariant hole == 0 or entry.price <= heap[(hole - 1) / 2].price
+    invariant hole == 0 or entry.amount <= heap[(hole - 1) / 2].amount
 
     var child = 2 * hole + 1
-    if child + 1 < heap.size and heap[child + 1].price > heap[child].price { child += 1 }
-    if heap[child].price <= entry.price { break }
+    if child + 1 < heap.size and heap[child + 1].amount > heap[child].amount { child += 1 }
+    if heap[child].amount <= entry.amount { break }
     place(edit heap, edit positions, hole, heap[child])
     hole = child
   }
@@ -101,15 +101,15 @@ fn place(edit heap: [Entry], edit positions: [Int], position: Size, entry: Entry
 
 // Claims are written in terms of these definitions, which are never compiled.
 
-pub spec fn Prices.of(self, owner: Int) -> Int { price_of(@heap, @positions, owner) }
+pub spec fn Ranking.of(self, owner: Int) -> Int { amount_of(@heap, @positions, owner) }
 
-spec fn price_of(heap: [Entry], positions: [Int], owner: Int) -> Int {
+spec fn amount_of(heap: [Entry], positions: [Int], owner: Int) -> Int {
   at = positions.get(owner) else return 0
-  heap.get(at)?.price else 0
+  heap.get(at)?.amount else 0
 }
 
 spec fn is_ordered(heap: [Entry]) -> Bool {
-  every at in 1..heap.size { heap[at].price <= heap[(at - 1) / 2].price }
+  every at in 1..heap.size { heap[at].amount <= heap[(at - 1) / 2].amount }
 }
 
 // The entries and the positions lead to each other, apart from a hole in the heap and the owner
@@ -125,7 +125,7 @@ spec fn is_indexed(heap: [Entry], positions: [Int], hole: Int, moving: Int) -> B
 
 proof fn first_is_highest(heap: [Entry]) {
   require is_ordered(heap)
-  claim every entry in heap { entry.price <= heap[0].price }
+  claim every entry in heap { entry.amount <= heap[0].amount }
 
   if heap.size > 1 { first_is_highest(heap[..heap.size - 1]) }
 }
