@@ -272,7 +272,7 @@ pub fn Accounts.spend(edit self, task: Size, amount: Energy) {
   claim @ledger.pool() == (old @ledger).pool() and @ledger.modes() == (old @ledger).modes()
   claim match @bills[task].account {
     :reserve(id) => @ledger.changed_only(old @ledger, id)
-    :emergency => @ledger.changed_only(old @ledger, -1)
+    :emergency => @ledger.changed_only(old @ledger, none)
   }
 
   match @bills[task].account {

@@ -10,6 +10,9 @@ type Alarm { due: Millis, owner: Size }
 pub type Alarms { heap: List<Alarm> = [], positions: List<Int> = [] }
 
 // Ties go to the lower owner, so that the order doesn't depend on the heap's history.
+//
+// Unlike `or` and `and`, `|` and `&` work out both sides, so this needs no branch. With many
+// different rates, it's hard to predict which of two alarms in the heap comes first.
 fn Alarm.is_before(self, other: Alarm) -> Bool {
   (@due < other.due) | ((@due == other.due) & (@owner < other.owner))
 }

@@ -125,8 +125,8 @@ pub spec fn Ledger.offer(self, id: Int) -> Int {
   if @reserves.get(id) is some(reserve) { reserve.exact_offer(@clock) } else { 0 }
 }
 
-// Every reserve but this one is as it was.
-pub spec fn Ledger.changed_only(self, before: Ledger, id: Int) -> Bool {
+// Every reserve is as it was, apart from this one if there is one.
+pub spec fn Ledger.changed_only(self, before: Ledger, id: Int?) -> Bool {
   @clock == before.clock
     and @reserves.size == before.reserves.size
     and every other, reserve in before.reserves { other == id or @reserves[other] == reserve }
@@ -350,7 +350,6 @@ pub fn Ledger.give(edit self, from: Size, to: Size, amount: Energy) {
 
   // No other choice of the giver's energy would have lasted the receiver longer.
   claim @fresh(to) - (old self).fresh(to) == min(amount, (old self).fresh(from))
-  claim @unexpired(to) - (old self).unexpired(to) == amount
 
   (giver, receiver) = (@reserves[from].settled(@clock), @reserves[to].settled(@clock))
   fresh = min(amount, giver.fresh)

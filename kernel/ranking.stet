@@ -12,7 +12,7 @@ const unset = -1
 type Entry { amount: Amount, owner: Size }
 
 pub type Ranking { heap: List<Entry> = [], positions: List<Int> = [] }
-  claim is_ordered(@heap) and is_indexed(@heap, @positions, -1, -1)
+  claim is_ordered(@heap) and is_indexed(@heap, @positions, hole: none, moving: none)
 
 pub fn Ranking.new() -> Ranking { Ranking {} }
 
@@ -65,7 +65,7 @@ pub fn Ranking.set(edit self, owner: Size, amount: Amount) {
 fn fill(edit heap: [Entry], edit positions: [Int], from: Size, entry: Entry) {
   proved require from < heap.size and is_ordered(heap)
   proved require is_indexed(heap, positions, from, entry.owner)
-  claim is_ordered(heap) and is_indexed(heap, positions, -1, -1)
+  claim is_ordered(heap) and is_indexed(heap, positions, hole: none, moving: none)
   claim amount_of(heap, positions, entry.owner) == entry.amount
   claim every other: Int {
     other == entry.owner
@@ -112,9 +112,9 @@ spec fn is_ordered(heap: [Entry]) -> Bool {
   every at in 1..heap.size { heap[at].amount <= heap[(at - 1) / 2].amount }
 }
 
-// The entries and the positions lead to each other, apart from a hole in the heap and the owner
+// The entries and the positions lead to each other, apart from any hole in the heap and the owner
 // whose entry is on its way there.
-spec fn is_indexed(heap: [Entry], positions: [Int], hole: Int, moving: Int) -> Bool {
+spec fn is_indexed(heap: [Entry], positions: [Int], hole: Int?, moving: Int?) -> Bool {
   (every at, entry in heap {
     at == hole or (entry.owner != moving and positions.get(entry.owner) == at)
   })

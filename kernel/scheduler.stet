@@ -408,14 +408,14 @@ fn Scheduler.run(edit self, slot: Size, deadline: Millis) {
   @accounts.spend(task, work.power)
 
   is_alone = @line.first(0) is none and @tasks.is_alone(task)
-  (extra, time) = if is_alone { @extra_turns(task, work, deadline) } else { (0, 0) }
-  if extra > 0 {
-    @accounts.pass(time)
-    @accounts.spend(task, work.power * extra)
+  extra = if is_alone { @extra_turns(task, work, deadline) } else { no_turns }
+  if extra.count > 0 {
+    @accounts.pass(extra.last_starts_in)
+    @accounts.spend(task, work.power * extra.count)
   }
 
   @accounts.pass(1)
-  left = work.time - extra - 1
+  left = work.time - extra.count - 1
   if left == 0 {
     @finish(task)
   } else {
@@ -427,8 +427,8 @@ fn Scheduler.run(edit self, slot: Size, deadline: Millis) {
   }
 
   // The bill has grown by just what the job has shrunk.
-  prove extra >= 0 and left >= 0
-  prove @accounts.ledger.now > old @accounts.ledger.now + extra
+  prove extra.count >= 0 and left >= 0
+  prove @accounts.ledger.now > old @accounts.ledger.now + extra.count
   prove time_needed(@jobs[task]) == left
   prove @accounts.ledger.held() <= (old @accounts.ledger).held()
   prove @accounts.bills[task].spent - old @accounts.bills[task].spent
@@ -439,31 +439,52 @@ fn Scheduler.run(edit self, slot: Size, deadline: Millis) {
   @review(slot)
 }
 
-// A task has just paid for a millisecond, and no other wants the processor. Returns how many more
-// turns it gets before anything else happens, and how long it is until the last of them starts.
-fn Scheduler.extra_turns(self, task: Size, work: Compute, deadline: Millis) -> (Int, Millis) {
-  claim if result.0 > 0 { result.0 <= result.1 < deadline - @accounts.ledger.now }
+// Turns on the processor that one task takes in bulk, with any pauses for energy between them.
+data Turns { count: Int, last_starts_in: Millis }
+
+const no_turns = Turns { count: 0, last_starts_in: 0 }
+
+// A task has just paid for a millisecond, and no other wants the processor. Returns the further
+// turns that it gets before anything else happens.
+fn Scheduler.extra_turns(self, task: Size, work: Compute, deadline: Millis) -> Turns {
+  claim if result.count > 0 {
+    result.count <= result.last_starts_in < deadline - @accounts.ledger.now
+  }
 
   // Each of them starts with enough for every threshold.
-  claim if result.0 > 0 and @accounts.bills[task].account is :reserve(id) {
-    work.power * (result.0 - 1) + @thresholds.of(id + 1) <= @accounts.ledger.held()
+  claim if result.count > 0 and @accounts.bills[task].account is :reserve(id) {
+    work.power * (result.count - 1) + @thresholds.of(id + 1) <= @accounts.ledger.held()
   }
 
   account = @accounts.bills[task].account
   level = @accounts.level(account)
-  quiet = @quiet_time(deadline) - 1
-  flowing = @accounts.ledger.flow_time(quiet)
-  (span, rate) = if flowing > 0 { (flowing, @accounts.rate(account)) } else { (quiet, 0) }
-  income = level + rate * span
-  if income < work.power { return (0, 0) }
 
+  // The last turn has to end within the quiet time, so it starts a millisecond before that at most.
+  latest_start = @quiet_time(deadline) - 1
+
+  // The steps below need one steady rate. So they only look as far as the taps keep running, unless
+  // those are paused already.
+  flowing = @accounts.ledger.flow_time(latest_start)
+  (span, rate) = if flowing > 0 { (flowing, @accounts.rate(account)) } else { (latest_start, 0) }
+  income = level + rate * span
+  if income < work.power { return no_turns }
+
+  // There's one turn in a millisecond at most, and the job has just had one. The emergency
+  // reserve's payments don't lower the ordinary energy, so no threshold stops those.
   var most = min(span, work.time - 1)
   if account is :reserve(_) { most = @turns_until_threshold(work.power, most) }
-  if rate >= work.power { return (most, most) }
 
-  turns = min(most, income / work.power)
-  missing = turns * work.power - level
-  (turns, if missing > 0 { max(turns, missing.ceil_div(rate)) } else { turns })
+  // If each millisecond's inflow pays for the next turn, the task never pauses.
+  if rate >= work.power { return Turns { count: most, last_starts_in: most } }
+
+  // Otherwise it gets the turns that its income pays for. The last starts once those before it are
+  // over, and enough has flowed in to pay for them all.
+  count = min(most, income / work.power)
+  missing = count * work.power - level
+  Turns {
+    count,
+    last_starts_in: if missing > 0 { max(count, missing.ceil_div(rate)) } else { count },
+  }
 }
 
 // How many of these turns an ordinary task can take, up to the one that leaves too little for some

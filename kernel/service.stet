@@ -109,14 +109,14 @@ spec fn Standing.follows(self, before: Standing, startup_cost: Int) -> Bool {
 
 // Every task has been served by that rule since an earlier moment.
 pub spec fn Scheduler.has_served_since(self, before: Scheduler) -> Bool {
-  @has_served_since_change(before, -1, none)
+  @has_served_since_change(before, changed: none, job: none)
 }
 
-// The same, but one task's job was first replaced.
+// The same, but the changed task, if there is one, first had its job replaced.
 pub spec fn Scheduler.has_served_since_change(
   self,
   before: Scheduler,
-  changed: Int,
+  changed: Int?,
   job: Job?,
 ) -> Bool {
   before.accounts.bills.size == before.jobs.size <= @jobs.size == @accounts.bills.size
