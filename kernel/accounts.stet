@@ -3,8 +3,8 @@
 //
 // The scheduler can only spend through this module, so what holds here holds whatever it does.
 import ./ledger { Ledger }
-import ./ranking { Amount, Ranking }
 import ./units { Energy, Millis, Period, Power }
+import ./waiters { Waiter, Waiters }
 
 // Where a task's energy comes from. It's fixed when the task is added.
 pub type Account = emergency | reserve(Size)
@@ -17,9 +17,6 @@ pub data Radio {
   awake_for: Millis,
 }
 
-// A task that has the cost of its message in hand, and waits for the radio to start.
-data Waiter { task: Size, cost: Energy }
-
 pub spec data Count { times: Int = 0 }
 
 pub type Accounts {
@@ -31,18 +28,14 @@ pub type Accounts {
   pub readonly bills: List<Bill> = [],  // There's one for each task.
   // For each reserve, the ordinary energy that its tasks must leave for others.
   pub readonly floors: List<Energy> = [],
-  // How often each reserve has stopped being cut off.
-  pub readonly restores: ProofOnly<List<Count>> = proof_only([]),
   pub readonly radio: Radio,
   pub readonly radio_started_at: Millis? = none,
+  waiters: Waiters = Waiters.new(),
+  // How often each reserve has stopped being cut off.
+  pub readonly restores: ProofOnly<List<Count>> = proof_only([]),
   pub readonly starts: ProofOnly<Count> = proof_only(Count {}),  // Each of them was paid for.
   // For each task, whether `is_holding_up_radio` was ever noted of its latest job.
   hold_ups: ProofOnly<List<Bool>> = proof_only([]),
-  waiters: List<Waiter> = [],               // These are the ordinary ones.
-  seats: List<Size> = [],                   // Where each task is in `waiters`, if it's there.
-  waiting_costs: Energy = 0,                // What the messages of `waiters` add up to.
-  waiting_floors: Ranking = Ranking.new(),  // Each reserve has its floor here while it waits.
-  emergency_waiter: Waiter? = none,
 }
   claim @spent + @emergency + @ledger.held() == @charge
   claim @spent == @bills.sum(bill => bill.spent)
@@ -55,35 +48,33 @@ pub type Accounts {
   claim every id, floor in @floors {
     if @ledger.exact_is_cut_off(id) { @ledger.held() < floor }
   }
-  claim @waiters.size == @ledger.pooled_count()
-  claim @waiting_costs == @waiters.sum(waiter => waiter.cost)
+  claim @waiters.ordinary.size == @ledger.pooled_count()
   claim every id: Int {
-    @waiting_floors.of(id)
+    @waiters.floors.of(id)
       == if @ledger.modes().get(id) is some(:pooled(_)) { @floors[id] } else { 0 }
   }
-  claim if @emergency_waiter is some(waiter) {
+  claim if @waiters.emergency is some(waiter) {
     waiter.task < @bills.size
       and @bills[waiter.task].account is :emergency
       and waiter.cost <= @emergency
   }
-  claim @seats.size == @hold_ups.size == @bills.size
+  claim @waiters.task_count() == @hold_ups.size == @bills.size
   // Each waiter's reserve keeps back the cost of its message, and has no other waiter.
-  claim every seat, waiter in @waiters {
+  claim every waiter in @waiters.ordinary {
     waiter.task < @bills.size
-      and @seats[waiter.task] == seat
       and @bills[waiter.task].account is :reserve(id)
       and @ledger.modes().get(id) == :pooled(waiter.cost)
   }
-  claim every seat, waiter in @waiters {
+  claim every seat, waiter in @waiters.ordinary {
     every earlier in 0..seat {
-      @bills[@waiters[earlier].task].account != @bills[waiter.task].account
+      @bills[@waiters.ordinary[earlier].task].account != @bills[waiter.task].account
     }
   }
   // Nobody waits for a radio that's awake, so nobody pays to start one.
   claim if @radio_started_at is some(start) {
     start <= @ledger.now
       and if @ledger.now < start + @radio.awake_for {
-        @waiters.size == 0 and @emergency_waiter is none
+        @waiters.ordinary.size == 0 and @waiters.emergency is none
       }
   }
   // Nothing else wakes the radio.
@@ -111,11 +102,12 @@ pub spec fn billed_to(bills: [Bill], id: Int) -> Int {
 
 // What the waiting tasks have, beyond the cost of their own messages.
 spec fn Accounts.offers(self) -> Int {
-  @ledger.offers() + if @emergency_waiter is some(waiter) { @emergency - waiter.cost } else { 0 }
+  @ledger.offers() + if @waiters.emergency is some(waiter) { @emergency - waiter.cost } else { 0 }
 }
 
 pub spec fn Accounts.is_startup_covered(self) -> Bool {
-  (@waiters.size > 0 or @emergency_waiter is not none) and @offers() >= @radio.startup_cost
+  (@waiters.ordinary.size > 0 or @waiters.emergency is not none)
+    and @offers() >= @radio.startup_cost
 }
 
 // The emergency reserve has none.
@@ -127,11 +119,13 @@ pub spec fn Accounts.times_restored(self, id: Int) -> Int { @restores.get(id)?.t
 
 // The ordinary energy, less the waiting ordinary messages and their part of a startup.
 spec fn Accounts.left_after_start(self) -> Int {
-  @ledger.held() - @waiters.sum(waiter => waiter.cost) - min(@radio.startup_cost, @ledger.offers())
+  @ledger.held()
+    - @waiters.ordinary.sum(waiter => waiter.cost)
+    - min(@radio.startup_cost, @ledger.offers())
 }
 
 pub spec fn Accounts.can_start_within_floors(self) -> Bool {
-  every waiter in @waiters {
+  every waiter in @waiters.ordinary {
     @floor_of(@bills[waiter.task].account) <= @left_after_start()
   }
 }
@@ -145,7 +139,7 @@ pub spec fn Accounts.is_holding_up_radio(self, task: Int) -> Bool {
 }
 
 spec fn Accounts.is_highest_broken_floor(self, id: Size) -> Bool {
-  @floor_of(:reserve(id)) > max(@left_after_start(), 0) and every waiter in @waiters {
+  @floor_of(:reserve(id)) > max(@left_after_start(), 0) and every waiter in @waiters.ordinary {
     @floor_of(@bills[waiter.task].account) <= @floor_of(:reserve(id))
   }
 }
@@ -153,21 +147,13 @@ spec fn Accounts.is_highest_broken_floor(self, id: Size) -> Bool {
 pub spec fn Accounts.has_held_up_radio(self, task: Int) -> Bool { @hold_ups.get(task) else false }
 
 // The cost of the message that a task waits to send, or none if it isn't waiting.
-pub spec fn Accounts.waiting_cost(self, task: Int) -> Int? {
-  if @emergency_waiter is some(waiter) and waiter.task == task { return waiter.cost }
-  seat = try @seats.get(task)
-  if @waiters.get(seat) is some(waiter) and waiter.task == task { waiter.cost } else { none }
-}
+pub spec fn Accounts.waiting_cost(self, task: Int) -> Int? { @waiters.cost_of(task) }
 
 // Every task but this one waits just as it did.
 pub spec fn Accounts.others_wait_as_in(self, before: Accounts, task: Int) -> Bool {
   every other in 0..@bills.size {
     other == task or @waiting_cost(other) == before.waiting_cost(other)
   }
-}
-
-spec fn Accounts.message_costs(self) -> Int {
-  @waiters.sum(waiter => waiter.cost) + (@emergency_waiter?.cost else 0)
 }
 
 pub fn Accounts.new(
@@ -185,14 +171,14 @@ pub fn Accounts.new(
 pub fn Accounts.add_reserve(edit self) -> Size {
   @floors.push(0)
   @restores = proof_only(@restores + [Count {}])
-  @waiting_floors.add_owner()
+  @waiters.add_reserve()
   @ledger.add_reserve()
 }
 
 // Tasks are numbered from 0, in the order that they were added.
 pub fn Accounts.add_task(edit self, account: Account) -> Size {
   @bills.push(Bill { account })
-  @seats.push(0)
+  @waiters.add_task()
   @hold_ups = proof_only(@hold_ups + [false])
   @bills.size - 1
 }
@@ -220,7 +206,7 @@ pub fn Accounts.set_floor(edit self, id: Size, floor: Energy) {
   }
 
   @floors[id] = floor
-  if @ledger.is_pooled(id) { @waiting_floors.set(id, Amount(floor)) }
+  if @ledger.is_pooled(id) { @waiters.set_floor(id, floor) }
 }
 
 pub fn Accounts.cut_off(edit self, id: Size) {
@@ -290,7 +276,7 @@ pub fn Accounts.is_radio_awake(self) -> Bool {
 
 // Whether one of an account's tasks waits for the radio. Only one can at a time.
 pub fn Accounts.is_waiting(self, account: Account) -> Bool {
-  if account is :reserve(id) { @ledger.is_pooled(id) } else { @emergency_waiter is not none }
+  if account is :reserve(id) { @ledger.is_pooled(id) } else { @waiters.emergency is not none }
 }
 
 // Has a task offer the radio all that its account holds beyond the cost of its own message.
@@ -304,39 +290,37 @@ pub fn Accounts.start_waiting(edit self, task: Size, cost: Energy) {
 
   if @bills[task].account is :reserve(id) {
     @ledger.join_pool(id, cost)
-    @seats[task] = @waiters.size
-    @waiters.push(Waiter { task, cost })
-    @waiting_costs += cost
-    @waiting_floors.set(id, Amount(@floors[id]))
+    @waiters.add(Waiter { task, cost }, id, @floors[id])
   } else {
-    @emergency_waiter = Waiter { task, cost }
+    @waiters.set_emergency(Waiter { task, cost })
   }
 }
 
-pub fn Accounts.stop_waiting(edit self, task: Size) {
+// Undoes `start_waiting`. Returns what that takes out of the ordinary reserves' pool.
+pub fn Accounts.stop_waiting(edit self, task: Size) -> ignorable Energy {
   proved require @waiting_cost(task) is not none
   claim @waiting_cost(task) is none and @others_wait_as_in(old self, task)
+  claim @ledger.pool() == (old @ledger).pool() - result and @ledger.held() == (old @ledger).held()
+  claim @ledger.changed_only_pool(old @ledger)
 
   if @bills[task].account is :reserve(id) {
+    @waiters.remove(task, id)
     @ledger.leave_pool(id)
-    seat = @seats[task]
-    @waiting_costs -= @waiters.swap_remove(seat).cost
-    @waiting_floors.set(id, 0)
-    if @waiters.get(seat) is some(moved) { @seats[moved.task] = seat }
   } else {
-    @emergency_waiter = none
+    @waiters.set_emergency(none)
+    0
   }
 }
 
 // What the waiting tasks together offer toward the radio's startup.
 pub fn Accounts.pooled(self) -> Energy {
-  @ledger.pool() + if @emergency_waiter is some(waiter) { @emergency - waiter.cost } else { 0 }
+  @ledger.pool() + if @waiters.emergency is some(waiter) { @emergency - waiter.cost } else { 0 }
 }
 
 pub inline fn Accounts.can_start_radio(self) -> Bool {
   claim result == @is_startup_covered()
 
-  (not @waiters.is_empty() or @emergency_waiter is not none) and @pooled() >= @radio.startup_cost
+  not @waiters.is_empty() and @pooled() >= @radio.startup_cost
 }
 
 // Whether starting now, and sending all the waiting messages, would leave the ordinary energy below
@@ -344,8 +328,8 @@ pub inline fn Accounts.can_start_radio(self) -> Bool {
 pub fn Accounts.would_start_break_a_floor(self) -> Bool {
   claim result or @can_start_within_floors()
 
-  left = @ordinary_energy() - @waiting_costs - min(@radio.startup_cost, @ledger.pool())
-  left < @waiting_floors.highest()
+  left = @ordinary_energy() - @waiters.ordinary_costs - min(@radio.startup_cost, @ledger.pool())
+  left < @waiters.floors.highest()
 }
 
 // The waiting reserves that have the highest floor.
@@ -354,7 +338,7 @@ pub fn Accounts.waiting_with_highest_floor(self) -> List<Size> {
   claim every id in result { @is_highest_broken_floor(id) }
   claim every id in result { @ledger.modes().get(id) is some(:pooled(_)) }
 
-  @waiting_floors.above(Int(@waiting_floors.highest() - 1))
+  @waiters.floors.above(Int(@waiters.floors.highest() - 1))
 }
 
 // Remembers, for the proofs alone, which tasks are holding up the radio. They're dropped together,
@@ -386,14 +370,16 @@ pub fn Accounts.start_radio(edit self) -> List<Size> {
   proved require @is_startup_covered() and @can_start_within_floors()
 
   // Together, the senders leave the floor of each of them.
-  claim every waiter in old @waiters { @floor_of(@bills[waiter.task].account) <= @ledger.held() }
+  claim every waiter in old @waiters.ordinary {
+    @floor_of(@bills[waiter.task].account) <= @ledger.held()
+  }
 
   // The startup is paid for in full, and only once.
-  claim @spent == old @spent + @radio.startup_cost + (old self).message_costs()
+  claim @spent == old @spent + @radio.startup_cost + (old @waiters).message_costs()
   claim @ledger.held() <= (old @ledger).held()
   claim @starts.times == old @starts.times + 1 and @radio_started_at == @ledger.now
 
-  claim if old @emergency_waiter is some(waiter) { result.last() == waiter.task }
+  claim if old @waiters.emergency is some(waiter) { result.last() == waiter.task }
   claim every task in 0..@bills.size { @waiting_cost(task) is none }
   claim every mode in @ledger.modes() { mode is not :pooled(_) }
 
@@ -411,19 +397,21 @@ pub fn Accounts.start_radio(edit self) -> List<Size> {
   // Nobody pays who wasn't waiting.
   claim @ledger.changed_only_pool(old @ledger)
   claim old @emergency - @emergency
-    == if old @emergency_waiter is some(waiter) {
+    == if old @waiters.emergency is some(waiter) {
       waiter.cost + max(@radio.startup_cost - (old @ledger).offers(), 0)
     } else {
       0
     }
 
-  var senders = @waiters.map(waiter => waiter.task)
+  var senders = @waiters.ordinary.map(waiter => waiter.task)
   shortfall = max(@radio.startup_cost - @ledger.pool(), 0)
   var owed = @radio.startup_cost - shortfall
-  while @waiters.pop() is some(waiter) {
+  while @waiters.ordinary.last() is some(waiter) {
     invariant 0 <= owed <= @ledger.pool() and owed <= @radio.startup_cost
-    invariant @waiters.is_prefix_of(old @waiters)
-    invariant @ledger.held() - owed - @waiting_costs == (old self).left_after_start()
+    invariant @waiters.ordinary.is_prefix_of(old @waiters.ordinary)
+    invariant @waiters.emergency == old @waiters.emergency
+    invariant @ledger.changed_only_pool(old @ledger)
+    invariant @ledger.held() - owed - @waiters.ordinary_costs == (old self).left_after_start()
     invariant every task, bill in old @bills {
       billed = @bills[task].spent - bill.spent
       if (old self).waiting_cost(task) is some(cost) and @waiting_cost(task) is none {
@@ -433,20 +421,18 @@ pub fn Accounts.start_radio(edit self) -> List<Size> {
       }
     }
 
-    invariant @spent + owed + shortfall + @message_costs()
-      == old @spent + @radio.startup_cost + (old self).message_costs()
+    invariant @spent + owed + shortfall + @waiters.message_costs()
+      == old @spent + @radio.startup_cost + (old @waiters).message_costs()
 
-    :reserve(id) = @bills[waiter.task].account else panic("only ordinary tasks are in `waiters`")
-    @waiting_costs -= waiter.cost
-    @waiting_floors.set(id, 0)
     pool = @ledger.pool()
-    share = share_of(owed, @ledger.leave_pool(id), pool)
+    share = share_of(owed, @stop_waiting(waiter.task), pool)
     @spend(waiter.task, waiter.cost + share)
     owed -= share
   }
 
   proof @ledger.empty_pool_offers_nothing()
-  if @emergency_waiter.take() is some(waiter) {
+  if @waiters.emergency is some(waiter) {
+    @stop_waiting(waiter.task)
     @spend(waiter.task, waiter.cost + shortfall)
     senders.push(waiter.task)
   }

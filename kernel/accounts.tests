@@ -64,5 +64,5 @@ test "a task that stops waiting takes its offer with it" {
   for level in [10, 20, 40] { _ = accounts.add_waiter(level, 0) }
   accounts.stop_waiting(0)
   accounts.stop_waiting(2)
-  expect accounts.pooled() == 20 and accounts.waiters == [Waiter { task: 1, cost: 0 }]
+  expect accounts.pooled() == 20 and accounts.waiters.ordinary == [Waiter { task: 1, cost: 0 }]
 }
