@@ -9,7 +9,7 @@
 // can't be paid for, and is dropped. A reserve whose floor alone is more is cut off. Both are
 // looked into after every payment, by comparing the ordinary energy with the highest such
 // threshold.
-part service
+part service, proofs/scheduler
 
 import ./accounts { Account, Accounts }
 import ./alarms { Alarms }
@@ -139,63 +139,10 @@ pub type Scheduler {
   claim every pub method { @has_radio_for_messages_since(old self) }
   claim every pub method except [next_event] { @is_same_moment(old self) }
 
-// If the emergency task whose turn it is has a compute job, the reserve can pay for all of it.
-pub spec fn Scheduler.can_finish_emergency_job(self) -> Bool {
-  every task, job in @jobs {
-    if @tasks.head(emergency_slot) == task and job is some(:compute(work)) {
-      work.power * work.time <= @accounts.emergency
-    }
-  }
-}
-
-// The ordinary energy covers the next payment of each job that's first in its reserve, together
-// with that reserve's floor. It also covers the floor of each reserve that isn't cut off.
-pub spec fn Scheduler.meets_every_threshold(self) -> Bool {
-  (every task, job in @jobs {
-    if @accounts.bills[task].account is :reserve(id) and @tasks.head(id + 1) == task {
-      next_payment(job) + @accounts.floor_of(:reserve(id)) <= @accounts.ledger.held()
-    }
-  })
-    and every id, floor in @accounts.floors {
-      @accounts.ledger.exact_is_cut_off(id) or floor <= @accounts.ledger.held()
-    }
-}
-
-// Whether any task that draws on this account has a job.
-pub spec fn Scheduler.has_job_for(self, account: Account) -> Bool {
-  any task, job in @jobs { job is not none and @accounts.bills[task].account == account }
-}
-
-// What the accounts whose first task waits for the radio hold beyond the cost of that task's job.
-pub spec fn Scheduler.spare_energy(self) -> Int {
-  levels = @accounts.ledger.levels()
-  @spare_in(emergency_slot, @accounts.emergency)
-    + range_list(0, levels.size).sum(id => @spare_in(id + 1, levels[id]))
-}
-
-pub proof fn Scheduler.pools_spare_energy(self) {
-  claim @accounts.pooled() == @spare_energy()
-
-  // The two sums agree reserve by reserve.
-  ledger = @accounts.ledger
-  ledger.pool_is_all_offers()
-  prove every id, level in ledger.levels() { @spare_in(id + 1, level) == ledger.offer(id) }
-}
-
-spec fn Scheduler.spare_in(self, slot: Int, level: Int) -> Int {
-  task = @tasks.head(slot) else return 0
-  some(some(:send(cost))) = @jobs.get(task) else return 0
-  if @accounts.waiting_cost(task) is none { 0 } else { level - cost }
-}
-
 const emergency_slot = 0
 
 // The number that stands for an account in the queues and alarms.
 fn slot_of(account: Account) -> Size {
-  if account is :reserve(id) { id + 1 } else { emergency_slot }
-}
-
-spec fn exact_slot(account: Account) -> Int {
   if account is :reserve(id) { id + 1 } else { emergency_slot }
 }
 
@@ -657,12 +604,6 @@ fn Scheduler.start_radio(edit self) {
   }
 }
 
-spec fn Scheduler.has_emergency_task(self, tasks: [Size]) -> Bool {
-  any task in tasks {
-    @accounts.bills.get(task) is some(bill) and bill.account is :emergency
-  }
-}
-
 fn Scheduler.drop_waiting_message(edit self, task: Size) {
   proved require @can_finish_emergency_job() and task < @jobs.size
   proved require match @accounts.bills[task].account {
@@ -725,32 +666,6 @@ fn Scheduler.drop_unaffordable(edit self, task: Size) {
   @events.push_back(:unaffordable(TaskId { index: task }))
 }
 
-// This ordinary task is first in its reserve, and its next payment plus that reserve's floor is
-// more than the ordinary energy.
-spec fn Scheduler.is_beyond_ordinary_energy(self, task: Int) -> Bool {
-  some(some(job)) = @jobs.get(task) else return false
-  some(:reserve(id)) = @accounts.bills.get(task)?.account else return false
-  @tasks.head(id + 1) == task
-    and next_payment(job) + @accounts.floor_of(:reserve(id)) > @accounts.ledger.held()
-}
-
-// This ordinary task's message was waiting when a start would have broken its floor.
-spec fn Scheduler.may_be_dropped_for_start(self, task: Int) -> Bool {
-  @accounts.bills.get(task)?.account is some(:reserve(_))
-    and @jobs.get(task) is some(none | some(:send(_)))
-    and @accounts.has_held_up_radio(task)
-}
-
-// The emergency reserve can't pay for the rest of its task's job. A message only needs a startup
-// while the radio is asleep, and then only the part that the waiting ordinary tasks can't cover.
-spec fn Scheduler.is_beyond_emergency_reserve(self, task: Int) -> Bool {
-  some(some(job)) = @jobs.get(task) else return false
-  some(:emergency) = @accounts.bills.get(task)?.account else return false
-  shortfall = max(@accounts.radio.startup_cost - @accounts.ledger.offers(), 0)
-  startup = if job is :send(_) and not @accounts.is_radio_awake() { shortfall } else { 0 }
-  full_cost(job) + startup > @accounts.emergency
-}
-
 // Ends a job that's first in its queue, and won't be finished. What was kept for it mustn't pass to
 // the next, or a job that's canceled or dropped would be a way to hoard.
 fn Scheduler.abandon(edit self, task: Size) {
@@ -775,13 +690,4 @@ fn Scheduler.end_job(edit self, task: Size) {
   @tasks.remove(slot, task)
   @thresholds.set(slot, threshold(@accounts, @tasks, @jobs, slot))
   if @tasks.first(slot) is none { @accounts.stop_saving(account) }
-}
-
-// This task's job has ended for nothing more, and no other job or queue has changed.
-spec fn Scheduler.ended_only(self, before: Scheduler, task: Int) -> Bool {
-  0 <= task < before.jobs.size
-    and before.jobs[task] is not none
-    and @jobs == before.jobs.with_item_at(task, none)
-    and @accounts.ledger.held() == before.accounts.ledger.held()
-    and @tasks.changed_only(before.tasks, exact_slot(before.accounts.bills[task].account))
 }

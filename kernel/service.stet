@@ -1,5 +1,6 @@
-// What may become of a task's job, in terms of what its caller can see: the job, the bill and the
-// events. The scheduler's claims are written with these definitions, which are never compiled.
+// The definitions that the scheduler's claims are written with, which are never compiled. The first
+// ones say what may become of a task's job, in terms of what its caller can see: the job, the bill
+// and the events.
 part of scheduler
 
 // One task, at one moment.
@@ -171,4 +172,89 @@ pub spec fn Scheduler.has_kept_deadline(self, before: Scheduler, deadline: Int) 
 // waits for the radio at all.
 pub spec fn Scheduler.is_caught_up(self) -> Bool {
   not @has_events() and not @accounts.is_startup_covered() and not @accounts.is_waiting(:emergency)
+}
+
+// If the emergency task whose turn it is has a compute job, the reserve can pay for all of it.
+pub spec fn Scheduler.can_finish_emergency_job(self) -> Bool {
+  every task, job in @jobs {
+    if @tasks.head(emergency_slot) == task and job is some(:compute(work)) {
+      work.power * work.time <= @accounts.emergency
+    }
+  }
+}
+
+// The ordinary energy covers the next payment of each job that's first in its reserve, together
+// with that reserve's floor. It also covers the floor of each reserve that isn't cut off.
+pub spec fn Scheduler.meets_every_threshold(self) -> Bool {
+  (every task, job in @jobs {
+    if @accounts.bills[task].account is :reserve(id) and @tasks.head(id + 1) == task {
+      next_payment(job) + @accounts.floor_of(:reserve(id)) <= @accounts.ledger.held()
+    }
+  })
+    and every id, floor in @accounts.floors {
+      @accounts.ledger.exact_is_cut_off(id) or floor <= @accounts.ledger.held()
+    }
+}
+
+// Whether any task that draws on this account has a job.
+pub spec fn Scheduler.has_job_for(self, account: Account) -> Bool {
+  any task, job in @jobs { job is not none and @accounts.bills[task].account == account }
+}
+
+// What the accounts whose first task waits for the radio hold beyond the cost of that task's job.
+pub spec fn Scheduler.spare_energy(self) -> Int {
+  levels = @accounts.ledger.levels()
+  @spare_in(emergency_slot, @accounts.emergency)
+    + range_list(0, levels.size).sum(id => @spare_in(id + 1, levels[id]))
+}
+
+spec fn Scheduler.spare_in(self, slot: Int, level: Int) -> Int {
+  task = @tasks.head(slot) else return 0
+  some(some(:send(cost))) = @jobs.get(task) else return 0
+  if @accounts.waiting_cost(task) is none { 0 } else { level - cost }
+}
+
+spec fn exact_slot(account: Account) -> Int {
+  if account is :reserve(id) { id + 1 } else { emergency_slot }
+}
+
+spec fn Scheduler.has_emergency_task(self, tasks: [Size]) -> Bool {
+  any task in tasks {
+    @accounts.bills.get(task) is some(bill) and bill.account is :emergency
+  }
+}
+
+// This ordinary task is first in its reserve, and its next payment plus that reserve's floor is
+// more than the ordinary energy.
+spec fn Scheduler.is_beyond_ordinary_energy(self, task: Int) -> Bool {
+  some(some(job)) = @jobs.get(task) else return false
+  some(:reserve(id)) = @accounts.bills.get(task)?.account else return false
+  @tasks.head(id + 1) == task
+    and next_payment(job) + @accounts.floor_of(:reserve(id)) > @accounts.ledger.held()
+}
+
+// This ordinary task's message was waiting when a start would have broken its floor.
+spec fn Scheduler.may_be_dropped_for_start(self, task: Int) -> Bool {
+  @accounts.bills.get(task)?.account is some(:reserve(_))
+    and @jobs.get(task) is some(none | some(:send(_)))
+    and @accounts.has_held_up_radio(task)
+}
+
+// The emergency reserve can't pay for the rest of its task's job. A message only needs a startup
+// while the radio is asleep, and then only the part that the waiting ordinary tasks can't cover.
+spec fn Scheduler.is_beyond_emergency_reserve(self, task: Int) -> Bool {
+  some(some(job)) = @jobs.get(task) else return false
+  some(:emergency) = @accounts.bills.get(task)?.account else return false
+  shortfall = max(@accounts.radio.startup_cost - @accounts.ledger.offers(), 0)
+  startup = if job is :send(_) and not @accounts.is_radio_awake() { shortfall } else { 0 }
+  full_cost(job) + startup > @accounts.emergency
+}
+
+// This task's job has ended for nothing more, and no other job or queue has changed.
+spec fn Scheduler.ended_only(self, before: Scheduler, task: Int) -> Bool {
+  0 <= task < before.jobs.size
+    and before.jobs[task] is not none
+    and @jobs == before.jobs.with_item_at(task, none)
+    and @accounts.ledger.held() == before.accounts.ledger.held()
+    and @tasks.changed_only(before.tasks, exact_slot(before.accounts.bills[task].account))
 }
