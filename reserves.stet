@@ -7,6 +7,7 @@
 pub module
 
 import ./kernel/accounts { Accounts }
+import ./kernel/jobs
 import ./kernel/scheduler { Scheduler }
 import ./kernel/units
 
@@ -16,8 +17,8 @@ pub type Millis = units.Millis
 pub type Period = units.Period
 pub type Radio = accounts.Radio
 pub type TaskId = scheduler.TaskId
-pub type Job = scheduler.Job
-pub type Compute = scheduler.Compute
+pub type Job = jobs.Job
+pub type Compute = jobs.Compute
 pub type Event = scheduler.Event
 pub type Busy = scheduler.Busy
 

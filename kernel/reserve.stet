@@ -56,7 +56,8 @@ pub fn Reserve.offer_at(self, clock: FlowClock) -> Int {
   if @mode is :pooled(kept) { @level_at(clock) - kept } else { 0 }
 }
 
-pub fn Reserve.settled(self, clock: FlowClock) -> Reserve {
+// It's inline because every payment calls it.
+pub inline fn Reserve.settled(self, clock: FlowClock) -> Reserve {
   claim result.is_settling_of(self, clock)
 
   fresh = @fresh_at(clock)

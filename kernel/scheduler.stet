@@ -1,8 +1,8 @@
 // Decides which job is served next, and skips over the time in which nothing can happen.
 //
 // Each account has a queue of the tasks that have a job, and only the first of them can be served.
-// An account with a job is in line for the processor, waiting for the radio, or short of energy. If
-// it's short, it has an alarm for when it'll have enough. Alarms go by the flow clock, so they stay
+// That task is in line for the processor, waiting for the radio, or short of energy. If it's short,
+// its reserve has an alarm for when it'll have enough. Alarms go by the flow clock, so they stay
 // right when the battery runs dry and the taps pause.
 //
 // The ordinary energy only ever falls, so a first job whose next payment and floor add up to more
@@ -13,8 +13,9 @@ part service, proofs/scheduler
 
 import ./accounts { Account, Accounts }
 import ./alarms { Alarms }
-import ./ranking { Amount, Ranking }
-import ./queues { Queues }
+import ./backlog { Backlog }
+import ./jobs { Compute, Job }
+import ./line { Line }
 import ./units { Energy, Millis, Power }
 
 // An id means something only to the kernel that returned it.
@@ -38,28 +39,6 @@ pub type Event =
   // The ordinary energy is now below this reserve's floor.
   | cut_off(ReserveId)
 
-// Work for the processor, which draws `power` in each millisecond that it runs.
-pub data Compute { power: Power, time: Millis }
-
-// A message is sent all at once, for the given energy, and only while the radio is awake.
-pub type Job = compute(Compute) | send(Energy)
-
-// The energy that a job needs before it can go any further.
-fn Job.next_payment(self) -> Energy {
-  match self {
-    :compute(work) => work.power
-    :send(cost) => cost
-  }
-}
-
-// The energy for all that's left of a job, which may be more than an Int can hold.
-fn Job.cost_to_finish(self) -> i128 {
-  match self {
-    :compute(work) => i128(work.power) * work.time
-    :send(cost) => cost
-  }
-}
-
 // A task has one job at a time.
 pub data Busy { task: TaskId }
 
@@ -69,57 +48,60 @@ Busy is Shown {
 
 pub type Scheduler {
   pub readonly accounts: Accounts,
-  jobs: List<Job?> = [],         // There's one for each task.
-  tasks: Queues = Queues.new(),  // There's a queue of tasks for each slot.
-  line: Queues = Queues.new(),   // Its one queue has the slots that can pay for the processor.
-  alarms: Alarms = Alarms.new(),
-  thresholds: Ranking = Ranking.new(),  // There's one for each slot.
+  backlog: Backlog = Backlog.new(),
+  line: Line = Line.new(),
+  alarms: Alarms = Alarms.new(),  // There's one for each reserve.
   events: Deque<Event> = Deque(),
   // What `next_event` has returned.
   pub readonly delivered: ProofOnly<List<Event>> = proof_only([]),
 }
-  claim @jobs.size == @accounts.bills.size == @tasks.homes.size
+  claim @backlog.jobs.size == @accounts.bills.size == @backlog.queues.homes.size
   // A task is in its own account's queue if it has a job, and otherwise in none.
-  claim every task, job in @jobs {
+  claim every task, job in @backlog.jobs {
     if job is none {
-      @tasks.homes[task] is none
+      @backlog.queues.homes[task] is none
     } else {
-      @tasks.is_in(exact_slot(@accounts.bills[task].account), task)
+      @backlog.is_in(@accounts.bills[task].account, task)
     }
   }
-  claim every job in @jobs {
+  claim every job in @backlog.jobs {
     if job is some(:compute(work)) { work.time > 0 }
   }
-  claim @line.queue_count() <= 1
+  // A task that's in line is first in its queue, and has a compute job.
+  claim every task: Int {
+    if @line.holds(task) {
+      @backlog.jobs.get(task) is some(some(:compute(_)))
+        and @backlog.head(@accounts.bills[task].account) == task
+    }
+  }
   // Only a reserve with a job keeps its expired energy.
   claim every id, mode in @accounts.ledger.modes() {
-    mode is :idle or @tasks.head(exact_slot(:reserve(id))) is not none
+    mode is :idle or @backlog.head(:reserve(id)) is not none
   }
   // A task that waits for the radio is first in its queue, and keeps back just what its message
   // costs.
-  claim every task, job in @jobs {
+  claim every task, job in @backlog.jobs {
     if @accounts.waiting_cost(task) is some(kept) {
       job is some(:send(cost))
         and cost == kept
-        and @tasks.head(exact_slot(@accounts.bills[task].account)) == task
+        and @backlog.head(@accounts.bills[task].account) == task
     }
   }
   // No other reserve offers the radio anything.
   claim every id, mode in @accounts.ledger.modes() {
     if mode is :pooled(_) {
-      @tasks.head(exact_slot(:reserve(id))) is some(task)
-        and @accounts.waiting_cost(task) is not none
+      @backlog.head(:reserve(id)) is some(task) and @accounts.waiting_cost(task) is not none
     }
   }
   // No first job is missing from the thresholds, and nor is the floor of a reserve that isn't cut
   // off.
-  claim every task, job in @jobs {
-    if @accounts.bills[task].account is :reserve(id) and @tasks.head(id + 1) == task {
-      next_payment(job) + @accounts.floor_of(:reserve(id)) <= @thresholds.of(id + 1)
+  claim every task, job in @backlog.jobs {
+    if @accounts.bills[task].account is :reserve(id) and @backlog.head(:reserve(id)) == task {
+      next_payment(job) + @accounts.floor_of(:reserve(id)) <= @backlog.thresholds.of(id)
     }
   }
   claim every id, floor in @accounts.floors {
-    @accounts.ledger.exact_is_cut_off(id) or floor <= @thresholds.of(id + 1)
+    @accounts.ledger.exact_is_cut_off(id) or floor <= @backlog.thresholds.of(id)
   }
   // Each `radio_started` event stands for one start, and each start has one.
   claim @count_events(:radio_started) == @accounts.starts.times
@@ -139,51 +121,26 @@ pub type Scheduler {
   claim every pub method { @has_radio_for_messages_since(old self) }
   claim every pub method except [next_event] { @is_same_moment(old self) }
 
-const emergency_slot = 0
-
-// The number that stands for an account in the queues and alarms.
-fn slot_of(account: Account) -> Size {
-  if account is :reserve(id) { id + 1 } else { emergency_slot }
-}
-
-// The least ordinary energy at which a slot can stay as it is. With less, it loses its first job,
-// or is cut off if it has none.
-fn threshold(accounts: Accounts, tasks: Queues, jobs: [Job?], slot: Size) -> Amount {
-  if slot == emergency_slot { return 0 }
-  floor = Amount(accounts.floors[slot - 1])
-  task = tasks.first(slot) else return if accounts.ledger.is_cut_off(slot - 1) { 0 } else { floor }
-  floor + Amount((jobs[task] else panic("a task that's queued has a job")).next_payment())
-}
-
 pub fn Scheduler.new(take accounts: Accounts) -> Scheduler {
   proved require accounts.bills.is_empty() and accounts.ledger.modes().is_empty()
   proved require accounts.starts.times == 0
 
-  var scheduler = Scheduler { accounts }
-  scheduler.line.add_queue()
-  scheduler.add_slot()  // This one is the emergency reserve's.
-  scheduler
+  Scheduler { accounts }
 }
 
 pub fn Scheduler.add_reserve(edit self) -> ReserveId {
-  @add_slot()
+  @backlog.add_reserve()
+  @alarms.add_owner()
   ReserveId { index: @accounts.add_reserve() }
 }
 
-fn Scheduler.add_slot(edit self) {
-  @tasks.add_queue()
-  @line.add_item()
-  @alarms.add_owner()
-  @thresholds.add_owner()
-}
-
 pub fn Scheduler.add_task(edit self, account: Account) -> TaskId {
-  @tasks.add_item()
-  @jobs.push(none)
+  @backlog.add_task()
+  @line.add_task()
   TaskId { index: @accounts.add_task(account) }
 }
 
-pub fn Scheduler.job(self, task: TaskId) -> Job? { @jobs[task.index] }
+pub fn Scheduler.job(self, task: TaskId) -> Job? { @backlog.jobs[task.index] }
 
 pub fn Scheduler.set_rate(edit self, id: Size, rate: Power) {
   @accounts.set_rate(id, rate)
@@ -194,10 +151,9 @@ pub fn Scheduler.give(edit self, from: Size, to: Size, amount: Energy) {
   claim @accounts.ledger.has_passed_on_inflow(old @accounts.ledger, from, to, amount)
 
   // The giver only loses its place, for the processor or the radio, if it can no longer pay.
-  slot = slot_of(:reserve(from))
-  if @tasks.first(slot) is some(task) {
-    job = @jobs[task] else panic("a task that's queued has a job")
-    if job.next_payment() > @accounts.ledger.level(from) - amount { @interrupt(slot) }
+  if @backlog.first(:reserve(from)) is some(task) {
+    left = @accounts.ledger.level(from) - amount
+    if @backlog.queued_job(task).next_payment() > left { @interrupt(:reserve(from)) }
   }
 
   @accounts.give(from, to, amount)
@@ -208,10 +164,10 @@ pub fn Scheduler.give(edit self, from: Size, to: Size, amount: Energy) {
 // A reserve's level or rate has changed. If it was short, it may now have enough, or will have at
 // another time.
 fn Scheduler.recheck(edit self, id: Size) {
-  slot = slot_of(:reserve(id))
-  if @line.is_queued(slot) or @accounts.is_waiting(:reserve(id)) { return }
-  @alarms.clear(slot)
-  @serve(slot)
+  task = @backlog.first(:reserve(id)) else return
+  if @line.has(task) or @accounts.is_waiting(:reserve(id)) { return }
+  @alarms.clear(id)
+  @serve(:reserve(id))
 }
 
 pub fn Scheduler.set_floor(edit self, id: Size, floor: Energy) {
@@ -223,9 +179,8 @@ pub fn Scheduler.set_floor(edit self, id: Size, floor: Energy) {
     @accounts.times_restored(other) == before.times_restored(other) + Int(is_restored)
   }
 
-  slot = slot_of(:reserve(id))
   @accounts.set_floor(id, floor)
-  @thresholds.set(slot, threshold(@accounts, @tasks, @jobs, slot))
+  @backlog.update_threshold(@accounts, :reserve(id))
   @enforce_thresholds()
 }
 
@@ -235,48 +190,47 @@ pub fn Scheduler.submit(edit self, task: TaskId, job: Job) fails Busy {
   claim if fails { identical(self, old self) }
   claim if job is :send(_) and @has_finished_since(old self, task.index) { @is_radio_on() }
 
-  if @jobs[task.index] is not none { fail Busy { task } }
+  if @backlog.jobs[task.index] is not none { fail Busy { task } }
   @accounts.forget_hold_up(task.index)
   if job is :compute(work) and work.time == 0 { return @events.push_back(:finished(task)) }
 
   account = @accounts.bills[task.index].account
-  slot = slot_of(account)
-  @jobs[task.index] = job
-  @tasks.push(slot, task.index)
-  if @tasks.first(slot) == task.index {
-    @thresholds.set(slot, threshold(@accounts, @tasks, @jobs, slot))
+  @backlog.push(@accounts, task.index, job)
+  if @backlog.first(account) == task.index {
     @accounts.start_saving(account)
-    @serve(slot)
+    @serve(account)
   }
 }
 
 pub fn Scheduler.cancel(edit self, task: TaskId) -> Bool {
   claim @has_served_since_change(old self, task.index, none)
 
-  if @jobs[task.index] is none { return false }
+  if @backlog.jobs[task.index] is none { return false }
   account = @accounts.bills[task.index].account
-  slot = slot_of(account)
-  if @tasks.first(slot) != task.index {
+  if @backlog.first(account) != task.index {
     @end_job(task.index)
     return true
   }
 
-  @interrupt(slot)
+  @interrupt(account)
   @abandon(task.index)
-  @serve(slot)
+  @serve(account)
   true
 }
 
-// Has a slot stop waiting, whether for the processor, the radio or energy.
-fn Scheduler.interrupt(edit self, slot: Size) {
-  claim if @tasks.head(slot) is some(task) { @accounts.waiting_cost(task) is none }
+// Has an account stop waiting, whether for the processor, the radio or energy.
+fn Scheduler.interrupt(edit self, account: Account) {
+  claim if @backlog.head(account) is some(task) {
+    @accounts.waiting_cost(task) is none and not @line.holds(task)
+  }
+
   claim @accounts.ledger.held() == (old @accounts.ledger).held()
   claim @has_served_since(old self) and @is_same_moment(old self)
 
-  task = @tasks.first(slot) else return
-  if @line.is_queued(slot) { @line.remove(0, slot) }
-  if @accounts.is_waiting(@accounts.bills[task].account) { @accounts.stop_waiting(task) }
-  @alarms.clear(slot)
+  task = @backlog.first(account) else return
+  if @line.has(task) { @line.remove(task) }
+  if @accounts.is_waiting(account) { @accounts.stop_waiting(task) }
+  if account is :reserve(id) { @alarms.clear(id) }
 }
 
 pub fn Scheduler.next_event(edit self, deadline: Int) -> Event? {
@@ -296,8 +250,8 @@ pub fn Scheduler.next_event(edit self, deadline: Int) -> Event? {
       @drop_waiting_message(@waiting_task(:emergency))
     } else if @accounts.ledger.now >= deadline {
       return none
-    } else if @line.first(0) is some(slot) {
-      @run(slot, deadline)
+    } else if @line.first() is some(task) {
+      @run(task, deadline)
     } else {
       @rest(deadline)
     }
@@ -320,7 +274,7 @@ fn Scheduler.rest(edit self, deadline: Millis) {
   @accounts.pass(@quiet_time(deadline))
 }
 
-// Turns to the slots that were short of energy, and now either have enough or never will.
+// Turns to the reserves that were short of energy, and now either have enough or never will.
 inline fn Scheduler.wake(edit self) {
   proved require @can_finish_emergency_job()
   claim @can_finish_emergency_job() and @meets_every_threshold()
@@ -328,33 +282,32 @@ inline fn Scheduler.wake(edit self) {
   claim @is_same_moment(old self)
 
   @enforce_thresholds()
-  while @alarms.take_due(@accounts.ledger.flowed()) is some(slot) {
+  while @alarms.take_due(@accounts.ledger.flowed()) is some(id) {
     invariant @has_served_since(old self) and @has_radio_for_messages_since(old self)
 
-    @serve(slot)
+    @serve(:reserve(id))
   }
 }
 
-// Gives the processor to a slot's first task for a millisecond. If no other task wants it, this
-// takes all the turns that the task would get in a row.
-fn Scheduler.run(edit self, slot: Size, deadline: Millis) {
+// Gives the processor to a task for a millisecond. If no other task wants it, this takes all the
+// turns that the task would get in a row.
+fn Scheduler.run(edit self, task: Size, deadline: Millis) {
+  proved require @line.holds(task)
   proved require @can_finish_emergency_job() and @meets_every_threshold()
   claim @can_finish_emergency_job()
   claim @has_served_since(old self) and @has_radio_for_messages_since(old self)
   claim if old @accounts.ledger.now < deadline { @has_kept_deadline(old self, deadline) }
 
-  task = @tasks.first(slot) else panic("a slot that's in line has a task")
-  some(:compute(work)) = @jobs[task] else panic("a slot is only in line for the processor")
-  @line.remove(0, slot)
+  account = @accounts.bills[task].account
+  some(:compute(work)) = @backlog.jobs[task] else panic("a task is only in line for the processor")
+  @line.remove(task)
 
   // The emergency reserve never pays for a millisecond of a job that it can't pay to finish.
-  prove if @accounts.bills[task].account is :emergency {
-    work.power * work.time <= @accounts.emergency
-  }
+  prove if account is :emergency { work.power * work.time <= @accounts.emergency }
 
   @accounts.spend(task, work.power)
 
-  is_alone = @line.first(0) is none and @tasks.is_alone(task)
+  is_alone = @line.first() is none and @backlog.is_alone(task)
   extra = if is_alone { @extra_turns(task, work, deadline) } else { no_turns }
   if extra.count > 0 {
     @accounts.pass(extra.last_starts_in)
@@ -366,24 +319,20 @@ fn Scheduler.run(edit self, slot: Size, deadline: Millis) {
   if left == 0 {
     @finish(task)
   } else {
-    @jobs[task] = :compute(Compute { ..work, time: left })
-    if not @tasks.is_alone(task) {
-      @tasks.rotate(slot)
-      @thresholds.set(slot, threshold(@accounts, @tasks, @jobs, slot))
-    }
+    @backlog.end_turn(@accounts, task, :compute(Compute { ..work, time: left }))
   }
 
   // The bill has grown by just what the job has shrunk.
   prove extra.count >= 0 and left >= 0
   prove @accounts.ledger.now > old @accounts.ledger.now + extra.count
-  prove time_needed(@jobs[task]) == left
+  prove time_needed(@backlog.jobs[task]) == left
   prove @accounts.ledger.held() <= (old @accounts.ledger).held()
   prove @accounts.bills[task].spent - old @accounts.bills[task].spent
     == work.power * work.time - work.power * left
   prove @standing(task).follows((old self).standing(task), @accounts.radio.startup_cost)
   prove @has_served_since(old self)
 
-  @review(slot)
+  @review(account)
 }
 
 // Turns on the processor that one task takes in bulk, with any pauses for energy between them.
@@ -400,7 +349,7 @@ fn Scheduler.extra_turns(self, task: Size, work: Compute, deadline: Millis) -> T
 
   // Each of them starts with enough for every threshold.
   claim if result.count > 0 and @accounts.bills[task].account is :reserve(id) {
-    work.power * (result.count - 1) + @thresholds.of(id + 1) <= @accounts.ledger.held()
+    work.power * (result.count - 1) + @backlog.thresholds.of(id) <= @accounts.ledger.held()
   }
 
   account = @accounts.bills[task].account
@@ -439,25 +388,25 @@ fn Scheduler.extra_turns(self, task: Size, work: Compute, deadline: Millis) -> T
 fn Scheduler.turns_until_threshold(self, power: Power, turns: Int) -> Int {
   claim result <= max(turns, 0)
   claim if result > 0 {
-    power * (result - 1) + @thresholds.highest() <= @accounts.ledger.held()
+    power * (result - 1) + @backlog.thresholds.highest() <= @accounts.ledger.held()
   }
 
-  if @thresholds.highest() > @accounts.ordinary_energy() { return 0 }
-  spare = @accounts.ordinary_energy() - Int(@thresholds.highest())
+  if @backlog.thresholds.highest() > @accounts.ordinary_energy() { return 0 }
+  spare = @accounts.ordinary_energy() - Int(@backlog.thresholds.highest())
   if i128(power) * turns <= spare { turns } else { spare / power + 1 }
 }
 
-// Reviews a slot, and then deals with any others that its messages have left too little for.
-fn Scheduler.serve(edit self, slot: Size) {
+// Reviews an account, and then deals with any others that its messages have left too little for.
+fn Scheduler.serve(edit self, account: Account) {
   claim @meets_every_threshold()
-  claim if slot == emergency_slot or (old self).can_finish_emergency_job() {
+  claim if account is :emergency or (old self).can_finish_emergency_job() {
     @can_finish_emergency_job()
   }
 
   claim @has_served_since(old self) and @has_radio_for_messages_since(old self)
   claim @is_same_moment(old self)
 
-  @review(slot)
+  @review(account)
   @enforce_thresholds()
 }
 
@@ -469,12 +418,12 @@ inline fn Scheduler.enforce_thresholds(edit self) {
   claim @has_served_since(old self) and @has_radio_for_messages_since(old self)
   claim @is_same_moment(old self)
 
-  while @thresholds.highest() > @accounts.ordinary_energy() {
+  while @backlog.thresholds.highest() > @accounts.ordinary_energy() {
     invariant @has_served_since(old self) and @has_radio_for_messages_since(old self)
 
-    for slot in @thresholds.above(@accounts.ordinary_energy()) {
-      @review(slot)
-      @cut_off_if_below_floor(slot - 1)
+    for id in @backlog.thresholds.above(@accounts.ordinary_energy()) {
+      @review(:reserve(id))
+      @cut_off_if_below_floor(id)
     }
   }
 }
@@ -486,31 +435,30 @@ fn Scheduler.cut_off_if_below_floor(edit self, id: Size) {
 
   if @accounts.headroom(id) >= 0 or @accounts.ledger.is_cut_off(id) { return }
   @accounts.cut_off(id)
-  slot = slot_of(:reserve(id))
-  @thresholds.set(slot, threshold(@accounts, @tasks, @jobs, slot))
+  @backlog.update_threshold(@accounts, :reserve(id))
   @events.push_back(:cut_off(ReserveId { index: id }))
 }
 
-// Finds what a slot has to wait for next. On the way, it drops any of its jobs that can't be paid
-// for, and sends any messages that needn't wait. The slot mustn't be waiting for anything yet,
-// unless its first job is one to drop.
-fn Scheduler.review(edit self, slot: Size) {
-  claim if slot == emergency_slot or (old self).can_finish_emergency_job() {
+// Finds what an account has to wait for next. On the way, it drops any of its jobs that can't be
+// paid for, and sends any messages that needn't wait. The account mustn't be waiting for anything
+// yet, unless its first job is one to drop.
+fn Scheduler.review(edit self, account: Account) {
+  claim if account is :emergency or (old self).can_finish_emergency_job() {
     @can_finish_emergency_job()
   }
 
   claim @has_served_since(old self) and @has_radio_for_messages_since(old self)
   claim @is_same_moment(old self)
 
-  while @tasks.first(slot) is some(task) {
+  while @backlog.first(account) is some(task) {
     // Each pass sends or drops one job, by the rules.
     invariant @has_served_since(old self) and @has_radio_for_messages_since(old self)
-    invariant if slot != emergency_slot and (old self).can_finish_emergency_job() {
+    invariant if account is not :emergency and (old self).can_finish_emergency_job() {
       @can_finish_emergency_job()
     }
 
-    job = @jobs[task] else panic("a task that's queued has a job")
-    account = @accounts.bills[task].account
+    prove @accounts.bills[task].account == account
+    job = @backlog.queued_job(task)
     missing = job.next_payment() - @accounts.level(account)
     is_unaffordable = match account {
       :emergency => job.cost_to_finish() > @accounts.emergency
@@ -520,17 +468,20 @@ fn Scheduler.review(edit self, slot: Size) {
     }
 
     if is_unaffordable {
-      @interrupt(slot)
+      @interrupt(account)
       @drop_unaffordable(task)
       continue
     }
 
     if missing > 0 {
-      if @reading_after(missing, @accounts.rate(account)) is some(due) { @alarms.set(slot, due) }
+      if account is :reserve(id) and @reading_after(missing, @accounts.rate(account)) is some(due) {
+        @alarms.set(id, due)
+      }
+
       return
     }
 
-    :send(cost) = job else return @line.push(0, slot)
+    :send(cost) = job else return @line.push(task)
     if not @accounts.is_radio_awake() { return @accounts.start_waiting(task, cost) }
     @accounts.spend(task, cost)
     @finish(task)
@@ -570,7 +521,7 @@ fn Scheduler.drop_highest_floors(edit self) {
 }
 
 fn Scheduler.waiting_task(self, account: Account) -> Size {
-  @tasks.first(slot_of(account)) else panic("an account that waits for the radio has a task")
+  @backlog.first(account) else panic("an account that waits for the radio has a task")
 }
 
 fn Scheduler.start_radio(edit self) {
@@ -584,7 +535,7 @@ fn Scheduler.start_radio(edit self) {
   spec paid = self
   for at, task in senders {
     invariant @can_finish_emergency_job() or @has_emergency_task(senders)
-    invariant every other, _ in paid.jobs {
+    invariant every other, _ in paid.backlog.jobs {
       earlier = paid.standing(other)
       if senders[..at].has(other) {
         @standing(other) == Standing { ..earlier, job: none, finishes: earlier.finishes + 1 }
@@ -600,12 +551,12 @@ fn Scheduler.start_radio(edit self) {
     invariant @can_finish_emergency_job() or @has_emergency_task(senders[at..])
     invariant @has_served_since(old self)
 
-    @review(slot_of(@accounts.bills[task].account))
+    @review(@accounts.bills[task].account)
   }
 }
 
 fn Scheduler.drop_waiting_message(edit self, task: Size) {
-  proved require @can_finish_emergency_job() and task < @jobs.size
+  proved require @can_finish_emergency_job() and task < @backlog.jobs.size
   proved require match @accounts.bills[task].account {
     :emergency => @accounts.waiting_cost(task) is not none and not @accounts.is_startup_covered()
     :reserve(_) => @may_be_dropped_for_start(task)
@@ -614,10 +565,10 @@ fn Scheduler.drop_waiting_message(edit self, task: Size) {
   claim @can_finish_emergency_job()
   claim @has_served_since(old self) and @has_radio_for_messages_since(old self)
 
-  slot = slot_of(@accounts.bills[task].account)
-  @interrupt(slot)
+  account = @accounts.bills[task].account
+  @interrupt(account)
   @drop_unaffordable(task)
-  @review(slot)
+  @review(account)
 }
 
 // What the flow clock will read once some missing energy has come in, or none if it never will.
@@ -644,7 +595,7 @@ fn Scheduler.next_due(self) -> Millis? {
 }
 
 fn Scheduler.finish(edit self, task: Size) {
-  proved require @accounts.waiting_cost(task) is none
+  proved require @accounts.waiting_cost(task) is none and not @line.holds(task)
   claim @ended_only(old self, task)
   claim @events.items() == (old @events).items() + [:finished(TaskId { index: task })]
 
@@ -653,7 +604,7 @@ fn Scheduler.finish(edit self, task: Size) {
 }
 
 fn Scheduler.drop_unaffordable(edit self, task: Size) {
-  proved require @accounts.waiting_cost(task) is none
+  proved require @accounts.waiting_cost(task) is none and not @line.holds(task)
   proved require @is_beyond_emergency_reserve(task)
     or @is_beyond_ordinary_energy(task)
     or @may_be_dropped_for_start(task)
@@ -661,7 +612,7 @@ fn Scheduler.drop_unaffordable(edit self, task: Size) {
   claim @events.items() == (old @events).items() + [:unaffordable(TaskId { index: task })]
   claim @has_served_since(old self)
 
-  prove if @jobs[task] is some(job) { next_payment(job) <= full_cost(job) }
+  prove if @backlog.jobs[task] is some(job) { next_payment(job) <= full_cost(job) }
   @abandon(task)
   @events.push_back(:unaffordable(TaskId { index: task }))
 }
@@ -669,25 +620,22 @@ fn Scheduler.drop_unaffordable(edit self, task: Size) {
 // Ends a job that's first in its queue, and won't be finished. What was kept for it mustn't pass to
 // the next, or a job that's canceled or dropped would be a way to hoard.
 fn Scheduler.abandon(edit self, task: Size) {
-  proved require @accounts.waiting_cost(task) is none
+  proved require @accounts.waiting_cost(task) is none and not @line.holds(task)
   claim @ended_only(old self, task)
 
   account = @accounts.bills[task].account
   @end_job(task)
-  if @tasks.first(slot_of(account)) is not none {
+  if @backlog.first(account) is not none {
     @accounts.stop_saving(account)
     @accounts.start_saving(account)
   }
 }
 
 fn Scheduler.end_job(edit self, task: Size) {
-  proved require @accounts.waiting_cost(task) is none
+  proved require @accounts.waiting_cost(task) is none and not @line.holds(task)
   claim @ended_only(old self, task)
 
   account = @accounts.bills[task].account
-  slot = slot_of(account)
-  @jobs[task] = none
-  @tasks.remove(slot, task)
-  @thresholds.set(slot, threshold(@accounts, @tasks, @jobs, slot))
-  if @tasks.first(slot) is none { @accounts.stop_saving(account) }
+  @backlog.remove(@accounts, task)
+  if @backlog.first(account) is none { @accounts.stop_saving(account) }
 }

@@ -19,10 +19,10 @@ spec data Standing {
 }
 
 spec fn Scheduler.standing(self, task: Size) -> Standing {
-  require task < @jobs.size == @accounts.bills.size
+  require task < @backlog.jobs.size == @accounts.bills.size
 
   Standing {
-    job: @jobs[task],
+    job: @backlog.jobs[task],
     spent: @accounts.bills[task].spent,
     finishes: @count_events(:finished(TaskId { index: task })),
     drops: @count_events(:unaffordable(TaskId { index: task })),
@@ -120,7 +120,10 @@ pub spec fn Scheduler.has_served_since_change(
   changed: Int?,
   job: Job?,
 ) -> Bool {
-  before.accounts.bills.size == before.jobs.size <= @jobs.size == @accounts.bills.size
+  before.accounts.bills.size
+      == before.backlog.jobs.size
+      <= @backlog.jobs.size
+      == @accounts.bills.size
     and @accounts.radio == before.accounts.radio
     and @accounts.emergency <= before.accounts.emergency
     and @accounts.ledger.held() <= before.accounts.ledger.held()
@@ -150,7 +153,7 @@ pub spec fn Scheduler.has_finished_since(self, before: Scheduler, task: Size) ->
 // If a task had a message at an earlier moment and has since been told it's finished, the radio is
 // on.
 pub spec fn Scheduler.has_radio_for_messages_since(self, before: Scheduler) -> Bool {
-  every task, job in before.jobs {
+  every task, job in before.backlog.jobs {
     if job is some(:send(_)) and @has_finished_since(before, task) { @is_radio_on() }
   }
 }
@@ -176,8 +179,8 @@ pub spec fn Scheduler.is_caught_up(self) -> Bool {
 
 // If the emergency task whose turn it is has a compute job, the reserve can pay for all of it.
 pub spec fn Scheduler.can_finish_emergency_job(self) -> Bool {
-  every task, job in @jobs {
-    if @tasks.head(emergency_slot) == task and job is some(:compute(work)) {
+  every task, job in @backlog.jobs {
+    if @backlog.head(:emergency) == task and job is some(:compute(work)) {
       work.power * work.time <= @accounts.emergency
     }
   }
@@ -186,8 +189,8 @@ pub spec fn Scheduler.can_finish_emergency_job(self) -> Bool {
 // The ordinary energy covers the next payment of each job that's first in its reserve, together
 // with that reserve's floor. It also covers the floor of each reserve that isn't cut off.
 pub spec fn Scheduler.meets_every_threshold(self) -> Bool {
-  (every task, job in @jobs {
-    if @accounts.bills[task].account is :reserve(id) and @tasks.head(id + 1) == task {
+  (every task, job in @backlog.jobs {
+    if @accounts.bills[task].account is :reserve(id) and @backlog.head(:reserve(id)) == task {
       next_payment(job) + @accounts.floor_of(:reserve(id)) <= @accounts.ledger.held()
     }
   })
@@ -198,24 +201,22 @@ pub spec fn Scheduler.meets_every_threshold(self) -> Bool {
 
 // Whether any task that draws on this account has a job.
 pub spec fn Scheduler.has_job_for(self, account: Account) -> Bool {
-  any task, job in @jobs { job is not none and @accounts.bills[task].account == account }
+  any task, job in @backlog.jobs { job is not none and @accounts.bills[task].account == account }
 }
 
 // What the accounts whose first task waits for the radio hold beyond the cost of that task's job.
+// Every reserve's number is a Size, but `range_list` doesn't say so.
 pub spec fn Scheduler.spare_energy(self) -> Int {
   levels = @accounts.ledger.levels()
-  @spare_in(emergency_slot, @accounts.emergency)
-    + range_list(0, levels.size).sum(id => @spare_in(id + 1, levels[id]))
+  @spare_in(:emergency, @accounts.emergency)
+    + range_list(0, levels.size)
+      .sum(at => if Size.of(at) is some(id) { @spare_in(:reserve(id), levels[id]) } else { 0 })
 }
 
-spec fn Scheduler.spare_in(self, slot: Int, level: Int) -> Int {
-  task = @tasks.head(slot) else return 0
-  some(some(:send(cost))) = @jobs.get(task) else return 0
+spec fn Scheduler.spare_in(self, account: Account, level: Int) -> Int {
+  task = @backlog.head(account) else return 0
+  some(some(:send(cost))) = @backlog.jobs.get(task) else return 0
   if @accounts.waiting_cost(task) is none { 0 } else { level - cost }
-}
-
-spec fn exact_slot(account: Account) -> Int {
-  if account is :reserve(id) { id + 1 } else { emergency_slot }
 }
 
 spec fn Scheduler.has_emergency_task(self, tasks: [Size]) -> Bool {
@@ -227,23 +228,23 @@ spec fn Scheduler.has_emergency_task(self, tasks: [Size]) -> Bool {
 // This ordinary task is first in its reserve, and its next payment plus that reserve's floor is
 // more than the ordinary energy.
 spec fn Scheduler.is_beyond_ordinary_energy(self, task: Int) -> Bool {
-  some(some(job)) = @jobs.get(task) else return false
+  some(some(job)) = @backlog.jobs.get(task) else return false
   some(:reserve(id)) = @accounts.bills.get(task)?.account else return false
-  @tasks.head(id + 1) == task
+  @backlog.head(:reserve(id)) == task
     and next_payment(job) + @accounts.floor_of(:reserve(id)) > @accounts.ledger.held()
 }
 
 // This ordinary task's message was waiting when a start would have broken its floor.
 spec fn Scheduler.may_be_dropped_for_start(self, task: Int) -> Bool {
   @accounts.bills.get(task)?.account is some(:reserve(_))
-    and @jobs.get(task) is some(none | some(:send(_)))
+    and @backlog.jobs.get(task) is some(none | some(:send(_)))
     and @accounts.has_held_up_radio(task)
 }
 
 // The emergency reserve can't pay for the rest of its task's job. A message only needs a startup
 // while the radio is asleep, and then only the part that the waiting ordinary tasks can't cover.
 spec fn Scheduler.is_beyond_emergency_reserve(self, task: Int) -> Bool {
-  some(some(job)) = @jobs.get(task) else return false
+  some(some(job)) = @backlog.jobs.get(task) else return false
   some(:emergency) = @accounts.bills.get(task)?.account else return false
   shortfall = max(@accounts.radio.startup_cost - @accounts.ledger.offers(), 0)
   startup = if job is :send(_) and not @accounts.is_radio_awake() { shortfall } else { 0 }
@@ -252,9 +253,9 @@ spec fn Scheduler.is_beyond_emergency_reserve(self, task: Int) -> Bool {
 
 // This task's job has ended for nothing more, and no other job or queue has changed.
 spec fn Scheduler.ended_only(self, before: Scheduler, task: Int) -> Bool {
-  0 <= task < before.jobs.size
-    and before.jobs[task] is not none
-    and @jobs == before.jobs.with_item_at(task, none)
+  0 <= task < before.backlog.jobs.size
+    and before.backlog.jobs[task] is not none
+    and @backlog.jobs == before.backlog.jobs.with_item_at(task, none)
     and @accounts.ledger.held() == before.accounts.ledger.held()
-    and @tasks.changed_only(before.tasks, exact_slot(before.accounts.bills[task].account))
+    and @backlog.changed_only(before.backlog, before.accounts.bills[task].account)
 }

@@ -7,5 +7,5 @@ pub proof fn Scheduler.pools_spare_energy(self) {
   // The two sums agree reserve by reserve.
   ledger = @accounts.ledger
   ledger.pool_is_all_offers()
-  prove every id, level in ledger.levels() { @spare_in(id + 1, level) == ledger.offer(id) }
+  prove every id, level in ledger.levels() { @spare_in(:reserve(id), level) == ledger.offer(id) }
 }
