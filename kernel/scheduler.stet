@@ -9,7 +9,10 @@
 // can't be paid for, and is dropped. A reserve whose floor alone is more is cut off. Both are
 // looked into after every payment, by comparing the ordinary energy with the highest such
 // threshold.
-part service, proofs/scheduler
+//
+// This file has the calls. advancing.stet moves the queues along, timing.stet lets time pass,
+// sending.stet starts the radio, and service.stet has the definitions that the claims use.
+part advancing, timing, sending, service, proofs/scheduler
 
 import ./accounts { Account, Accounts }
 import ./alarms { Alarms }
@@ -144,7 +147,7 @@ pub fn Scheduler.job(self, task: TaskId) -> Job? { @backlog.jobs[task.index] }
 
 pub fn Scheduler.set_rate(edit self, id: Size, rate: Power) {
   @accounts.set_rate(id, rate)
-  @recheck(id)
+  @retry_if_short(id)
 }
 
 pub fn Scheduler.give(edit self, from: Size, to: Size, amount: Energy) {
@@ -157,17 +160,8 @@ pub fn Scheduler.give(edit self, from: Size, to: Size, amount: Energy) {
   }
 
   @accounts.give(from, to, amount)
-  @recheck(from)
-  @recheck(to)
-}
-
-// A reserve's level or rate has changed. If it was short, it may now have enough, or will have at
-// another time.
-fn Scheduler.recheck(edit self, id: Size) {
-  task = @backlog.first(:reserve(id)) else return
-  if @line.has(task) or @accounts.is_waiting(:reserve(id)) { return }
-  @alarms.clear(id)
-  @serve(:reserve(id))
+  @retry_if_short(from)
+  @retry_if_short(to)
 }
 
 pub fn Scheduler.set_floor(edit self, id: Size, floor: Energy) {
@@ -198,7 +192,7 @@ pub fn Scheduler.submit(edit self, task: TaskId, job: Job) fails Busy {
   @backlog.push(@accounts, task.index, job)
   if @backlog.first(account) == task.index {
     @accounts.start_saving(account)
-    @serve(account)
+    @advance_and_enforce(account)
   }
 }
 
@@ -214,23 +208,8 @@ pub fn Scheduler.cancel(edit self, task: TaskId) -> Bool {
 
   @interrupt(account)
   @abandon(task.index)
-  @serve(account)
+  @advance_and_enforce(account)
   true
-}
-
-// Has an account stop waiting, whether for the processor, the radio or energy.
-fn Scheduler.interrupt(edit self, account: Account) {
-  claim if @backlog.head(account) is some(task) {
-    @accounts.waiting_cost(task) is none and not @line.holds(task)
-  }
-
-  claim @accounts.ledger.held() == (old @accounts.ledger).held()
-  claim @has_served_since(old self) and @is_same_moment(old self)
-
-  task = @backlog.first(account) else return
-  if @line.has(task) { @line.remove(task) }
-  if @accounts.is_waiting(account) { @accounts.stop_waiting(task) }
-  if account is :reserve(id) { @alarms.clear(id) }
 }
 
 pub fn Scheduler.next_event(edit self, deadline: Int) -> Event? {
@@ -262,380 +241,4 @@ pub fn Scheduler.next_event(edit self, deadline: Int) -> Event? {
   event = try @events.pop_front()
   @delivered = proof_only(@delivered + [event])
   event
-}
-
-// Lets time pass while no task wants the processor, for as long as nothing can happen.
-fn Scheduler.rest(edit self, deadline: Millis) {
-  claim if (old self).can_finish_emergency_job() { @can_finish_emergency_job() }
-  claim @has_served_since(old self) and @has_radio_for_messages_since(old self)
-  claim if old @accounts.ledger.now < deadline { @has_kept_deadline(old self, deadline) }
-
-  @accounts.skip_repeats(deadline - @accounts.ledger.now)
-  @accounts.pass(@quiet_time(deadline))
-}
-
-// Turns to the reserves that were short of energy, and now either have enough or never will.
-inline fn Scheduler.wake(edit self) {
-  proved require @can_finish_emergency_job()
-  claim @can_finish_emergency_job() and @meets_every_threshold()
-  claim @has_served_since(old self) and @has_radio_for_messages_since(old self)
-  claim @is_same_moment(old self)
-
-  @enforce_thresholds()
-  while @alarms.take_due(@accounts.ledger.flowed()) is some(id) {
-    invariant @has_served_since(old self) and @has_radio_for_messages_since(old self)
-
-    @serve(:reserve(id))
-  }
-}
-
-// Gives the processor to a task for a millisecond. If no other task wants it, this takes all the
-// turns that the task would get in a row.
-fn Scheduler.run(edit self, task: Size, deadline: Millis) {
-  proved require @line.holds(task)
-  proved require @can_finish_emergency_job() and @meets_every_threshold()
-  claim @can_finish_emergency_job()
-  claim @has_served_since(old self) and @has_radio_for_messages_since(old self)
-  claim if old @accounts.ledger.now < deadline { @has_kept_deadline(old self, deadline) }
-
-  account = @accounts.bills[task].account
-  some(:compute(work)) = @backlog.jobs[task] else panic("a task is only in line for the processor")
-  @line.remove(task)
-
-  // The emergency reserve never pays for a millisecond of a job that it can't pay to finish.
-  prove if account is :emergency { work.power * work.time <= @accounts.emergency }
-
-  @accounts.spend(task, work.power)
-
-  is_alone = @line.first() is none and @backlog.is_alone(task)
-  extra = if is_alone { @extra_turns(task, work, deadline) } else { no_turns }
-  if extra.count > 0 {
-    @accounts.pass(extra.last_starts_in)
-    @accounts.spend(task, work.power * extra.count)
-  }
-
-  @accounts.pass(1)
-  left = work.time - extra.count - 1
-  if left == 0 {
-    @finish(task)
-  } else {
-    @backlog.end_turn(@accounts, task, :compute(Compute { ..work, time: left }))
-  }
-
-  // The bill has grown by just what the job has shrunk.
-  prove extra.count >= 0 and left >= 0
-  prove @accounts.ledger.now > old @accounts.ledger.now + extra.count
-  prove time_needed(@backlog.jobs[task]) == left
-  prove @accounts.ledger.held() <= (old @accounts.ledger).held()
-  prove @accounts.bills[task].spent - old @accounts.bills[task].spent
-    == work.power * work.time - work.power * left
-  prove @standing(task).follows((old self).standing(task), @accounts.radio.startup_cost)
-  prove @has_served_since(old self)
-
-  @review(account)
-}
-
-// Turns on the processor that one task takes in bulk, with any pauses for energy between them.
-data Turns { count: Int, last_starts_in: Millis }
-
-const no_turns = Turns { count: 0, last_starts_in: 0 }
-
-// A task has just paid for a millisecond, and no other wants the processor. Returns the further
-// turns that it gets before anything else happens.
-fn Scheduler.extra_turns(self, task: Size, work: Compute, deadline: Millis) -> Turns {
-  claim if result.count > 0 {
-    result.count <= result.last_starts_in < deadline - @accounts.ledger.now
-  }
-
-  // Each of them starts with enough for every threshold.
-  claim if result.count > 0 and @accounts.bills[task].account is :reserve(id) {
-    work.power * (result.count - 1) + @backlog.thresholds.of(id) <= @accounts.ledger.held()
-  }
-
-  account = @accounts.bills[task].account
-  level = @accounts.level(account)
-
-  // The last turn has to end within the quiet time, so it starts a millisecond before that at most.
-  latest_start = @quiet_time(deadline) - 1
-
-  // The steps below need one steady rate. So they only look as far as the taps keep running, unless
-  // those are paused already.
-  flowing = @accounts.ledger.flow_time(latest_start)
-  (span, rate) = if flowing > 0 { (flowing, @accounts.rate(account)) } else { (latest_start, 0) }
-  income = level + rate * span
-  if income < work.power { return no_turns }
-
-  // There's one turn in a millisecond at most, and the job has just had one. The emergency
-  // reserve's payments don't lower the ordinary energy, so no threshold stops those.
-  var most = min(span, work.time - 1)
-  if account is :reserve(_) { most = @turns_until_threshold(work.power, most) }
-
-  // If each millisecond's inflow pays for the next turn, the task never pauses.
-  if rate >= work.power { return Turns { count: most, last_starts_in: most } }
-
-  // Otherwise it gets the turns that its income pays for. The last starts once those before it are
-  // over, and enough has flowed in to pay for them all.
-  count = min(most, income / work.power)
-  missing = count * work.power - level
-  Turns {
-    count,
-    last_starts_in: if missing > 0 { max(count, missing.ceil_div(rate)) } else { count },
-  }
-}
-
-// How many of these turns an ordinary task can take, up to the one that leaves too little for some
-// reserve's floor or first job.
-fn Scheduler.turns_until_threshold(self, power: Power, turns: Int) -> Int {
-  claim result <= max(turns, 0)
-  claim if result > 0 {
-    power * (result - 1) + @backlog.thresholds.highest() <= @accounts.ledger.held()
-  }
-
-  if @backlog.thresholds.highest() > @accounts.ordinary_energy() { return 0 }
-  spare = @accounts.ordinary_energy() - Int(@backlog.thresholds.highest())
-  if i128(power) * turns <= spare { turns } else { spare / power + 1 }
-}
-
-// Reviews an account, and then deals with any others that its messages have left too little for.
-fn Scheduler.serve(edit self, account: Account) {
-  claim @meets_every_threshold()
-  claim if account is :emergency or (old self).can_finish_emergency_job() {
-    @can_finish_emergency_job()
-  }
-
-  claim @has_served_since(old self) and @has_radio_for_messages_since(old self)
-  claim @is_same_moment(old self)
-
-  @review(account)
-  @enforce_thresholds()
-}
-
-// Drops jobs and cuts off reserves until the ordinary energy meets every threshold. The task behind
-// a dropped job may send a message, and leave too little for others in turn.
-inline fn Scheduler.enforce_thresholds(edit self) {
-  claim @meets_every_threshold()
-  claim if (old self).can_finish_emergency_job() { @can_finish_emergency_job() }
-  claim @has_served_since(old self) and @has_radio_for_messages_since(old self)
-  claim @is_same_moment(old self)
-
-  while @backlog.thresholds.highest() > @accounts.ordinary_energy() {
-    invariant @has_served_since(old self) and @has_radio_for_messages_since(old self)
-
-    for id in @backlog.thresholds.above(@accounts.ordinary_energy()) {
-      @review(:reserve(id))
-      @cut_off_if_below_floor(id)
-    }
-  }
-}
-
-fn Scheduler.cut_off_if_below_floor(edit self, id: Size) {
-  claim if (old self).can_finish_emergency_job() { @can_finish_emergency_job() }
-  claim @has_served_since(old self) and @has_radio_for_messages_since(old self)
-  claim @is_same_moment(old self)
-
-  if @accounts.headroom(id) >= 0 or @accounts.ledger.is_cut_off(id) { return }
-  @accounts.cut_off(id)
-  @backlog.update_threshold(@accounts, :reserve(id))
-  @events.push_back(:cut_off(ReserveId { index: id }))
-}
-
-// Finds what an account has to wait for next. On the way, it drops any of its jobs that can't be
-// paid for, and sends any messages that needn't wait. The account mustn't be waiting for anything
-// yet, unless its first job is one to drop.
-fn Scheduler.review(edit self, account: Account) {
-  claim if account is :emergency or (old self).can_finish_emergency_job() {
-    @can_finish_emergency_job()
-  }
-
-  claim @has_served_since(old self) and @has_radio_for_messages_since(old self)
-  claim @is_same_moment(old self)
-
-  while @backlog.first(account) is some(task) {
-    // Each pass sends or drops one job, by the rules.
-    invariant @has_served_since(old self) and @has_radio_for_messages_since(old self)
-    invariant if account is not :emergency and (old self).can_finish_emergency_job() {
-      @can_finish_emergency_job()
-    }
-
-    prove @accounts.bills[task].account == account
-    job = @backlog.queued_job(task)
-    missing = job.next_payment() - @accounts.level(account)
-    is_unaffordable = match account {
-      :emergency => job.cost_to_finish() > @accounts.emergency
-      // With no floor, a job that its own reserve can pay for fits. Skipping the sum is faster.
-      :reserve(id) =>
-        (missing > 0 or @accounts.floors[id] > 0) and job.next_payment() > @accounts.headroom(id)
-    }
-
-    if is_unaffordable {
-      @interrupt(account)
-      @drop_unaffordable(task)
-      continue
-    }
-
-    if missing > 0 {
-      if account is :reserve(id) and @reading_after(missing, @accounts.rate(account)) is some(due) {
-        @alarms.set(id, due)
-      }
-
-      return
-    }
-
-    :send(cost) = job else return @line.push(task)
-    if not @accounts.is_radio_awake() { return @accounts.start_waiting(task, cost) }
-    @accounts.spend(task, cost)
-    @finish(task)
-  }
-}
-
-// Starts the radio once that leaves every waiting reserve's floor, if the startup is still covered
-// without the messages that have to be dropped. The caller doesn't get a turn in between, or it
-// could hold up the start forever by submitting those again.
-fn Scheduler.judge_start(edit self) {
-  proved require @can_finish_emergency_job()
-  claim @can_finish_emergency_job()
-  claim @has_served_since(old self) and @has_radio_for_messages_since(old self)
-
-  while @accounts.can_start_radio() {
-    invariant @has_served_since(old self) and @has_radio_for_messages_since(old self)
-
-    if not @accounts.would_start_break_a_floor() { return @start_radio() }
-    @drop_highest_floors()
-  }
-}
-
-fn Scheduler.drop_highest_floors(edit self) {
-  proved require @accounts.is_startup_covered() and @accounts.would_start_break_a_floor()
-  proved require @can_finish_emergency_job()
-  claim @can_finish_emergency_job()
-  claim @has_served_since(old self) and @has_radio_for_messages_since(old self)
-
-  tasks = @accounts.waiting_with_highest_floor().map(id => @waiting_task(:reserve(id)))
-  @accounts.note_hold_ups()
-  for task in tasks {
-    invariant @has_served_since(old self) and @has_radio_for_messages_since(old self)
-    invariant every other in tasks { @accounts.has_held_up_radio(other) }
-
-    @drop_waiting_message(task)
-  }
-}
-
-fn Scheduler.waiting_task(self, account: Account) -> Size {
-  @backlog.first(account) else panic("an account that waits for the radio has a task")
-}
-
-fn Scheduler.start_radio(edit self) {
-  proved require @accounts.is_startup_covered() and @accounts.can_start_within_floors()
-  proved require @can_finish_emergency_job()
-  claim @can_finish_emergency_job()
-  claim @has_served_since(old self) and @is_radio_on()
-
-  @events.push_back(:radio_started)
-  senders = @accounts.start_radio()
-  spec paid = self
-  for at, task in senders {
-    invariant @can_finish_emergency_job() or @has_emergency_task(senders)
-    invariant every other, _ in paid.backlog.jobs {
-      earlier = paid.standing(other)
-      if senders[..at].has(other) {
-        @standing(other) == Standing { ..earlier, job: none, finishes: earlier.finishes + 1 }
-      } else {
-        @standing(other) == earlier
-      }
-    }
-
-    @finish(task)
-  }
-
-  for at, task in senders {
-    invariant @can_finish_emergency_job() or @has_emergency_task(senders[at..])
-    invariant @has_served_since(old self)
-
-    @review(@accounts.bills[task].account)
-  }
-}
-
-fn Scheduler.drop_waiting_message(edit self, task: Size) {
-  proved require @can_finish_emergency_job() and task < @backlog.jobs.size
-  proved require match @accounts.bills[task].account {
-    :emergency => @accounts.waiting_cost(task) is not none and not @accounts.is_startup_covered()
-    :reserve(_) => @may_be_dropped_for_start(task)
-  }
-
-  claim @can_finish_emergency_job()
-  claim @has_served_since(old self) and @has_radio_for_messages_since(old self)
-
-  account = @accounts.bills[task].account
-  @interrupt(account)
-  @drop_unaffordable(task)
-  @review(account)
-}
-
-// What the flow clock will read once some missing energy has come in, or none if it never will.
-fn Scheduler.reading_after(self, missing: Energy, rate: Power) -> Millis? {
-  if rate == 0 { return none }
-  @accounts.ledger.flowed().checked_add(missing.ceil_div(rate))
-}
-
-// How long it is until the deadline, the next drain, the next alarm or the radio's start.
-fn Scheduler.quiet_time(self, deadline: Millis) -> Millis {
-  ledger = @accounts.ledger
-  time = min(deadline - ledger.now, ledger.left_in_period)
-  due = @next_due() else return time
-  wait = due - ledger.flowed()
-  if wait < time and ledger.flow_time(wait) == wait { wait } else { time }
-}
-
-// The next reading of the flow clock at which something can be paid for.
-fn Scheduler.next_due(self) -> Millis? {
-  alarm = @alarms.earliest()
-  missing = @accounts.radio.startup_cost - @accounts.pooled()
-  start = @reading_after(missing, @accounts.ledger.pool_rate()) else return alarm
-  min(start, alarm else start)
-}
-
-fn Scheduler.finish(edit self, task: Size) {
-  proved require @accounts.waiting_cost(task) is none and not @line.holds(task)
-  claim @ended_only(old self, task)
-  claim @events.items() == (old @events).items() + [:finished(TaskId { index: task })]
-
-  @end_job(task)
-  @events.push_back(:finished(TaskId { index: task }))
-}
-
-fn Scheduler.drop_unaffordable(edit self, task: Size) {
-  proved require @accounts.waiting_cost(task) is none and not @line.holds(task)
-  proved require @is_beyond_emergency_reserve(task)
-    or @is_beyond_ordinary_energy(task)
-    or @may_be_dropped_for_start(task)
-  claim @ended_only(old self, task)
-  claim @events.items() == (old @events).items() + [:unaffordable(TaskId { index: task })]
-  claim @has_served_since(old self)
-
-  prove if @backlog.jobs[task] is some(job) { next_payment(job) <= full_cost(job) }
-  @abandon(task)
-  @events.push_back(:unaffordable(TaskId { index: task }))
-}
-
-// Ends a job that's first in its queue, and won't be finished. What was kept for it mustn't pass to
-// the next, or a job that's canceled or dropped would be a way to hoard.
-fn Scheduler.abandon(edit self, task: Size) {
-  proved require @accounts.waiting_cost(task) is none and not @line.holds(task)
-  claim @ended_only(old self, task)
-
-  account = @accounts.bills[task].account
-  @end_job(task)
-  if @backlog.first(account) is not none {
-    @accounts.stop_saving(account)
-    @accounts.start_saving(account)
-  }
-}
-
-fn Scheduler.end_job(edit self, task: Size) {
-  proved require @accounts.waiting_cost(task) is none and not @line.holds(task)
-  claim @ended_only(old self, task)
-
-  account = @accounts.bills[task].account
-  @backlog.remove(@accounts, task)
-  if @backlog.first(account) is none { @accounts.stop_saving(account) }
 }
