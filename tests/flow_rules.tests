@@ -1,9 +1,9 @@
 // Checks what flows into each reserve and what drains from it, in random runs and without the
 // model.
 import random { Rng }
-import reserves { ReserveId }
-import ./helpers { fed_reserve }
-import ./world { Step, World, random_world }
+import reserves { Handheld, Kernel, Radio, ReserveId }
+import ./helpers { add_app, compute, fed_reserve }
+import ./world { Step, Task, World, random_world }
 
 // Makes random calls, and returns each step with how long the taps ran in it. That's read from the
 // level of an idle reserve whose tap brings 1.
@@ -27,6 +27,28 @@ fn net_rate(step: Step, id: ReserveId) -> Int {
   inflow - step.taps.filter(tap => tap.from == :reserve(id)).sum(tap => tap.rate)
 }
 
+// A turn that draws no power isn't billed, so `Step.turns` can't see it if its job is then dropped.
+// This is whether a task may have had one, and sent back enough expired energy to meet the demand.
+fn hides_turn(step: Step, task: Task, demand: Int) -> Bool {
+  id = task.reserve else return false
+  some(:compute(work)) = step.job(task.id) else return false
+  expired = step.before.level(id) - step.before.givable(id)
+  work.power == 0
+    and step.events.has(:unaffordable(task.id))
+    and step.before.battery() + expired >= demand
+}
+
+test "a free turn sends expired energy back in time for the taps, though its job is then dropped" {
+  radio = Radio { startup_cost: 0, awake_for: 0 }
+  var kernel = Kernel.new(Handheld { charge: 13, emergency: 0, radio, drain_period: 1 })
+  (free, sender) = (add_app(edit kernel, 5, floor: 12), add_app(edit kernel, 1))
+  kernel.submit(free.task, compute(0, 8))
+  kernel.submit(sender.task, :send(3))
+  expect kernel.run_until(2) == [] and kernel.battery() == 1 and kernel.level(sender.reserve) == 2
+  expect kernel.run_until(3)
+    == [:radio_started, :finished(sender.task), :unaffordable(free.task), :cut_off(free.reserve)]
+}
+
 test "the taps run in just those milliseconds when the battery can feed them all" (seed: u32) {
   var rng = random.new(seed)
   var run = random_world(edit rng, has_floors: each(false, true), has_gifts: each(false, true))
@@ -38,7 +60,9 @@ test "the taps run in just those milliseconds when the battery can feed them all
       expect flowed == 0
     } else if step.before.battery() >= demand {
       expect flowed == 1
-    } else if run.tasks.all(task => step.turns(task.id) == 0) {
+    } else if run.tasks.all(
+      task => step.turns(task.id) == 0 and not hides_turn(step, task, demand)
+    ) {
       expect flowed == 0  // A turn could have sent expired energy back, just in time.
     }
   }
