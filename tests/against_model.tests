@@ -1,6 +1,7 @@
 // Gives the kernel and the plain model the same calls, and compares all that a caller can see.
 import random { Rng }
-import reserves { Event, Handheld, Job, Kernel, Radio, ReserveId, Source, TapId, TaskId }
+import reserves { Event, Handheld, Job, Kernel, ReserveId, Source, TapId, TaskId }
+import ./draws { random_floor, random_handheld, random_payment }
 import ./helpers { compute }
 import ./model { Model }
 
@@ -17,23 +18,15 @@ type Pair {
   tasks: List<TaskId> = [],
 }
 
-// Amounts are a few units, so that batteries run dry, periods end and alarms tie all the time. A
-// huge unit is the largest at which the charge and the startup cost still fit in an Int.
 fn random_pair(edit rng: Rng, is_huge: Bool, has_floors: Bool, has_gifts: Bool) -> Pair {
-  battery_units = rng.below([50, 1000, 100_000][rng.below(3)])
-  emergency_units = rng.below(300)
-  unit = if is_huge { Int.max_value() / max(battery_units + emergency_units, 200) } else { 1 }
-  (battery, emergency) = (unit * battery_units, unit * emergency_units)
-  drain_period = 1 + rng.below([3, 40][rng.below(2)])
-  startup_cost = unit * rng.below([3, 200][rng.below(2)])
-  radio = Radio { startup_cost, awake_for: rng.below(10) }
-  handheld = Handheld { charge: battery + emergency, emergency, radio, drain_period }
+  (handheld, unit) = random_handheld(edit rng, is_huge)
+  Handheld { charge, emergency, radio, drain_period } = handheld
   Pair {
     kernel: Kernel.new(handheld),
     model: Model {
-      battery,
+      battery: charge - emergency,
       drain_period,
-      startup_cost,
+      startup_cost: radio.startup_cost,
       awake_for: radio.awake_for,
       reserves: [model.emergency_reserve(emergency)],
     },
@@ -144,23 +137,10 @@ fn Pair.expect_same(self) {
   expect @kernel.spent() + held == @handheld.charge
 }
 
-// Some jobs only just fit in the ordinary energy, so that a few payments leave too little for them.
 fn Pair.random_job(self, edit rng: Rng) -> model.Job {
-  amount = @unit * rng.below([4, 60][rng.below(2)])
-  ordinary = @kernel.battery() + @reserves.sum(id => @kernel.level(id))
-  payment = if rng.below(6) == 0 { max(ordinary - amount, 0) } else { amount }
+  payment = random_payment(edit rng, @model.ordinary_energy(), @unit)
   if rng.below(2) == 0 { return :send(payment) }
   :compute(payment, rng.below([4, 50][rng.below(2)]))
-}
-
-// Most floors are a little below the ordinary energy, and some tie with another reserve's.
-fn Pair.random_floor(self, edit rng: Rng) -> Int {
-  match rng.below(8) {
-    0 => 0
-    1 => [@handheld.charge, Int.max_value()][rng.below(2)]
-    2 | 3 => @model.reserves[1 + rng.below(@reserves.size)].floor
-    else => max(@model.ordinary_energy() - @unit * rng.below([4, 60, 200][rng.below(3)]), 0)
-  }
 }
 
 // Many gifts are just what the giver holds or may give, or a little more or less.
@@ -177,7 +157,15 @@ fn Pair.random_gift(self, edit rng: Rng, from: Int) -> Int {
 fn Pair.take_random_step(edit self, edit rng: Rng) {
   reserve = 1 + rng.below(@reserves.size)
   task = rng.below(@tasks.size)
-  if @has_floors and rng.below(8) == 0 { return @set_floor(reserve, @random_floor(edit rng)) }
+  if @has_floors and rng.below(8) == 0 {
+    in_use = @model.reserves[1..].map(other => other.floor)
+    high = [@handheld.charge, Int.max_value()]
+    return @set_floor(
+      reserve,
+      random_floor(edit rng, @model.ordinary_energy(), in_use, high, @unit),
+    )
+  }
+
   if @has_gifts and rng.below(4) == 0 {
     return @give(reserve, 1 + rng.below(@reserves.size), @random_gift(edit rng, reserve))
   }

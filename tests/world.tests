@@ -1,7 +1,8 @@
 // A kernel that's given random calls, beside a note of what its caller has set up. The tests that
 // use it judge the kernel by the rules alone, so they can catch a mistake that the model shares.
 import random { Rng }
-import reserves { Event, Handheld, Job, Kernel, Radio, ReserveId, Source, TapId, TaskId }
+import reserves { Event, Handheld, Job, Kernel, ReserveId, Source, TapId, TaskId }
+import ./draws { random_floor, random_handheld, random_payment }
 import ./helpers { compute }
 
 pub data Tap { id: TapId, from: Source, to: ReserveId, rate: Int }
@@ -28,13 +29,8 @@ pub type Call =
   | cancel(TaskId)
   | wait(Int)
 
-// The numbers are small, so that batteries run dry, periods end and alarms tie all the time.
 pub fn random_world(edit rng: Rng, has_floors: Bool = false, has_gifts: Bool = false) -> World {
-  battery = rng.below([50, 1000, 100_000][rng.below(3)])
-  emergency = rng.below(300)
-  drain_period = 1 + rng.below([3, 40][rng.below(2)])
-  radio = Radio { startup_cost: rng.below([3, 200][rng.below(2)]), awake_for: rng.below(10) }
-  handheld = Handheld { charge: battery + emergency, emergency, radio, drain_period }
+  (handheld, _) = random_handheld(edit rng)
   var world = World { handheld, kernel: Kernel.new(handheld), has_floors, has_gifts }
   for _ in 0..=rng.below(4) {
     id = world.kernel.add_reserve()
@@ -62,26 +58,18 @@ pub fn World.ordinary_energy(self, kernel: Kernel) -> Int {
   kernel.battery() + @reserves.sum(id => kernel.level(id))
 }
 
-// Most floors are a little below the ordinary energy, and some tie with another reserve's.
-fn World.random_floor(self, edit rng: Rng) -> Int {
-  match rng.below(8) {
-    0 => 0
-    1 => @ordinary_energy(@kernel) + 1
-    2 | 3 => @kernel.floor(@reserves[rng.below(@reserves.size)])
-    else => max(@ordinary_energy(@kernel) - rng.below([4, 60, 200][rng.below(3)]), 0)
-  }
-}
-
 pub fn World.two_reserves(self, edit rng: Rng) -> (ReserveId, ReserveId) {
   first = rng.below(@reserves.size)
   (@reserves[first], @reserves[(first + 1 + rng.below(@reserves.size - 1)) % @reserves.size])
 }
 
-// It only gives a job to a task that has none. Some jobs only just fit in the ordinary energy, so
-// that a few payments leave too little for them.
+// It only gives a job to a task that has none.
 pub fn World.random_call(self, edit rng: Rng, longest_wait: Int) -> Call {
+  ordinary = @ordinary_energy(@kernel)
   if @has_floors and rng.below(8) == 0 {
-    return :set_floor(@reserves[rng.below(@reserves.size)], @random_floor(edit rng))
+    id = @reserves[rng.below(@reserves.size)]
+    in_use = @reserves.map(other => @kernel.floor(other))
+    return :set_floor(id, random_floor(edit rng, ordinary, in_use, high: [ordinary + 1]))
   }
 
   if @has_gifts and @reserves.size > 1 and rng.below(5) == 0 {
@@ -91,8 +79,7 @@ pub fn World.random_call(self, edit rng: Rng, longest_wait: Int) -> Call {
   }
 
   task = @tasks[rng.below(@tasks.size)].id
-  amount = rng.below([4, 60][rng.below(2)])
-  payment = if rng.below(6) == 0 { max(@ordinary_energy(@kernel) - amount, 0) } else { amount }
+  payment = random_payment(edit rng, ordinary)
   match rng.below(10) {
     0 => :set_rate(rng.below(@taps.size), rng.below(6))
     1 => :cancel(task)
