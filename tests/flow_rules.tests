@@ -5,17 +5,26 @@ import reserves { Handheld, Kernel, Radio, ReserveId }
 import ./helpers { add_app, compute, fed_reserve }
 import ./world { Step, Task, World, random_world }
 
+// What has flowed in during this drain period and the last.
+data Recent { this_period: Int = 0, last_period: Int = 0 }
+
+fn Recent.total(self) -> Int { @this_period + @last_period }
+
+// Adds a step's inflow, which came before any end of the period.
+fn Recent.add(edit self, inflow: Int, ends_period: Bool) {
+  @this_period += inflow
+  if ends_period { @last_period = replace(edit @this_period, 0) }
+}
+
 // Makes random calls, and returns each step with how long the taps ran in it. That's read from the
 // level of an idle reserve whose tap brings 1.
 fn metered_steps(edit run: World, edit rng: Rng) -> List<(Step, Int)> {
   meter = fed_reserve(edit run.kernel, 1)
-  period = run.handheld.drain_period
-  var steps = List<(Step, Int)>(), this_period = 0, last_period = 0
+  var steps = List<(Step, Int)>(), recent = Recent {}
   for step in run.random_steps(edit rng) {
-    has_period_ended = step.after.now() / period > step.before.now() / period
-    flowed = step.after.level(meter) - this_period - if has_period_ended { 0 } else { last_period }
-    this_period += flowed
-    if has_period_ended { last_period = replace(edit this_period, 0) }
+    kept = if run.ends_period(step) { recent.this_period } else { recent.total() }
+    flowed = step.after.level(meter) - kept
+    recent.add(flowed, run.ends_period(step))
     steps.push((step, flowed))
   }
 
@@ -72,31 +81,26 @@ test "a reserve keeps what's recent or saved for a job, and hoards nothing else"
   var rng = random.new(seed)
   var run = random_world(edit rng, has_floors: each(false, true))
   steps = metered_steps(edit run, edit rng)
-  period = run.handheld.drain_period
   for id in run.reserves {
     tasks = run.tasks_of(id)
-    var this_period = 0, last_period = 0
+    var inflows = Recent {}
     for (step, flowed) in steps {
       expect step.after.net_rate(id) == net_rate(step, id)
       if step.after.is_cut_off(id) {
         expect step.after.level(id) == 0
-        this_period = 0
-        last_period = 0
+        inflows = Recent {}
         continue
       }
 
       inflow = net_rate(step, id) * flowed
-      this_period += inflow
-      recent_before_drain = last_period + this_period
-      if step.after.now() / period > step.before.now() / period {
-        last_period = replace(edit this_period, 0)
-      }
+      recent_before_drain = inflows.total() + inflow
+      inflows.add(inflow, run.ends_period(step))
 
       // Its tasks' bills come out of it, and it holds no more than that leaves.
       level = step.after.level(id)
       billed = tasks.sum(task => step.billed(task))
       undrained = step.before.level(id) + inflow - billed
-      recent = last_period + this_period
+      recent = inflows.total()
       expect 0 <= level <= undrained
 
       // The oldest energy is spent first. But once one job has been served or canceled, the expired
@@ -120,15 +124,10 @@ test "whatever is given, the reserves with no job hold no more than the taps rec
 ) {
   var rng = random.new(seed)
   var run = random_world(edit rng, has_floors: each(false, true), has_gifts: true)
-  period = run.handheld.drain_period
-  var this_period = 0, last_period = 0
+  var recent = Recent {}
   for (step, flowed) in metered_steps(edit run, edit rng) {
-    this_period += flowed * run.reserves.sum(id => net_rate(step, id))
-    if step.after.now() / period > step.before.now() / period {
-      last_period = replace(edit this_period, 0)
-    }
-
+    recent.add(flowed * run.reserves.sum(id => net_rate(step, id)), run.ends_period(step))
     idle = run.reserves.filter(id => run.tasks_of(id).all(task => step.after.job(task) is none))
-    expect idle.sum(id => step.after.level(id)) <= last_period + this_period
+    expect idle.sum(id => step.after.level(id)) <= recent.total()
   }
 }

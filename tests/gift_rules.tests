@@ -114,7 +114,6 @@ test "a gift stays until it's spent or passed on, the period ends or its receive
   var rng = random.new(seed)
   var run = random_world(edit rng, has_floors: each(false, true), has_gifts: true)
   steps = run.random_steps(edit rng)
-  period = run.handheld.drain_period
   for id in run.reserves {
     var unspent = 0
     for step in steps {
@@ -124,9 +123,8 @@ test "a gift stays until it's spent or passed on, the period ends or its receive
       }
 
       unspent = max(unspent - run.tasks_of(id).sum(task => step.billed(task)), 0)
-      has_period_ended = step.after.now() / period > step.before.now() / period
       is_newly_cut_off = step.after.is_cut_off(id) and not step.before.is_cut_off(id)
-      if has_period_ended or is_newly_cut_off { unspent = 0 }
+      if run.ends_period(step) or is_newly_cut_off { unspent = 0 }
       expect step.after.level(id) >= unspent
     }
   }

@@ -2,18 +2,18 @@
 import random { Rng }
 import reserves { Event, Handheld, Kernel, Radio }
 import ./helpers { compute }
-import ./world { Call, World, expect_same, random_world }
+import ./world { Call, Outcome, World, expect_same, random_world }
 
 // Stops after each of these times. Setting a tap to the rate that it has makes the kernel settle
 // its reserve, so nothing here is left to be worked out later, or done in bulk across a stop.
-fn wait_restlessly(edit watched: World, times: [Int]) -> List<(Int, Event)> {
+fn wait_restlessly(edit watched: World, times: [Int]) -> Outcome {
   var events = List<(Int, Event)>()
   for time in times {
-    for at, tap in copy watched.taps { events += watched.apply(:set_rate(at, tap.rate)) }
-    events += watched.apply(:wait(time))
+    for at, tap in copy watched.taps { events += watched.apply(:set_rate(at, tap.rate)).events }
+    events += watched.apply(:wait(time)).events
   }
 
-  events
+  Outcome { events }
 }
 
 test "a kernel that's left alone ends up as one that's settled in every millisecond" (seed: u32) {

@@ -3,7 +3,7 @@
 import random { Rng }
 import reserves { Event, Handheld, Job, Kernel, ReserveId, Source, TapId, TaskId }
 import ./draws { random_floor, random_handheld, random_payment }
-import ./helpers { compute }
+import ./helpers { compute, timeline }
 
 pub data Tap { id: TapId, from: Source, to: ReserveId, rate: Int }
 
@@ -18,7 +18,6 @@ pub data World {
   reserves: List<ReserveId> = [],
   taps: List<Tap> = [],
   tasks: List<Task> = [],
-  refused_gifts: Int = 0,
 }
 
 pub type Call =
@@ -89,29 +88,28 @@ pub fn World.random_call(self, edit rng: Rng, longest_wait: Int) -> Call {
   }
 }
 
-// Makes a call, and returns the events up to its end, each with its time.
-pub fn World.apply(edit self, call: Call) -> List<(Int, Event)> {
-  var deadline = @kernel.now(), events = List<(Int, Event)>()
+// What came of a call. It has the events up to the call's end, each with its time.
+pub data Outcome { is_refused: Bool = false, events: List<(Int, Event)> }
+
+pub fn World.apply(edit self, call: Call) -> Outcome {
+  var deadline = @kernel.now(), is_refused = false
   match call {
-    :set_rate(tap, rate) => @set_rate(tap, rate)
+    :set_rate(tap, rate) => @set_rate(tap, rate) catch :overdrawn(_) { is_refused = true }
     :set_floor(id, floor) => @kernel.set_floor(id, floor)
-    :give(from, to, amount) => @give(from, to, amount)
+    :give(from, to, amount) => {
+      @kernel.give(from, to, amount) catch :takes_expired | :receiver_cut_off { is_refused = true }
+    }
     :submit(task, job) => @kernel.submit(task, job)
     :cancel(task) => _ = @kernel.cancel(task)
     :wait(time) => deadline += time
   }
 
-  while @kernel.next_event(deadline) is some(event) { events.push((@kernel.now(), event)) }
-  events
+  Outcome { is_refused, events: timeline(edit @kernel, deadline) }
 }
 
 fn World.set_rate(edit self, tap: Int, rate: Int) {
-  @kernel.set_rate(@taps[tap].id, rate) catch :overdrawn(_) { return }
+  @kernel.set_rate(@taps[tap].id, rate)
   @taps[tap].rate = rate
-}
-
-fn World.give(edit self, from: ReserveId, to: ReserveId, amount: Int) {
-  @kernel.give(from, to, amount) catch :takes_expired | :receiver_cut_off { @refused_gifts += 1 }
 }
 
 pub fn expect_same(one: World, other: World) {
@@ -157,14 +155,23 @@ pub fn World.random_steps(edit self, edit rng: Rng) -> List<Step> {
 
 fn World.step(edit self, call: Call) -> Step {
   before = copy @kernel
-  refused_before = @refused_gifts
-  events = @apply(call).map(((_, event)) => event)
-  is_refused = @refused_gifts > refused_before
-  Step { call, before, after: @kernel, events, taps: @taps, is_refused }
+  Outcome { is_refused, events } = @apply(call)
+  Step {
+    call,
+    before,
+    after: @kernel,
+    events: events.map(((_, event)) => event),
+    taps: @taps,
+    is_refused,
+  }
 }
 
 pub fn World.tasks_of(self, reserve: ReserveId?) -> List<TaskId> {
   @tasks.filter(task => task.reserve == reserve).map(task => task.id)
+}
+
+pub fn World.ends_period(self, step: Step) -> Bool {
+  step.after.now() / @handheld.drain_period > step.before.now() / @handheld.drain_period
 }
 
 pub fn Step.billed(self, task: TaskId) -> Int { @after.spent_by(task) - @before.spent_by(task) }
