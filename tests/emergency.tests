@@ -1,6 +1,20 @@
-// What the emergency reserve pays for, on a handheld of a realistic size.
+// What the emergency reserve pays for.
 import reserves { hour, joule, milliwatt, second }
-import ./helpers { add_app, compute, field_kernel, microjoule, start, timeline, watt }
+import ./helpers { add_app, compute, field_kernel, microjoule, small_kernel, start, timeline, watt }
+
+test "a greedy task can empty the battery, but not the emergency reserve" {
+  var kernel = small_kernel()
+  greedy = start(edit kernel, 100, compute(100, 1_000_000))
+  kernel.run_until(10_000)
+  expect kernel.spent_by(greedy) == 10_000 and kernel.battery() == 0 and kernel.emergency() == 500
+
+  urgent = kernel.add_emergency_task()
+  kernel.submit(urgent, compute(7, 100))
+  expect kernel.run_until(10_000) == [:unaffordable(urgent)] and kernel.emergency() == 500
+  kernel.submit(urgent, compute(7, 71))
+  expect kernel.run_until(20_000) == [:finished(urgent)]
+  expect kernel.spent_by(urgent) == 7 * 71 and kernel.emergency() == 3
+}
 
 test "an emergency job that's too big is dropped at once, so the final upload still goes" {
   var kernel = field_kernel()

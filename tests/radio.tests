@@ -1,4 +1,5 @@
-// A small kernel's radio costs 300 to start, and stays awake for 20 ms.
+// When messages go, and who pays for the radio. A small kernel's radio costs 300 to start, and
+// stays awake for 20 ms.
 import reserves { Event, hour, joule, milliwatt }
 import ./helpers { add_app, compute, fed_reserve, field_kernel, small_kernel, start, timeline }
 
@@ -123,4 +124,14 @@ test "messages that are queued in one slow reserve each pay for a start, unless 
   expect events.count(((_, event)) => event is :radio_started) == count
   expect events.last() == (last_at, :finished(tasks[count - 1]))
   for task in tasks { expect kernel.spent_by(task) == billed * joule }
+}
+
+test "a message that fits, but not with a startup, may hold the whole battery until it's canceled" {
+  var kernel = small_kernel(drain_period: 10)
+  hoarder = start(edit kernel, 1, :send(10_000))
+  kernel.run_until(10_000)
+  starved = start(edit kernel, 1, compute(1, 1))
+  expect kernel.run_until(100_000) == [] and kernel.battery() == 0 and kernel.spent() == 0
+  kernel.cancel(hoarder)
+  expect kernel.battery() == 10_000 and kernel.run_until(100_002) == [:finished(starved)]
 }
