@@ -106,7 +106,7 @@ test "a reserve that's cut off gives back all that it holds, and fills from empt
   expect not ledger.is_cut_off(0) and ledger.level(0) == 6 and ledger.battery == 994
 }
 
-test "its net rate can still be read and set, but doesn't pause the taps" {
+test "the net rate of a reserve that's cut off can be read and set, but doesn't pause the taps" {
   var ledger = Ledger.new(25, 1000)
   slow = ledger.add_fed(1)
   fast = ledger.add_fed(9)

@@ -203,24 +203,28 @@ fn compare_random_run(seed: u32, is_huge: Bool, has_floors: Bool = false, has_gi
   }
 }
 
-test "the kernel does just what the plain model does" (seed: u32) {
+test "the kernel does just what the plain model does, with no floors or gifts" (seed: u32) {
   compare_random_run(seed, is_huge: false)
 }
 
-test "it still does with a charge that only just fits in an Int" (seed: u32) {
+test "the kernel matches the model with a charge that only just fits in an Int" (seed: u32) {
   compare_random_run(seed, is_huge: true)
 }
 
-test "and with floors" (seed: u32) { compare_random_run(seed, is_huge: false, has_floors: true) }
+test "the kernel matches the model with floors" (seed: u32) {
+  compare_random_run(seed, is_huge: false, has_floors: true)
+}
 
-test "and with floors and payments that add up to more than an Int can hold" (seed: u32) {
+test "the kernel matches the model when a floor and a payment add up to more than an Int can hold" (
+  seed: u32,
+) {
   compare_random_run(seed, is_huge: true, has_floors: true)
 }
 
-test "and with gifts" (seed: u32) {
+test "the kernel matches the model with gifts" (seed: u32) {
   compare_random_run(seed, is_huge: false, has_floors: each(false, true), has_gifts: true)
 }
 
-test "and with gifts of up to the largest Int" (seed: u32) {
+test "the kernel matches the model with gifts of up to the largest Int" (seed: u32) {
   compare_random_run(seed, is_huge: true, has_floors: each(false, true), has_gifts: true)
 }

@@ -18,7 +18,7 @@ test "a job stops at its reserve's floor, and leaves the rest for others" {
   expect kernel.level(a.reserve) == 0
 }
 
-test "a job that's in line for the processor is dropped, though its reserve holds enough" {
+test "a job in line for the processor is dropped for its floor, though its reserve holds enough" {
   var kernel = field_kernel()
   a = add_app(edit kernel, watt, floor: 35_939 * joule)
   b = add_app(edit kernel, watt)
@@ -29,7 +29,7 @@ test "a job that's in line for the processor is dropped, though its reserve hold
   expect kernel.spent_by(a.task) == 500 * millijoule
 }
 
-test "so is a message that's waiting for the radio, and its offer goes with it" {
+test "a message that waits for the radio is dropped for its floor, and its offer goes with it" {
   var kernel = field_kernel()
   a = add_app(edit kernel, 10 * milliwatt, floor: 35_930 * joule)
   kernel.submit(a.task, :send(10 * millijoule))
@@ -101,7 +101,7 @@ test "a reserve that's cut off still passes power on, and fills from empty once 
   expect timeline(edit kernel, day) == [(300_000, :cut_off(a))]
 }
 
-test "its power doesn't pause the taps, and it can't even send a free message" {
+test "a reserve that's cut off doesn't pause the taps, and can't even send a free message" {
   var kernel = field_kernel()
   a = add_app(edit kernel, 1000 * watt, floor: 40_000 * joule)
   kernel.submit(a.task, :send(0))
@@ -110,7 +110,7 @@ test "its power doesn't pause the taps, and it can't even send a free message" {
     == [(0, :cut_off(a.reserve)), (0, :unaffordable(a.task)), (3_600_001, :finished(b))]
 }
 
-test "its power still counts toward the most that the taps may add up to" {
+test "the power of a reserve that's cut off counts toward the most that the taps may add up to" {
   var kernel = field_kernel()
   _ = add_app(edit kernel, Int.max_value(), floor: 40_000 * joule)
   other = kernel.add_reserve()
@@ -151,7 +151,7 @@ test "the radio starts if that leaves just the floor of a reserve that waits" {
     == [(55_000, :radio_started), (55_000, :finished(a.task)), (55_000, :finished(b))]
 }
 
-test "if it would leave less, that reserve's message is dropped, and the others go on saving" {
+test "a message is dropped if a start would leave less than its floor, and the others go on saving" {
   var kernel = field_kernel()
   a = add_app(edit kernel, 100 * milliwatt, floor: 35_930 * joule)
   kernel.submit(a.task, :send(joule))
@@ -170,7 +170,7 @@ fn senders(edit kernel: Kernel, floors: [Int]) -> List<App> {
   apps
 }
 
-test "the highest floor goes first, and then the start is judged again" {
+test "the message with the highest floor is dropped first, and then the start is judged again" {
   var kernel = field_kernel()
   [a, b, c] = senders(edit kernel, [35_930, 35_929, 0]) else panic("there are three")
   events = kernel.run_until(100_000)

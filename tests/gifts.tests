@@ -23,7 +23,7 @@ test "a gift moves energy at once, and spends nothing" {
   expect kernel.net_rate(a.reserve) == 100 * milliwatt and kernel.net_rate(b.reserve) == 0
 }
 
-test "it's refused if it's to the same reserve, or else if it's more than the giver holds" {
+test "a gift is refused if it's to the same reserve, or else if it's more than the giver holds" {
   var (kernel, a, b) = two_apps()
   kernel.run_until(100 * second)
   expect kernel.give(a.reserve, b.reserve, 10 * joule + 1) fails :more_than_held
@@ -105,7 +105,7 @@ test "a gift from a reserve that has long been saving gets a compute job done" {
 
 // The receiver's messages.
 
-test "it counts toward the radio's startup" {
+test "a gift counts toward the radio's startup" {
   (gift, sent_at) = each((8 * joule, 200_000), (7 * joule, 300_000))
   var (kernel, a, b) = two_apps(10 * milliwatt)
   kernel.submit(b.task, :send(joule))
@@ -117,7 +117,7 @@ test "it counts toward the radio's startup" {
   expect kernel.level(a.reserve) == sent_at * 100 * milliwatt - gift
 }
 
-test "a message that was short goes at once if the radio is awake" {
+test "a gift sends a message that was short at once, if the radio is awake" {
   var (kernel, a, b) = two_apps()
   kernel.run_until(100 * second)
   urgent = kernel.add_emergency_task()
@@ -130,7 +130,7 @@ test "a message that was short goes at once if the radio is awake" {
   expect kernel.spent_by(b.task) == joule and kernel.spent_by(a.task) == 0
 }
 
-test "it also sends all the messages that it covers" {
+test "a gift from a reserve that has long been saving sends all the messages that it covers" {
   var (kernel, a, b) = after_an_hour_of_saving()
   behind = kernel.add_task(b.reserve)
   for task in [b.task, behind] { kernel.submit(task, :send(joule)) }
@@ -191,7 +191,7 @@ test "a giver keeps its turn for the processor only if it can still pay for it" 
 
 // The drain, and hoarding.
 
-test "it drains back if it's unused" {
+test "a gift drains back if it's unused" {
   var (kernel, a, b) = two_apps()
   kernel.run_until(100 * second)
   kernel.give(a.reserve, b.reserve, 4 * joule)

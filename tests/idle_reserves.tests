@@ -25,14 +25,14 @@ test "idle reserves aren't visited as periods end, or when the state is read" {
   }
 }
 
-test "nor when the taps pause and start again" {
+test "idle reserves aren't visited when the taps pause and start again" {
   var (kernel, id) = crowded_kernel(crowd)
   for round in 1..=rounds {
     expect kernel.next_event(round * period) is none and kernel.level(id) == round % 2
   }
 }
 
-test "nor when other tasks compute, send, wait or are canceled" {
+test "idle reserves aren't visited when other tasks compute, send, wait or are canceled" {
   var (kernel, _) = crowded_kernel(1000 * crowd)
   id = kernel.add_reserve()
   tap = kernel.add_tap(:battery, id, 0)
@@ -52,7 +52,7 @@ test "nor when other tasks compute, send, wait or are canceled" {
   expect finished == rounds
 }
 
-test "nor when gifts are made" {
+test "idle reserves aren't visited when gifts are made" {
   var (kernel, idle) = crowded_kernel(1000 * crowd)
   (giver, receiver) = (fed_reserve(edit kernel, 10), kernel.add_reserve())
   kernel.submit(kernel.add_task(giver), :send(100 * crowd))
@@ -67,7 +67,7 @@ test "nor when gifts are made" {
   }
 }
 
-test "nor when jobs are dropped, and neither are the jobs that still fit" {
+test "dropping a job visits neither the idle reserves nor the jobs that still fit" {
   battery = 1000 * crowd
   var (kernel, _) = crowded_kernel(battery)
 
@@ -79,7 +79,7 @@ test "nor when jobs are dropped, and neither are the jobs that still fit" {
   }
 }
 
-test "nor are those with a floor, before they're cut off or afterward" {
+test "idle reserves with a floor aren't visited, before they're cut off or afterward" {
   battery = 1000 * crowd
   var kernel = small_kernel(battery, period)
 

@@ -89,7 +89,9 @@ fn vast_call(edit rng: Rng, vast: World, tireless: Int) -> Call {
   }
 }
 
-test "nor does a stop matter when times and amounts go up to the largest Int" (seed: u32) {
+test "a stop during a wait makes no difference, with times and amounts up to the largest Int" (
+  seed: u32,
+) {
   var rng = random.new(seed)
   (has_floors, has_gifts) = (each(false, true), each(false, true))
   for _ in 0..20 {

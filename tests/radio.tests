@@ -73,7 +73,7 @@ test "a slow tap starts the radio in the end, despite the drain" {
   expect kernel.next_event(1000) == :radio_started and kernel.now() == 300
 }
 
-test "only the final upload can start the radio from the emergency reserve" {
+test "the emergency reserve pays toward a start for an emergency message, but not an ordinary one" {
   var kernel = small_kernel(100)
   ordinary = start(edit kernel, 1, :send(20))
   urgent = kernel.add_emergency_task()

@@ -12,7 +12,7 @@ test "a message that can never be paid for is dropped at once, and doesn't empty
   expect timeline(edit kernel, 5 * day) == [(345_603_000, :finished(b))]
 }
 
-test "exactly the ordinary energy isn't too much, and a nanojoule more is" {
+test "a message may cost exactly the ordinary energy, and is dropped if it's a nanojoule more" {
   var kernel = field_kernel()
   a = start(edit kernel, 100 * milliwatt, :send(35_940 * joule))
   b = start(edit kernel, 0, :send(35_940 * joule + 1))

@@ -16,7 +16,7 @@ test "waiting until the end of time takes only a few steps" {
   expect kernel.next_event(Int.max_value()) is none and kernel.now() == Int.max_value()
 }
 
-test "so it does beside a job that saves for all of that time" {
+test "waiting until the end of time takes only a few steps beside a job that saves throughout" {
   // The taps pause with a little left in the battery, so the job never has quite enough.
   battery = each(1, 15, 10_000)
   var kernel = small_kernel(battery, each(1, 7, Int.max_value()))
@@ -34,7 +34,7 @@ test "a task that has the processor to itself doesn't take a step for each milli
   expect kernel.spent() == 5 * time
 }
 
-test "nor does a lone task that has to pause between its turns" {
+test "a lone task that has to pause between its turns doesn't take a step for each of them" {
   time = 10_000_000_000
   var kernel = small_kernel(8 * time, time / 10)
   task = start(edit kernel, 2, compute(7, time))
